@@ -1,0 +1,83 @@
+// Lambert's problem: which orbit around the star joins two points in a given time?
+//
+// This uses the variables of Lancaster and Blanchard, as set out in Izzo's "Revisiting Lambert's
+// problem" (2015). Unlike the textbook method, they have no singularity at half a lap, which is
+// just where the cheapest transfers between circular orbits are.
+import math { tau }
+import vectors { vec2 }
+import ./solar { Vector }
+
+// The velocities at an arc's two ends. In each, x points away from the star, and y points along
+// the circular orbit through that end.
+pub data Arc { start: Vector, end: Vector }
+
+// Returns the counterclockwise arc of less than one lap that turns through `angle`, less any whole
+// laps. There's none if the two points coincide, or the time is absurdly short or long for them.
+pub fn solve(gravity: F64, start_radius: F64, end_radius: F64, angle: F64, seconds: F64) -> Arc? {
+  half_angle = angle.floor_mod(tau) / 2.0
+  mean_radius = (start_radius * end_radius).sqrt()
+  fall = start_radius - end_radius
+  across = 2.0 * mean_radius * half_angle.sin()
+  chord = (fall * fall + across * across).sqrt()
+  if chord == 0.0 { return none }
+
+  semiperimeter = (start_radius + end_radius + chord) / 2.0
+  lambda = mean_radius * half_angle.cos() / semiperimeter
+  x = try find_x(lambda, seconds * (2.0 * gravity / semiperimeter).sqrt() / semiperimeter)
+  y = y_of(lambda, x)
+
+  scale = (gravity * semiperimeter / 2.0).sqrt()
+  shared_part = scale * (lambda * y - x)
+  falling_part = scale * (lambda * y + x) * fall / chord
+  momentum = scale * (y + lambda * x) * across / chord
+  Arc {
+    start: vec2(shared_part - falling_part, momentum) / start_radius,
+    end: vec2(-shared_part - falling_part, momentum) / end_radius,
+  }
+}
+
+fn y_of(lambda: F64, x: F64) -> F64 { (1.0 - lambda * lambda * (1.0 - x * x)).sqrt() }
+
+// The time of flight, without units. It falls as x rises from -1: the arc is an ellipse below 1, a
+// parabola at 1 and a hyperbola above.
+fn flight_time(lambda: F64, x: F64) -> F64 {
+  y = y_of(lambda, x)
+  eta = y - lambda * x
+  if (x - 1.0).abs() < 0.01 {
+    // The closed form is 0/0 at a parabola, so Battin's series stands in for it.
+    ratio = (1.0 - lambda - x * eta) / 2.0
+    var sum = 1.0, term = 1.0
+    for n in 0..10 {
+      term *= ratio * (3.0 + F64(n)) / (2.5 + F64(n))
+      sum += term
+    }
+
+    return eta * (eta * eta * sum * 2.0 / 3.0 + 2.0 * lambda)
+  }
+
+  energy = (1.0 - x) * (1.0 + x)
+  root = energy.abs().sqrt()
+  psi = if x < 1.0 { (eta * root).atan2(x * y + lambda * energy) } else { (eta * root).asinh() }
+  (psi / root - x + lambda * y) / energy
+}
+
+// The logarithm of the time is close to a straight line in ln(1 + x), so the secant method takes
+// few steps there. A step that would leave the bracket around the root halves the bracket instead.
+fn find_x(lambda: F64, time: F64) -> F64? {
+  var low = -30.0, high = 30.0
+  var guess = 0.0, last_guess = 0.0, last_miss = 0.0
+  for step in 0..100 {
+    x = guess.exp() - 1.0
+    miss = (flight_time(lambda, x) / time).ln()
+    if miss.abs() < 1e-11 { return x }
+    if miss > 0.0 { low = guess } else { high = guess }
+
+    slope = if step == 0 { -1.25 } else { (miss - last_miss) / (guess - last_guess) }
+    next = guess - miss / slope
+    last_guess = guess
+    last_miss = miss
+    guess = if low < next < high { next } else { (low + high) / 2.0 }
+  }
+
+  none
+}

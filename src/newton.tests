@@ -1,0 +1,28 @@
+// The tests' own physics: Newton's law, followed in small steps. It shares no formula with the
+// program.
+import ./solar { Vector }
+
+pub data Flight { position: Vector, velocity: Vector, lowest: F64 }
+
+fn pull(gravity: F64, position: Vector) -> Vector {
+  position * (-gravity / position.length().powi(3))
+}
+
+// Follows a probe around a body at the origin, by the fourth-order Runge-Kutta method.
+pub fn fly(gravity: F64, position: Vector, velocity: Vector, seconds: F64) -> Flight {
+  var p = position, v = velocity, left = seconds, lowest = position.length()
+  while left > 0.0 {
+    distance = p.length()
+    dt = min(left, 0.002 * distance / max(v.length(), (gravity / distance).sqrt()))
+    a1 = pull(gravity, p)
+    a2 = pull(gravity, p + v * (dt / 2.0))
+    a3 = pull(gravity, p + (v + a1 * (dt / 2.0)) * (dt / 2.0))
+    a4 = pull(gravity, p + (v + a2 * (dt / 2.0)) * dt)
+    p = p + (v + (a1 + a2 + a3) * (dt / 6.0)) * dt
+    v = v + (a1 + (a2 + a3) * 2.0 + a4) * (dt / 6.0)
+    left -= dt
+    lowest = min(lowest, p.length())
+  }
+
+  Flight { position: p, velocity: v, lowest }
+}
