@@ -39,6 +39,11 @@ pub data Mistake { message: Text }
 
 pub fn Planet.year_in_days(self) -> F64 { tau * @orbit_radius / @orbit_speed / seconds_per_day }
 
+pub fn Planet.safe_radius(self) -> F64 { @radius + @safe_height }
+
+// In the planet's own directions: x is away from the star, and y is along its orbit.
+pub fn Planet.velocity(self) -> Vector { vec2(0.0, @orbit_speed) }
+
 // The angle keeps growing from one lap to the next.
 pub fn Planet.angle_on(self, day: Day) -> F64 {
   @angle_at_epoch + tau * F64(day - @epoch) / @year_in_days()

@@ -1,0 +1,47 @@
+import ./newton
+import ./samples { sol, sol_planet }
+
+test "Earth to Mars has its textbook time and burns" {
+  earth = sol_planet("Earth")
+  mars = sol_planet("Mars")
+  expect hohmann_days(sol().star, earth, mars).is_near(258.9, 0.1)
+  expect launch_fuel(earth, vec2(0.0, 2.945)) == 3591
+  expect capture_fuel(mars, vec2(2.649, 0.0)) == 674
+}
+
+test "fuel is rounded up" {
+  expect charge(0.0) == 0 and charge(1e-9) == 1 and charge(1.5) == 1500 and charge(1.5001) == 1501
+}
+
+test "a leg has to end after it starts" {
+  expect connect(sol().star, sol_planet("Earth"), 9, sol_planet("Mars"), each(8, 9)) is none
+}
+
+test "a leg can't outrun light" {
+  far = Planet { ..sol_planet("Saturn"), orbit_radius: 2.0 * light_speed * seconds_per_day }
+  expect connect(sol().star, sol_planet("Earth"), 200, far, 201) is none
+  expect connect(sol().star, sol_planet("Earth"), 200, far, 203) is not none
+}
+
+test "a leg meets its planet, and is refused just when it would go through the star" {
+  earth = sol_planet("Earth")
+  target = sol_planet(each("Venus", "Mars"))
+  giant = Star { ..sol().star, radius: 0.4 * solar.km_per_au }
+  days = each(40, 200, 600)
+  var refused = 0
+  for start in 0..800 by 20 {
+    leg = connect(Star { ..giant, radius: 1e6 }, earth, start, target, start + days) else continue
+    position = earth.position_on(start)
+    velocity = (leg.leaving + earth.velocity()).rotate(position / earth.orbit_radius)
+    flight = newton.fly(giant.gravity, position, velocity, F64(days) * seconds_per_day)
+    expect (flight.position - target.position_on(leg.end)).length() < 100.0
+    arriving = (leg.arriving + target.velocity()).rotate(flight.position / target.orbit_radius)
+    expect (flight.velocity - arriving).length() < 1e-3
+
+    is_refused = connect(giant, earth, start, target, leg.end) is none
+    expect is_refused == (flight.lowest <= giant.radius)
+    if is_refused { refused += 1 }
+  }
+
+  expect 0 < refused < 40
+}
