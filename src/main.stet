@@ -2,23 +2,53 @@
 import cli
 import io
 import system
+import time
+import ./direct
+import ./missions { Mission, Request, TripDays }
 import ./solar { Mistake }
+import ./words
 
-// Lists the planets of an invented solar system.
+// Finds the cheapest trip between two planets.
 data Options {
-  system: cli.File,  // a JSON file that describes the star and its planets
+  system: cli.File,     // a JSON file that describes the star and its planets
+  from: Text,           // the planet to leave
+  to: Text,             // the planet to reach
+  earliest: time.Date,  // the first day to try leaving, such as 2401-01-01
+  latest: time.Date,    // the last day to try leaving
+  via: Text?,           // swing past this planet, and don't try the others
+  max_days: TripDays?,  // the longest that the trip may take
+  no_stop: Bool,        // fly past the destination without braking
 }
 
-Options is cli.Cli { system as "SYSTEM" }
+Options is cli.Cli {
+  system as "SYSTEM"
+  from as "--from PLANET"
+  to as "--to PLANET"
+  earliest as "--earliest DATE"
+  latest as "--latest DATE"
+  via as "--via PLANET"
+}
 
-fn run(options: Options) {
+fn read_mission(options: Options) -> Mission {
   source = io.read(options.system.path())
   sky = solar.parse(source) catch e {
     fail Mistake { message: "{options.system.text()}: {e.message}" }
   }
 
-  for planet in sky.planets {
-    Console.print("{planet.name}: a year of {planet.year_in_days().to_fixed(0)} days")
+  Mission(sky, Request {
+    from: options.from,
+    to: options.to,
+    earliest: options.earliest,
+    latest: options.latest,
+    via: options.via,
+    max_days: options.max_days,
+    stops: not options.no_stop,
+  })
+}
+
+fn run(options: Options) {
+  if direct.cheapest(read_mission(options)) is some(flight) {
+    Console.print("Leave on {words.date(flight.leg.start)}, for {words.fuel(flight.fuel)}.")
   }
 }
 

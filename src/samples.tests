@@ -1,4 +1,6 @@
-// Solar systems that the tests share.
+// Solar systems and missions that the tests share.
+import time
+import ./missions { Mission, Request }
 import ./solar { Planet, System }
 
 pub const ember_json: [u8] = embed "../examples/ember.json"
@@ -29,4 +31,40 @@ pub fn sol() -> System {
 
 pub fn sol_planet(name: Str) -> Planet {
   sol().planet(name) catch e { panic("{e.message}") }
+}
+
+pub fn date(text: Str) -> time.Date { time.Date.parse(text) else panic("{text} isn't a date") }
+
+pub fn request(from: Str, to: Str, earliest: Str, latest: Str) -> Request {
+  Request { from, to, earliest: date(earliest), latest: date(latest) }
+}
+
+pub fn mission(system: System, asked: Request) -> Mission {
+  Mission(system, asked) catch e { panic("{e.message}") }
+}
+
+type Few = Int where 0 <= it <= 4
+
+// A generated mission in Ember's system.
+pub data Sketch {
+  home: Few,
+  destination: Few,
+  start: u16,
+  window: Int where 0 <= it <= 25,
+  max_days: Int where 1 <= it <= 900,
+  stops: Bool,
+}
+
+pub fn Sketch.mission(self) -> Mission {
+  system = ember()
+  other = if @destination == @home { (@home + 1) % 5 } else { @destination }
+  first = date("2400-01-01").day_number() + Int(@start)
+  mission(system, Request {
+    from: system.planets[@home].name,
+    to: system.planets[other].name,
+    earliest: time.Date.from_day_number(first),
+    latest: time.Date.from_day_number(first + @window),
+    max_days: @max_days,
+    stops: @stops,
+  })
 }

@@ -4,5 +4,6 @@ set -eu
 
 examples=$(dirname "$0")/../examples
 
-"$PROGRAM" "$examples/ember.json" > out
-grep -q Haven out
+"$PROGRAM" "$examples/ember.json" --from Haven --to Rime \
+  --earliest 2400-01-01 --latest 2409-12-31 > out
+grep -q Leave out
