@@ -1,0 +1,63 @@
+import ./newton
+import ./samples { sol_planet }
+
+fn heading(speed: F64, degrees: F64) -> Vector {
+  vec2(degrees.to_radians().cos(), degrees.to_radians().sin()) * speed
+}
+
+test "a turn that the planet can make is free, on either side" {
+  degrees = each(-60.0, 60.0)
+  flyby = Flyby(sol_planet("Jupiter"), heading(10.0, 0.0), heading(10.0, degrees))
+  expect flyby.turn.to_degrees().is_near(degrees, 1e-9)
+  expect flyby.height.is_near(1_195_260.0, 100.0)
+  expect flyby.fuel <= 1  // Rounding up can charge for a float's last digit.
+}
+
+test "a change in speed is charged in full" {
+  flyby = Flyby(sol_planet("Jupiter"), heading(10.0, 0.0), heading(each(8.7655, 11.2345), 60.0))
+  expect flyby.fuel == 1235
+}
+
+test "a turn that's too sharp stops at the safe height, and the rest is charged" {
+  flyby = Flyby(sol_planet("Mars"), heading(5.0, 0.0), heading(5.0, 90.0))
+  expect flyby.height == 200.0
+  expect flyby.turn.to_degrees().is_near(37.58, 0.01)
+  expect flyby.fuel == 4417
+}
+
+test "a probe that needs no turn passes at the edge of the planet's reach" {
+  mars = sol_planet("Mars")
+  flyby = Flyby(mars, heading(5.0, 0.0), heading(5.0, 0.0))
+  expect flyby.height == mars.reach and flyby.fuel == 30
+}
+
+test "a probe at rest beside the planet pays for all its speed" {
+  flyby = Flyby(sol_planet("Mars"), heading(0.0, each(0.0, 180.0)), vec2(2.0, 0.0))
+  expect flyby.height >= 200.0 and flyby.fuel == 2000
+}
+
+type Speed = Int where 1 <= it <= 40
+type Degrees = Int where -180 <= it <= 180
+
+test "Newton's law gives the same height and turn, and the fuel covers the rest" (
+  speed_in: Speed,
+  speed_out: Speed,
+  degrees: Degrees,
+  is_giant: Bool,
+) {
+  planet = sol_planet(if is_giant { "Jupiter" } else { "Venus" })
+  speed = F64(speed_in)
+  flyby = Flyby(planet, heading(speed, 0.0), heading(F64(speed_out), F64(degrees)))
+
+  // Start far away, aimed to one side so as to have the periapsis's angular momentum.
+  closest = planet.radius + flyby.height
+  aim = closest * (1.0 + 2.0 * planet.gravity / closest / (speed * speed)).sqrt()
+  far = 1e6 * max(aim, planet.gravity / (speed * speed))
+  start = vec2(-far, -aim.copysign(flyby.turn))
+  flight = newton.fly(planet.gravity, start, flyby.incoming, 2.0 * far / speed)
+
+  expect flight.lowest >= planet.safe_radius() * (1.0 - 1e-5)
+  expect flight.lowest.is_near(closest, closest * 1e-5)
+  expect (flight.velocity - flyby.swung).length() < 1e-4
+  expect F64(flyby.fuel).is_near((flyby.outgoing - flight.velocity).length() * 1000.0 + 0.5, 0.6)
+}
