@@ -1,0 +1,68 @@
+import ./samples { Sketch, date, mission, request, sol }
+
+// Plans every trip that the mission allows.
+fn least_fuel_of_all(plan: Mission) -> Int? {
+  var costs = List<Int>()
+  for via in plan.waypoints {
+    for departure in plan.earliest..=plan.latest {
+      for arrival in departure + 2..=departure + plan.max_days {
+        for encounter in departure + 1..arrival {
+          trip = trips.plan(plan, via, Dates { departure, encounter, arrival }) else continue
+          costs.push(trip.fuel())
+        }
+      }
+    }
+  }
+
+  costs.min()
+}
+
+test "the search finds Voyager's window of 1977, by way of Jupiter" {
+  asked = request("Earth", "Saturn", "1977-01-01", "1977-12-31")
+  trip = cheapest(mission(sol(), missions.Request { ..asked, max_days: 1460, stops: false }))
+    else panic("there should be a trip")
+  expect trip.via.name == "Jupiter"
+  expect date("1977-08-15").day_number() <= trip.first.start <= date("1977-09-20").day_number()
+  expect trip.flyby.fuel < 50
+  expect 7.0 < trip.speed_after() - trip.speed_before() < 13.0
+}
+
+test "on short trips, where the grid has every day, no dates are cheaper" (sketch: Sketch) {
+  plan =
+    Sketch { ..sketch, window: sketch.window % 4, max_days: 1 + sketch.max_days % 40 }.mission()
+  expect cheapest(plan)?.fuel() == least_fuel_of_all(plan)
+}
+
+test "a trip keeps to the dates and the safe height, and its days add up" (sketch: Sketch) {
+  set_time_limit(120s)
+  plan = sketch.mission()
+  trip = cheapest(plan) else {
+    expect plan.max_days < 10
+    return
+  }
+
+  expect plan.earliest <= trip.first.start <= plan.latest
+  expect trip.first.days() + trip.second.days() == trip.days() <= plan.max_days
+  expect trip.flyby.height >= trip.via.safe_height
+}
+
+test "no trip arrives after the calendar ends" {
+  expect cheapest(mission(sol(), request("Earth", "Mars", "9999-12-30", "9999-12-31"))) is none
+  expect cheapest(mission(sol(), request("Earth", "Mars", "9999-12-29", "9999-12-31")))?.days() == 2
+}
+
+test "on long trips, refining a coarse grid finds what a grid of every day does" {
+  set_time_limit(120s)
+  (from, via, to) = each(("Haven", "Goliath", "Rime"), ("Goliath", "Veil", "Cinder"))
+  asked = request(from, to, "2403-02-01", "2403-03-15")
+  plan = mission(samples.ember(), missions.Request { ..asked, via: via, max_days: 1200 })
+
+  last = plan.latest + plan.max_days
+  departures = days_between(plan.earliest, plan.latest, _ => 1)
+  costs = days_between(plan.earliest, last, _ => 1).filter_map(encounter => {
+    arrivals = days_between(encounter, last, _ => 1)
+    best_on(plan, plan.waypoints[0], departures, encounter, arrivals)?.fuel
+  })
+
+  expect cheapest(plan)?.fuel() == costs.min()
+}
