@@ -5,10 +5,11 @@ import system
 import time
 import ./direct
 import ./missions { Mission, Request, TripDays }
+import ./report
+import ./search
 import ./solar { Mistake }
-import ./words
 
-// Finds the cheapest trip between two planets.
+// Finds the cheapest trip between two planets that swings past a third.
 data Options {
   system: cli.File,     // a JSON file that describes the star and its planets
   from: Text,           // the planet to leave
@@ -46,20 +47,21 @@ fn read_mission(options: Options) -> Mission {
   })
 }
 
-fn run(options: Options) {
-  if direct.cheapest(read_mission(options)) is some(flight) {
-    Console.print("Leave on {words.date(flight.leg.start)}, for {words.fuel(flight.fuel)}.")
-  }
+// Returns the exit code, which is 1 if there's no trip with a flyby.
+fn run(options: Options) -> u8 {
+  mission = read_mission(options)
+  trip = search.cheapest(mission)
+  flight = direct.cheapest(mission)
+  for line in report.lines(mission, trip, flight) { Console.print(line) }
+  if trip is none { 1 } else { 0 }
 }
 
 fn main() -> u8 {
   options = cli.read<Options>("flyby") catch e { return cli.report(e) }
   run(options) catch e {
-    return match e {
+    match e {
       Mistake(mistake) => io.report(2, "flyby: {system.unquoted_line(mistake.message)}")
       io.Error(error) => io.report(2, "flyby: {error}")
     }
   }
-
-  0
 }

@@ -14,9 +14,53 @@ fn refusal(message: Str) -> CommandResult {
 const dates = "--earliest 2400-01-01 --latest 2400-12-31"
 const to_rime = "--from Haven --to Rime {dates}"
 
-test "finds a direct flight" with scenarios {
+const to_cinder = "--from Haven --to Cinder --earliest 2406-02-01 --latest 2406-02-28"
+
+test "reports a trip" with scenarios {
   with_tool(() => {
-    expect run_command("ember.json {to_rime}").stdout.starts_with("Leave on 2400")
+    expect run_command("ember.json {to_cinder}") == CommandResult {
+      stdout: """
+        Haven to Cinder by way of Veil: 233 days and 7.006 km/s of fuel
+
+          2406-02-08  Leave Haven, burning 3.826 km/s
+                      coast for 155 days
+          2406-07-13  Swing past Veil, burning 0.055 km/s
+                      coast for 78 days
+          2406-09-29  Stop at Cinder, burning 3.125 km/s
+
+        The probe passes 400 km above Veil, whose safe height is 400 km.
+        Gravity turns it by 79.9°, and it sheds 8.28 km/s: from 39.17 km/s to 30.89 km/s, as seen from Ember.
+
+        The flyby saves 4.766 km/s: the best direct flight burns 11.772 km/s, leaving on 2406-02-04 and taking 101 days.
+        Searched departures from 2406-02-01 to 2406-02-28, and trips of up to 303 days.
+
+        """,
+    }
+  })
+}
+
+test "a cheaper direct flight is mentioned" with scenarios {
+  with_tool(() => {
+    result =
+      run_command("ember.json --from Haven --to Veil --earliest 2400-08-19 --latest 2400-08-19")
+    expect result.exit_code == 0
+    expect result.stdout.contains("A direct flight is cheaper by ")
+    expect result.stdout.contains("it burns 4.178 km/s, leaving on 2400-08-19 and taking 133 days.")
+  })
+}
+
+test "a probe that doesn't stop burns nothing on arrival" with scenarios {
+  with_tool(() => {
+    expect run_command("ember.json {to_cinder} --no-stop").stdout
+      .contains("Fly past Cinder, burning 0.000 km/s")
+  })
+}
+
+test "without a flyby, the direct flight is still mentioned" with scenarios {
+  with_tool(() => {
+    result = run_command("ember.json {to_cinder} --max-days 1")
+    expect result.exit_code == 1
+    expect result.stdout.starts_with("No trip with a flyby was found.\n\nA direct flight burns ")
   })
 }
 

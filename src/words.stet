@@ -14,5 +14,14 @@ pub fn fuel(meters_per_second: Int) -> Text {
   "{meters_per_second / 1000}.{(meters_per_second % 1000).zero_pad(3)} km/s"
 }
 
+pub fn speed(km_per_second: F64) -> Text { "{km_per_second.round_to(2).to_fixed(2)} km/s" }
+
+// Rounds up, so that a safe pass never reads as lower than the safe height.
+pub fn height(km: F64) -> Text { "{km.ceil().to_fixed(0).with_commas()} km" }
+
+pub fn angle(radians: F64) -> Text { "{radians.abs().to_degrees().to_fixed(1)}°" }
+
 expect days(1) == "1 day" and days(1200) == "1,200 days"
 expect fuel(7) == "0.007 km/s" and fuel(12_340) == "12.340 km/s"
+expect speed(3.14159) == "3.14 km/s" and angle(-0.5) == "28.6°"
+expect height(1234.1) == "1,235 km" and height(300.0) == "300 km"
