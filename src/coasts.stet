@@ -1,0 +1,54 @@
+// Where a coasting probe is at any time, on any kind of orbit. This is Kepler's problem, in terms
+// of the universal anomaly, which measures progress along ellipses and hyperbolas alike.
+import ./solar { Vector }
+
+// The probe's state at time zero, around a body at the origin.
+pub data Coast { gravity: F64, position: Vector, velocity: Vector }
+
+pub data Sample { seconds: F64, position: Vector, speed: F64 }
+
+// `seconds` may be negative.
+pub fn Coast.after(self, seconds: F64) -> Sample { @at_anomaly(@anomaly_after(seconds)) }
+
+// Samples from time zero to `seconds`. They come more often near the body, where the path bends.
+pub fn Coast.path(self, seconds: F64, steps: Int) -> List<Sample> {
+  whole = @anomaly_after(seconds)
+  List.filled_by(steps + 1, step => @at_anomaly(whole * F64(step) / F64(steps)))
+}
+
+fn Coast.at_anomaly(self, anomaly: F64) -> Sample {
+  radius = @position.length()
+  root = @gravity.sqrt()
+  inverse_axis = 2.0 / radius - @velocity.length_squared() / @gravity
+  (c, s) = stumpff(inverse_axis * anomaly * anomaly)
+  square_term = anomaly * anomaly * c
+  cube_term = anomaly * anomaly * anomaly * s
+  climb = @position.dot(@velocity) / root
+  seconds =
+    (climb * square_term + (1.0 - inverse_axis * radius) * cube_term + radius * anomaly) / root
+  position = @position * (1.0 - square_term / radius) + @velocity * (seconds - cube_term / root)
+  Sample { seconds, position, speed: (@gravity * (2.0 / position.length() - inverse_axis)).sqrt() }
+}
+
+// Time rises with the anomaly, so bisection finds it. An anomaly that overflows counts as too far.
+fn Coast.anomaly_after(self, seconds: F64) -> F64 {
+  var near = 0.0, far = seconds * @gravity.sqrt() / @position.length()
+  while @at_anomaly(far).seconds.abs() < seconds.abs() { far *= 2.0 }
+  for _ in 0..100 {
+    middle = (near + far) / 2.0
+    if @at_anomaly(middle).seconds.abs() < seconds.abs() { near = middle } else { far = middle }
+  }
+
+  near
+}
+
+// Stumpff's functions C and S. Near zero their closed forms lose digits, so a series stands in.
+fn stumpff(z: F64) -> (F64, F64) {
+  if z.abs() < 1e-3 {
+    return (0.5 - z / 24.0 + z * z / 720.0, 1.0 / 6.0 - z / 120.0 + z * z / 5040.0)
+  }
+
+  root = z.abs().sqrt()
+  (cosine, sine) = if z > 0.0 { (root.cos(), root.sin()) } else { (root.cosh(), root.sinh()) }
+  ((1.0 - cosine) / z, (root - sine) / (z * root))
+}
