@@ -37,7 +37,7 @@ test "a trip keeps to the dates and the safe height, and its days add up" (sketc
   set_time_limit(120s)
   plan = sketch.mission()
   trip = cheapest(plan) else {
-    expect plan.max_days < 10
+    expect least_fuel_of_all(plan) is none
     return
   }
 
@@ -65,4 +65,10 @@ test "on long trips, refining a coarse grid finds what a grid of every day does"
   })
 
   expect cheapest(plan)?.fuel() == costs.min()
+}
+
+test "there's no trip if every arc that's quick enough would go through the star" {
+  plan =
+    Sketch { home: 3, destination: 0, start: 0, window: 0, max_days: 10, stops: false }.mission()
+  expect cheapest(plan) is none and least_fuel_of_all(plan) is none
 }
