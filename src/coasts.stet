@@ -13,7 +13,7 @@ pub fn Coast.after(self, seconds: F64) -> Sample { @at_anomaly(@anomaly_after(se
 // Samples from time zero to `seconds`. They come more often near the body, where the path bends.
 pub fn Coast.path(self, seconds: F64, steps: Int) -> List<Sample> {
   whole = @anomaly_after(seconds)
-  List.filled_by(steps + 1, step => @at_anomaly(whole * F64(step) / F64(steps)))
+  List.filled_by(steps + 1, step => @at_anomaly(whole * (F64(step) / F64(steps))))
 }
 
 fn Coast.at_anomaly(self, anomaly: F64) -> Sample {

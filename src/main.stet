@@ -5,17 +5,19 @@ import system
 import time
 import ./direct
 import ./missions { Mission, Request, TripDays }
+import ./picture
 import ./report
 import ./search
 import ./solar { Mistake }
 
-// Finds the cheapest trip between two planets that swings past a third.
+// Finds the cheapest trip between two planets that swings past a third, and draws it.
 data Options {
   system: cli.File,     // a JSON file that describes the star and its planets
   from: Text,           // the planet to leave
   to: Text,             // the planet to reach
   earliest: time.Date,  // the first day to try leaving, such as 2401-01-01
   latest: time.Date,    // the last day to try leaving
+  out: cli.File,        // where to save the animated SVG
   via: Text?,           // swing past this planet, and don't try the others
   max_days: TripDays?,  // the longest that the trip may take
   no_stop: Bool,        // fly past the destination without braking
@@ -27,6 +29,7 @@ Options is cli.Cli {
   to as "--to PLANET"
   earliest as "--earliest DATE"
   latest as "--latest DATE"
+  out as "-o --out FILE"
   via as "--via PLANET"
 }
 
@@ -50,10 +53,17 @@ fn read_mission(options: Options) -> Mission {
 // Returns the exit code, which is 1 if there's no trip with a flyby.
 fn run(options: Options) -> u8 {
   mission = read_mission(options)
+  if io.is_same_file(options.system.path(), options.out.path()) {
+    fail Mistake { message: "--out would overwrite the system's file" }
+  }
+
   trip = search.cheapest(mission)
   flight = direct.cheapest(mission)
   for line in report.lines(mission, trip, flight) { Console.print(line) }
-  if trip is none { 1 } else { 0 }
+  found = trip else return io.report(1, "flyby: there's no trip to draw")
+  drawing = picture.draw(mission, found, flight)
+  io.save_or_print(options.out.path(), add => add(drawing))
+  0
 }
 
 fn main() -> u8 {

@@ -1,5 +1,5 @@
 // These tests run the real main on a simulated machine.
-import server/scenarios { CommandResult, run_command }
+import server/scenarios { CommandResult, read_file, run_command }
 import ./samples
 
 fn with_tool(scene: fn()) {
@@ -11,10 +11,9 @@ fn refusal(message: Str) -> CommandResult {
   CommandResult { exit_code: 2, stderr: "flyby: {message}\n" }
 }
 
-const dates = "--earliest 2400-01-01 --latest 2400-12-31"
+const dates = "--earliest 2400-01-01 --latest 2400-12-31 -o trip.svg"
 const to_rime = "--from Haven --to Rime {dates}"
-
-const to_cinder = "--from Haven --to Cinder --earliest 2406-02-01 --latest 2406-02-28"
+const to_cinder = "--from Haven --to Cinder --earliest 2406-02-01 --latest 2406-02-28 -o trip.svg"
 
 test "reports a trip" with scenarios {
   with_tool(() => {
@@ -41,11 +40,14 @@ test "reports a trip" with scenarios {
 
 test "a cheaper direct flight is mentioned" with scenarios {
   with_tool(() => {
-    result =
-      run_command("ember.json --from Haven --to Veil --earliest 2400-08-19 --latest 2400-08-19")
+    result = run_command(
+      "ember.json --from Haven --to Veil --earliest 2400-08-19 --latest 2400-08-19 -o trip.svg"
+    )
     expect result.exit_code == 0
     expect result.stdout.contains("A direct flight is cheaper by ")
     expect result.stdout.contains("it burns 4.178 km/s, leaving on 2400-08-19 and taking 133 days.")
+    expect read_file("trip.svg") is some(drawing)
+      and drawing.contains("A direct flight is cheaper by ")
   })
 }
 
@@ -61,6 +63,7 @@ test "without a flyby, the direct flight is still mentioned" with scenarios {
     result = run_command("ember.json {to_cinder} --max-days 1")
     expect result.exit_code == 1
     expect result.stdout.starts_with("No trip with a flyby was found.\n\nA direct flight burns ")
+    expect read_file("trip.svg") is none
   })
 }
 
@@ -80,8 +83,17 @@ test "a request that makes no sense is refused" with scenarios {
     expect run_command("ember.json {to_rime} --via Oz")
       == refusal("no planet is named Oz. The planets are: Cinder, Veil, Haven, Goliath, Rime")
     expect run_command(
-      "ember.json --from Haven --to Rime --earliest 2400-01-02 --latest 2400-01-01"
+      "ember.json --from Haven --to Rime --earliest 2400-01-02 --latest 2400-01-01 -o trip.svg"
     ) == refusal("--latest is before --earliest")
     expect run_command("ember.json {to_rime} --max-days 0").exit_code == 2
+  })
+}
+
+test "the picture can't replace the system's file, and a failed save is reported" with scenarios {
+  with_tool(() => {
+    expect run_command("ember.json {to_cinder.replace("trip.svg", "./ember.json")}")
+      == refusal("--out would overwrite the system's file")
+    result = run_command("ember.json {to_cinder.replace("trip.svg", "missing/trip.svg")}")
+    expect result.exit_code == 2 and result.stderr.contains("no such file or folder")
   })
 }

@@ -87,12 +87,16 @@ fn no_trip(mission: Mission) -> Text {
   }
 }
 
+pub fn is_direct_cheaper(trip: Trip, flight: Direct?) -> Bool {
+  flight is some(found) and found.fuel < trip.fuel()
+}
+
 pub fn direct_note(trip: Trip?, flight: Direct?) -> Text {
   found = flight else return "No direct flight was found."
   details = "{words.fuel(found.fuel)}, leaving on {words.date(found.leg.start)} "
     + "and taking {words.days(found.leg.days())}"
   rival = trip else return "A direct flight burns {details}."
-  if found.fuel < rival.fuel() {
+  if is_direct_cheaper(rival, found) {
     "A direct flight is cheaper by {words.fuel(rival.fuel() - found.fuel)}: it burns {details}."
   } else {
     "The flyby saves {words.fuel(found.fuel - rival.fuel())}: the best direct flight burns {details}."

@@ -1,6 +1,7 @@
 // Solar systems and missions that the tests share.
 import time
 import ./missions { Mission, Request }
+import ./trips { Dates, Trip }
 import ./solar { Planet, System }
 
 pub const ember_json: [u8] = embed "../examples/ember.json"
@@ -67,4 +68,16 @@ pub fn Sketch.mission(self) -> Mission {
     max_days: @max_days,
     stops: @stops,
   })
+}
+
+type LegDays = Int where 1 <= it <= 5000
+
+// A generated trip. Its dates aren't searched for, so most are far stranger than a cheap one.
+pub data TripSketch { sketch: Sketch, via: Int where 0 <= it <= 2, first: LegDays, second: LegDays }
+
+pub fn TripSketch.plan(self) -> (Mission, Trip)? {
+  asked = Mission { ..@sketch.mission(), max_days: @first + @second }
+  departure = asked.earliest
+  dates = Dates { departure, encounter: departure + @first, arrival: departure + @first + @second }
+  (asked, try trips.plan(asked, asked.waypoints[@via], dates))
 }

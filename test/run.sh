@@ -5,5 +5,6 @@ set -eu
 examples=$(dirname "$0")/../examples
 
 "$PROGRAM" "$examples/ember.json" --from Haven --to Rime \
-  --earliest 2400-01-01 --latest 2409-12-31 > out
+  --earliest 2400-01-01 --latest 2409-12-31 -o trip.svg > out
 grep -q Leave out
+grep -q '</svg>' trip.svg

@@ -1,0 +1,40 @@
+import ./samples { Sketch, TripSketch }
+
+// The items of each `name="a;b;c"` in the drawing.
+fn lists(drawing: Str, name: Str) -> List<List<Text>> {
+  parts = drawing.split_text(" {name}=\"").map(part => "{part.cut('"').0}")
+  parts[1..].map(part => part.split(';').map(item => "{item}"))
+}
+
+test "every animation is valid, and every number is finite" (sketch: TripSketch) {
+  (mission, trip) = sketch.plan() else return
+  drawing = draw(mission, trip, none)
+  expect not drawing.contains("NaN") and not drawing.contains("Infinity")
+
+  // A browser silently drops an animation whose times are out of order or don't match its values.
+  values = lists(drawing, "values")
+  expect values.size > 0
+  for at, texts in lists(drawing, "keyTimes") {
+    times = texts.map(text => text.to_float() else panic("{text} isn't a number"))
+    expect times.size == values[at].size and times.is_sorted()
+    expect times.first() == 0.0 and times.last() == 1.0
+  }
+}
+
+test "the picture gives the report's dates and fuel" (sketch: TripSketch) {
+  (mission, trip) = sketch.plan() else return
+  drawing = draw(mission, trip, none)
+  expect drawing.contains(report.totals(trip))
+  for event in report.events(mission, trip) {
+    expect drawing.contains(event.date) and drawing.contains("burning {event.fuel}")
+  }
+}
+
+test "a name can't inject markup" {
+  sketch = Sketch { home: 2, destination: 4, start: 0, window: 0, max_days: 1, stops: true }
+  var (mission, trip) = TripSketch { sketch, via: 2, first: 500, second: 900 }.plan()
+    else panic("these dates can be flown")
+  mission.home.name = "<script>&"
+  drawing = draw(mission, trip, none)
+  expect drawing.contains("Leave &lt;script&gt;&amp;") and not drawing.contains("<script>")
+}

@@ -1,0 +1,176 @@
+// The shapes, colors and animations that the picture's panels share. Points are in pixels, with y
+// down. Every animated attribute also has a still value, for viewers that don't animate.
+import markup
+import vectors { vec2 }
+import ./solar { Vector }
+
+pub table Ink | hex: Str {
+  bright      | "#eef2fb"
+  muted       | "#9aa7c4"
+  faint       | "#2f3b5c"
+  star        | "#ffd166"
+  home        | "#6fdc9b"
+  via         | "#c79bff"
+  destination | "#f5f08a"
+  before      | "#5cc8ff"
+  after       | "#ffa24d"
+  engine      | "#ff5d73"
+}
+
+pub table Align | anchor: Str {
+  left          | "start"
+  center        | "middle"
+  right         | "end"
+}
+
+pub data Box { corner: Vector, size: Vector }
+
+pub fn box(x: F64, y: F64, width: F64, height: F64) -> Box {
+  Box { corner: vec2(x, y), size: vec2(width, height) }
+}
+
+// Places a scene in a box, with one scale for both directions.
+pub data View { origin: Vector, scale: F64 }
+
+// The largest view that shows all the points, which mustn't all be the same.
+pub fn View.fitting(points: [Vector], frame: Box) -> View {
+  var low = points[0], high = points[0]
+  for point in points {
+    low = low.min(point)
+    high = high.max(point)
+  }
+
+  scale = min(frame.size.x / (high.x - low.x), frame.size.y / (high.y - low.y))
+  View { origin: frame.corner + (frame.size - (low + high) * scale) / 2.0, scale }
+}
+
+pub fn View.place(self, point: Vector) -> Vector { @origin + point * @scale }
+
+// Pixels need no more than two places.
+pub fn px(value: F64) -> F64 { value.round_to(2) }
+
+fn pair(point: Vector) -> Text { "{px(point.x)},{px(point.y)}" }
+
+// A titled card, whose contents are measured from its corner and cut off at its edge.
+pub fn panel(frame: Box, title: Str, contents: [Html]) -> Html {
+  width = frame.size.x
+  height = frame.size.y
+  heading = label(vec2(16.0, 26.0), title, :bright, size: 15.0, room: width - 32.0)
+  """
+    <svg x="{frame.corner.x}" y="{frame.corner.y}" width="{width}" height="{height}">
+    <rect width="{width}" height="{height}" rx="10" fill="#121a30"/>
+    {contents}{heading}</svg>
+
+    """
+}
+
+// Names come from the user, so the type shrinks if the text would be wider than `room`.
+pub fn label(
+  at: Vector,
+  text: Str,
+  ink: Ink,
+  size: F64 = 13.0,
+  align: Align = :left,
+  room: F64 = 200.0,
+) -> Html {
+  ems = text.char_list().map(c => if Int(c) >= 0x2e80 { 100 } else { 53 }).sum()
+  fitted = min(size, room * 100.0 / F64(ems))
+  """
+    <text x="{px(at.x)}" y="{px(at.y)}" font-size="{px(fitted)}" fill="{ink.hex}" text-anchor="{align.anchor}">{text}</text>
+
+    """
+}
+
+pub fn disc(center: Vector, radius: F64, ink: Ink, opacity: F64 = 1.0) -> Html {
+  """
+    <circle cx="{px(center.x)}" cy="{px(center.y)}" r="{px(radius)}" fill="{ink.hex}" opacity="{opacity}"/>
+
+    """
+}
+
+pub table Stroke | width: F64 | dashes: Str | opacity: F64 {
+  thin           | 1.0        | "none"      | 0.55
+  dashed         | 1.2        | "4 4"       | 0.7
+  bold           | 2.4        | "none"      | 1.0
+}
+
+pub fn ring(center: Vector, radius: F64, ink: Ink, stroke: Stroke) -> Html {
+  """
+    <circle cx="{px(center.x)}" cy="{px(center.y)}" r="{px(radius)}" fill="none" stroke="{ink.hex}" stroke-width="{stroke.width}" stroke-dasharray="{stroke.dashes}" opacity="{stroke.opacity}"/>
+
+    """
+}
+
+pub fn line(points: [Vector], ink: Ink, stroke: Stroke) -> Html {
+  """
+    <polyline points="{points.map(pair).join(" ")}" fill="none" stroke="{ink.hex}" stroke-width="{stroke.width}" stroke-dasharray="{stroke.dashes}" opacity="{stroke.opacity}"/>
+
+    """
+}
+
+// A repeating animation moves for most of its loop, and then rests so that the end can be seen.
+const moving_share = 0.88
+
+// Where something is when `progress`, from 0 to 1, of the movement has passed.
+pub data Key { progress: F64, point: Vector }
+
+// What an animation changes, and how its element opens.
+table Track | opening: Str {
+  position  | `animateTransform attributeName="transform" type="translate"`
+  angle     | `animateTransform attributeName="transform" type="rotate"`
+  dashes    | `animate attributeName="stroke-dashoffset"`
+}
+
+// Each stop is a progress and the numbers of the value there. Html templates take no data in an
+// animation, so this skips their escaping, which is safe as long as it's only given numbers.
+fn animation(track: Track, stops: [(F64, List<F64>)], loop_seconds: Int) -> Html {
+  times = stops.map(stop => (stop.0 * moving_share).round_to(6).without_exponent())
+  values = stops.map(stop => stop.1.map(number => "{number.round_to(3)}").join(","))
+
+  // The first value holds until its stop, and the last from its stop on.
+  markup.any_html("""
+    <{track.opening} dur="{loop_seconds}s" repeatCount="indefinite" keyTimes="0;{times.join(";")};1" values="{values[0]};{values.join(";")};{values[values.size - 1]}"/>
+    """)
+}
+
+// Carries `shape`, which is drawn around (0, 0), through the keys.
+pub fn moving(shape: [Html], keys: [Key], loop_seconds: Int) -> Html {
+  stops: List<(F64, List<F64>)> =
+    keys.map(key => (key.progress, [px(key.point.x), px(key.point.y)]))
+  motion = animation(:position, stops, loop_seconds)
+  "<g transform=\"translate({pair(keys[keys.size - 1].point)})\">{shape}{motion}</g>\n"
+}
+
+// Turns `shape` clockwise around (0, 0), at a steady rate.
+pub fn turning(shape: [Html], from_degrees: F64, to_degrees: F64, loop_seconds: Int) -> Html {
+  motion = animation(:angle, [(0.0, [from_degrees]), (1.0, [to_degrees])], loop_seconds)
+  "<g transform=\"rotate({to_degrees.round_to(3)})\">{shape}{motion}</g>\n"
+}
+
+pub fn shifted(shape: [Html], offset: Vector) -> Html {
+  "<g transform=\"translate({pair(offset)})\">{shape}</g>\n"
+}
+
+// A faint line through the keys, which lights up behind whatever moves along them.
+pub fn trail(keys: [Key], ink: Ink, loop_seconds: Int) -> Html {
+  points = keys.map(key => key.point)
+  var length = 0.0, covered = List<F64>()
+  for at, point in points {
+    if at > 0 { length += (point - points[at - 1]).length() }
+    covered.push(length)
+  }
+
+  var hidden = List<(F64, List<F64>)>()
+  for at, key in keys { hidden.push((key.progress, [px(length - covered[at])])) }
+  lighting = animation(:dashes, hidden, loop_seconds)
+  """
+    {line(points, ink, :dashed)}<polyline points="{points.map(pair).join(" ")}" fill="none" stroke="{ink.hex}" stroke-width="{Stroke.bold.width}" stroke-dasharray="{px(length)} {px(length + 1.0)}">{lighting}</polyline>
+
+    """
+}
+
+// The probe, with its trail in one color up to the flyby and another after it.
+pub fn flight(before: [Key], after: [Key], loop_seconds: Int) -> Html {
+  probe = [disc(vec2(0.0, 0.0), 8.0, :bright, 0.25), disc(vec2(0.0, 0.0), 3.5, :bright)]
+  "{trail(before, :before, loop_seconds)}{trail(after, :after, loop_seconds)}{moving(probe, before + after, loop_seconds)}"
+}

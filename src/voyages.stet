@@ -1,0 +1,35 @@
+// A trip's path around the star, sampled for drawing.
+import ./coasts { Coast }
+import ./legs { Leg }
+import ./missions { Mission }
+import ./solar { Planet, Vector, seconds_per_day }
+import ./trips { Trip }
+
+// How long the animation of the whole trip takes.
+pub const loop_seconds = 16
+
+const steps_per_leg = 120
+
+// `progress` is the share of the trip's time that has passed.
+pub data Point { progress: F64, position: Vector, speed: F64 }
+
+pub data Voyage { first: List<Point>, second: List<Point> }
+
+pub fn Voyage.new(mission: Mission, trip: Trip) -> Voyage {
+  Voyage {
+    first: sample(mission, trip, mission.home, trip.first),
+    second: sample(mission, trip, trip.via, trip.second),
+  }
+}
+
+fn sample(mission: Mission, trip: Trip, from: Planet, leg: Leg) -> List<Point> {
+  position = from.position_on(leg.start)
+  velocity = (leg.leaving + from.velocity()).rotate(position / from.orbit_radius)
+  coast = Coast { gravity: mission.star.gravity, position, velocity }
+  coast.path(F64(leg.days()) * seconds_per_day, steps_per_leg).map(each_sample => Point {
+    progress: (F64(leg.start - trip.first.start) + each_sample.seconds / seconds_per_day)
+      / F64(trip.days()),
+    position: each_sample.position,
+    speed: each_sample.speed,
+  })
+}
