@@ -1,6 +1,7 @@
 // The animated SVG, put together from its panels.
 import markup
 import vectors { vec2 }
+import ./close_ups
 import ./direct { Direct }
 import ./map_panel
 import ./missions { Mission }
@@ -31,6 +32,8 @@ pub fn draw(mission: Mission, trip: Trip, flight: Direct?) -> Text {
       room: 1232.0,
     ),
     map_panel.draw(box(24.0, 94.0, 600.0, 580.0), mission, trip, voyage),
+    close_ups.from_planet(box(636.0, 94.0, 304.0, 370.0), trip),
+    close_ups.from_star(box(952.0, 94.0, 304.0, 370.0), mission.star, trip),
   ]
   document: Html = """
     <svg xmlns="http://www.w3.org/2000/svg" viewBox="0 0 1280 900" font-family="Helvetica, Arial, sans-serif">
