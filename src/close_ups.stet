@@ -8,7 +8,7 @@ import ./svg { Box, Key, View }
 import ./trips { Trip }
 import ./words
 
-const loop_seconds = 8
+pub const loop_seconds = 8
 const steps_each_way = 60
 const steps_per_tick = 10
 

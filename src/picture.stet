@@ -3,6 +3,7 @@ import markup
 import vectors { vec2 }
 import ./close_ups
 import ./direct { Direct }
+import ./inset
 import ./map_panel
 import ./missions { Mission }
 import ./report
@@ -34,6 +35,7 @@ pub fn draw(mission: Mission, trip: Trip, flight: Direct?) -> Text {
     map_panel.draw(box(24.0, 94.0, 600.0, 580.0), mission, trip, voyage),
     close_ups.from_planet(box(636.0, 94.0, 304.0, 370.0), trip),
     close_ups.from_star(box(952.0, 94.0, 304.0, 370.0), mission.star, trip),
+    inset.draw(box(636.0, 476.0, 620.0, 400.0), mission.star, trip),
   ]
   document: Html = """
     <svg xmlns="http://www.w3.org/2000/svg" viewBox="0 0 1280 900" font-family="Helvetica, Arial, sans-serif">

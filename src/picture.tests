@@ -1,4 +1,5 @@
 import ./samples { Sketch, TripSketch }
+import ./words
 
 // The items of each `name="a;b;c"` in the drawing.
 fn lists(drawing: Str, name: Str) -> List<List<Text>> {
@@ -21,10 +22,13 @@ test "every animation is valid, and every number is finite" (sketch: TripSketch)
   }
 }
 
-test "the picture gives the report's dates and fuel" (sketch: TripSketch) {
+test "the picture gives the report's dates, fuel and speeds" (sketch: TripSketch) {
   (mission, trip) = sketch.plan() else return
   drawing = draw(mission, trip, none)
   expect drawing.contains(report.totals(trip))
+  expect drawing.contains("Why the probe {report.speed_change(trip)}")
+  expect drawing.contains("{words.speed(trip.speed_before())} before the turn")
+  expect drawing.contains("and {words.speed(trip.speed_after())} after it")
   for event in report.events(mission, trip) {
     expect drawing.contains(event.date) and drawing.contains("burning {event.fuel}")
   }

@@ -64,6 +64,15 @@ pub fn panel(frame: Box, title: Str, contents: [Html]) -> Html {
     """
 }
 
+// In hundredths of the type's size.
+fn rough_width(c: Char) -> Int {
+  match c {
+    ' ' | '.' | ',' | ':' | '/' | 'f' | 'i' | 'j' | 'l' | 'r' | 't' => 29
+    'A'..='Z' | 'm' | 'w' => 78
+    else => if Int(c) >= 0x2e80 { 100 } else { 56 }  // East Asian scripts and emoji are square.
+  }
+}
+
 // Names come from the user, so the type shrinks if the text would be wider than `room`.
 pub fn label(
   at: Vector,
@@ -73,8 +82,7 @@ pub fn label(
   align: Align = :left,
   room: F64 = 200.0,
 ) -> Html {
-  ems = text.char_list().map(c => if Int(c) >= 0x2e80 { 100 } else { 53 }).sum()
-  fitted = min(size, room * 100.0 / F64(ems))
+  fitted = min(size, room * 100.0 / F64(text.char_list().map(rough_width).sum()))
   """
     <text x="{px(at.x)}" y="{px(at.y)}" font-size="{px(fitted)}" fill="{ink.hex}" text-anchor="{align.anchor}">{text}</text>
 
@@ -104,6 +112,19 @@ pub fn ring(center: Vector, radius: F64, ink: Ink, stroke: Stroke) -> Html {
 pub fn line(points: [Vector], ink: Ink, stroke: Stroke) -> Html {
   """
     <polyline points="{points.map(pair).join(" ")}" fill="none" stroke="{ink.hex}" stroke-width="{stroke.width}" stroke-dasharray="{stroke.dashes}" opacity="{stroke.opacity}"/>
+
+    """
+}
+
+// An arrow of less than a pixel has no direction to show, and isn't drawn.
+pub fn arrow(from: Vector, to: Vector, ink: Ink, stroke: Stroke) -> Html {
+  length = (to - from).length()
+  if length < 1.0 { return "" }
+  head = (to - from) * (min(length, 10.0) / length)
+  neck = to - head
+  corners = [to, neck + head.perpendicular() * 0.4, neck - head.perpendicular() * 0.4]
+  """
+    {line([from, neck], ink, stroke)}<polygon points="{corners.map(pair).join(" ")}" fill="{ink.hex}"/>
 
     """
 }
