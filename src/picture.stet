@@ -7,6 +7,7 @@ import ./inset
 import ./map_panel
 import ./missions { Mission }
 import ./report
+import ./speed_graph
 import ./svg { Ink, box }
 import ./trips { Trip }
 import ./voyages { Voyage }
@@ -33,6 +34,7 @@ pub fn draw(mission: Mission, trip: Trip, flight: Direct?) -> Text {
       room: 1232.0,
     ),
     map_panel.draw(box(24.0, 94.0, 600.0, 580.0), mission, trip, voyage),
+    speed_graph.draw(box(24.0, 686.0, 600.0, 190.0), mission.star, trip, voyage),
     close_ups.from_planet(box(636.0, 94.0, 304.0, 370.0), trip),
     close_ups.from_star(box(952.0, 94.0, 304.0, 370.0), mission.star, trip),
     inset.draw(box(636.0, 476.0, 620.0, 400.0), mission.star, trip),

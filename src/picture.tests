@@ -26,6 +26,8 @@ test "the picture gives the report's dates, fuel and speeds" (sketch: TripSketch
   (mission, trip) = sketch.plan() else return
   drawing = draw(mission, trip, none)
   expect drawing.contains(report.totals(trip))
+  expect drawing.contains(">{words.days(sketch.first)} to the flyby<")
+  expect drawing.contains(">{words.days(sketch.second)} after it<")
   expect drawing.contains("Why the probe {report.speed_change(trip)}")
   expect drawing.contains("{words.speed(trip.speed_before())} before the turn")
   expect drawing.contains("and {words.speed(trip.speed_after())} after it")
