@@ -28,20 +28,22 @@ fn hyperbola(trip: Trip) -> Coast {
   }
 }
 
-// Evenly timed samples, out to about six times the closest distance on each side.
+// Evenly timed samples, out to about four times the closest distance on each side.
 fn sample_pass(trip: Trip) -> List<Sample> {
   coast = hyperbola(trip)
   closest = coast.position.length()
   typical_speed = (trip.flyby.incoming.length_squared() + 0.45 * coast.gravity / closest).sqrt()
-  step_seconds = 6.0 * closest / typical_speed / F64(steps_each_way)
+  step_seconds = 4.0 * closest / typical_speed / F64(steps_each_way)
   List.filled_by(2 * steps_each_way + 1, at => coast.after(F64(at - steps_each_way) * step_seconds))
 }
 
 pub fn from_planet(frame: Box, trip: Trip) -> Html {
   speed = trip.flyby.incoming.length()
   moral = "The path bends, but the speed is the same."
+  heights = "Lowest {words.height(trip.flyby.height)}; safe {words.height(trip.via.safe_height)}"
   svg.panel(frame, "The flyby, seen from {trip.via.name}", [
     scene(frame, trip, vec2(0.0, 0.0)),
+    svg.label(vec2(16.0, 63.0), heights, :engine, size: 12.0, room: frame.size.x - 32.0),
     captions(frame, speed, trip.flyby.swung.length(), moral),
   ])
 }
@@ -62,7 +64,7 @@ fn scene(frame: Box, trip: Trip, drift: Vector) -> Html {
   margin = vec2(1.0, 1.0) * trip.via.safe_radius()
   view = View.fitting(
     probe_path + planet_path + [margin, -margin],
-    svg.box(20.0, 64.0, frame.size.x - 40.0, frame.size.y - 140.0),
+    svg.box(20.0, 80.0, frame.size.x - 40.0, frame.size.y - 150.0),
   )
   probe = evenly_timed(probe_path, view)
   planet = evenly_timed(planet_path, view)
@@ -75,7 +77,7 @@ fn scene(frame: Box, trip: Trip, drift: Vector) -> Html {
   var shapes: List<Html> = [
     svg.label(
       vec2(16.0, 45.0),
-      "Dots are {tick} apart. Red is the safe height.",
+      "Dots are {tick} apart. The star is up.",
       :muted,
       size: 12.0,
       room: frame.size.x - 32.0,
@@ -84,7 +86,7 @@ fn scene(frame: Box, trip: Trip, drift: Vector) -> Html {
     svg.moving(body, planet, loop_seconds),
   ]
   for at in 0..probe.size by steps_per_tick {
-    shapes.push(svg.disc(probe[at].point, 3.0, if at < steps_each_way { :before } else { :after }))
+    shapes.push(svg.disc(probe[at].point, 2.5, if at < steps_each_way { :before } else { :after }))
   }
 
   shapes.push(svg.flight(probe[..=steps_each_way], probe[steps_each_way..], loop_seconds))

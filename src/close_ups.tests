@@ -8,7 +8,7 @@ test "the drawn pass is closest at the reported height, and never below the safe
   closest = trip.via.radius + trip.flyby.height
   expect distances[steps_each_way].is_near(closest, 1e-9 * closest)
   expect distances.all(distance => distance >= trip.via.safe_radius() * (1.0 - 1e-9))
-  expect 4.0 * closest < distances[0] < 8.0 * closest
+  expect 3.0 * closest < distances[0] < 5.0 * closest
 }
 
 test "the drawn pass comes in and goes out as the flyby does" (sketch: TripSketch) {

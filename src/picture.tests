@@ -22,10 +22,11 @@ test "every animation is valid, and every number is finite" (sketch: TripSketch)
   }
 }
 
-test "the picture gives the report's dates, fuel and speeds" (sketch: TripSketch) {
+test "the picture gives the report's dates, fuel, height and speeds" (sketch: TripSketch) {
   (mission, trip) = sketch.plan() else return
   drawing = draw(mission, trip, none)
   expect drawing.contains(report.totals(trip))
+  expect drawing.contains("Lowest {words.height(trip.flyby.height)};")
   expect drawing.contains(">{words.days(sketch.first)} to the flyby<")
   expect drawing.contains(">{words.days(sketch.second)} after it<")
   expect drawing.contains("Why the probe {report.speed_change(trip)}")

@@ -61,7 +61,7 @@ fn trip_lines(mission: Mission, trip: Trip) -> List<Text> {
   ]
 }
 
-pub fn height_note(trip: Trip) -> Text {
+fn height_note(trip: Trip) -> Text {
   "The probe passes {words.height(trip.flyby.height)} above {trip.via.name}, "
     + "whose safe height is {words.height(trip.via.safe_height)}."
 }
