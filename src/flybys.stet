@@ -17,11 +17,22 @@ pub type Flyby {
   pub readonly height: F64,
   pub readonly fuel: Fuel,
 }
+  // The whole gap between what gravity gives and what the next leg needs is charged, rounded up.
+  claim F64(@fuel) == ((@outgoing - @swung).length() * 1000.0).ceil()
 
 // How far gravity turns a probe that comes in at `speed` and passes at `height`.
 fn turn_at(planet: Planet, speed: F64, height: F64) -> F64 {
   eccentricity = 1.0 + (planet.radius + height) * speed * speed / planet.gravity
   2.0 * (1.0 / eccentricity).asin()
+}
+
+// The pass is no lower than the safe height, and gravity is credited only with the turn that it
+// makes at that height. A safe height that isn't a number is never read.
+pub spec fn Flyby.is_safe_at(self, planet: Planet) -> Bool {
+  bend = turn_at(planet, @incoming.length(), @height)
+  (@height >= planet.safe_height or planet.safe_height.is_nan())
+    and (identical(@turn, bend) or identical(@turn, -bend))
+    and identical(@swung, @incoming.rotate(vec2(@turn.cos(), @turn.sin())))
 }
 
 // The height that comes nearest to turning the probe by `turn`.
@@ -32,10 +43,14 @@ fn height_for(planet: Planet, speed: F64, turn: F64) -> F64 {
 }
 
 pub fn Flyby.new(planet: Planet, incoming: Vector, outgoing: Vector) -> Flyby {
+  claim result.is_safe_at(planet)
+  claim identical(result.incoming, incoming) and identical(result.outgoing, outgoing)
+
   speed = incoming.length()
   wanted = incoming.cross(outgoing).atan2(incoming.dot(outgoing))
   height = height_for(planet, speed, wanted.abs())
-  turn = turn_at(planet, speed, height).copysign(wanted)
+  bend = turn_at(planet, speed, height)
+  turn = if wanted < 0.0 { -bend } else { bend }
   swung = incoming.rotate(vec2(turn.cos(), turn.sin()))
   Flyby { incoming, swung, outgoing, turn, height, fuel: legs.charge((outgoing - swung).length()) }
 }

@@ -16,6 +16,8 @@ pub fn Leg.days(self) -> Int { @end - @start }
 
 // There's no leg if the probe would have to go through the star, or faster than light.
 pub fn connect(star: Star, from: Planet, start: Day, to: Planet, end: Day) -> Leg? {
+  claim if result is some(leg) { leg.start == start and leg.end == end }
+
   if end <= start { return none }
   angle = (to.angle_on(end) - from.angle_on(start)).floor_mod(tau)
   seconds = F64(end - start) * seconds_per_day
@@ -42,6 +44,8 @@ pub fn hohmann_days(star: Star, from: Planet, to: Planet) -> F64 {
 
 // Rounds a speed change in km/s up, so that none of it is free.
 pub fn charge(speed_change: F64) -> Fuel {
+  claim F64(result) == (speed_change * 1000.0).ceil()
+
   (speed_change * 1000.0).ceil().to_int(0, 1_000_000_000_000)
     else panic("no speed is more than a few times that of light")
 }

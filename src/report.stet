@@ -5,6 +5,8 @@ import ./trips { Trip }
 import ./words
 
 pub fn lines(mission: Mission, trip: Trip?, flight: Direct?) -> List<Text> {
+  claim result.has(direct_note(trip, flight))
+
   story = if trip is some(found) { trip_lines(mission, found) } else { [no_trip(mission)] }
   story + ["", direct_note(trip, flight), search_note(mission)]
 }
@@ -92,6 +94,10 @@ pub fn is_direct_cheaper(trip: Trip, flight: Direct?) -> Bool {
 }
 
 pub fn direct_note(trip: Trip?, flight: Direct?) -> Text {
+  claim if trip is some(drawn) and flight is some(other) and other.fuel < drawn.fuel() {
+    result.starts_with("A direct flight is cheaper by ")
+  }
+
   found = flight else return "No direct flight was found."
   details = "{words.fuel(found.fuel)}, leaving on {words.date(found.leg.start)} "
     + "and taking {words.days(found.leg.days())}"

@@ -30,11 +30,15 @@ fn is_better(challenger: Candidate?, holder: Candidate?) -> Bool {
 }
 
 pub fn cheapest(mission: Mission) -> Trip? {
+  claim if result is some(trip) { trip.keeps_to(mission) }
+
   found = mission.waypoints.filter_map(via => cheapest_via(mission, via))
   try found.min_by(trip => (trip.fuel(), trip.days()))
 }
 
 fn cheapest_via(mission: Mission, via: Planet) -> Trip? {
+  claim if result is some(trip) { trip.keeps_to(mission) }
+
   grid = Grid(mission, via)
   samples = parallel.map(grid.encounters(mission), encounter => {
     departures = grid.departures(mission, encounter)

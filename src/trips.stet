@@ -14,10 +14,16 @@ pub type Trip {
   pub readonly launch_fuel: Fuel,
   pub readonly arrival_fuel: Fuel,
 }
+  claim @flyby.is_safe_at(@via)
+  // The flyby joins the two legs, with no jump in time or in velocity that goes uncharged.
+  claim @first.end == @second.start
+  claim identical(@flyby.incoming, @first.arriving) and identical(@flyby.outgoing, @second.leaving)
 
 // Works out the trip that keeps these dates. The search only proposes dates, so every rule about a
 // trip is enforced here.
 pub fn plan(mission: Mission, via: Planet, dates: Dates) -> Trip? {
+  claim if result is some(trip) { trip.keeps_to(mission) }
+
   if not mission.allows(dates.departure, dates.arrival) { return none }
   first = try legs.connect(mission.star, mission.home, dates.departure, via, dates.encounter)
   second = try legs.connect(mission.star, via, dates.encounter, mission.destination, dates.arrival)
@@ -31,9 +37,23 @@ pub fn plan(mission: Mission, via: Planet, dates: Dates) -> Trip? {
   }
 }
 
-pub fn Trip.days(self) -> Int { @second.end - @first.start }
+pub spec fn Trip.keeps_to(self, mission: Mission) -> Bool {
+  mission.earliest <= @first.start <= mission.latest
+    and @second.end - @first.start <= mission.max_days
+}
 
-pub fn Trip.fuel(self) -> Int { @launch_fuel + @flyby.fuel + @arrival_fuel }
+pub fn Trip.days(self) -> Int {
+  claim result == @first.days() + @second.days()
+
+  @second.end - @first.start
+}
+
+pub fn Trip.fuel(self) -> Int {
+  // No part of the trip can pay for the flyby's burn.
+  claim result >= @flyby.fuel
+
+  @launch_fuel + @flyby.fuel + @arrival_fuel
+}
 
 // The probe's speeds as seen from the star: on its way in, and once gravity has turned it.
 pub fn Trip.speed_before(self) -> F64 { (@flyby.incoming + @via.velocity()).length() }
