@@ -1,4 +1,6 @@
 import ./samples { Sketch, TripSketch }
+import ./search
+import ./solar
 import ./words
 
 // The items of each `name="a;b;c"` in the drawing.
@@ -44,4 +46,22 @@ test "a name can't inject markup" {
   mission.home.name = "<script>&"
   drawing = draw(mission, trip, none)
   expect drawing.contains("Leave &lt;script&gt;&amp;") and not drawing.contains("<script>")
+}
+
+test "odd systems are drawn too" {
+  (original, changed) = each(
+    (`0.62, "angle_degrees": 75`, `0.95, "angle_degrees": 0`),  // Veil sits on top of Haven.
+    (`"orbit_au": 0.62`, `"orbit_au": 0.35`),  // Veil shares Cinder's orbit.
+    (`"orbit_au": 0.62`, `"orbit_au": 0.01`),  // Veil's year is shorter than a day.
+    (`"mass_earths": 1.4`, `"mass_earths": 1e-12`),
+    (`"safe_height_km": 400`, `"safe_height_km": 0`),
+    (`"safe_height_km": 400`, `"safe_height_km": 5e7`),  // That's far beyond Veil's pull.
+  )
+  expect samples.ember_json.contains(original)
+  system = solar.parse(samples.ember_json.replace(original, changed))
+  asked = samples.request("Haven", "Cinder", "2400-01-01", "2400-01-03")
+  mission = samples.mission(system, missions.Request { ..asked, via: "Veil" })
+  trip = search.cheapest(mission) else panic("there should be a trip")
+  drawing = draw(mission, trip, direct.cheapest(mission))
+  expect not drawing.contains("NaN") and not drawing.contains("Infinity")
 }
