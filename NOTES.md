@@ -14,3 +14,17 @@
 5. The trip leaves within my range of dates, and takes no longer than I allowed.
 6. The voyage is believable: a probe that flew each leg would meet the planet on the day given, and wouldn't go through the star.
 7. The picture shows the same trip as the report.
+
+## Other rules
+- Planets orbit counterclockwise in one plane. Each leg goes the same way, for less than one lap, so "a cheaper direct flight" means one of those, within the same dates and limit on days.
+- A trip has one flyby, of a planet that's neither home nor the destination. The flyby takes no time on the calendar.
+- Departures, encounters and arrivals fall on whole days, so a system whose years last only days gets poor trips. Dates are Gregorian, and nothing arrives after 9999-12-31.
+- Without `--max-days`, the limit is three times the length of Hohmann's transfer from home to the destination. With `--via`, it's at least 1.5 times the two transfers by way of that planet.
+- The probe starts in a circular orbit at home's safe height. To stop, it brakes at the destination's safe height, just enough to be captured.
+- The flyby's burn comes after the probe is clear of the planet. A burn at the closest point could be cheaper, and isn't tried.
+- A flyby is no higher than the edge of the planet's sphere of influence, unless the safe height is.
+- Each burn is rounded up to 1 m/s, so a free flyby usually reads 0.001 km/s. Of two trips that cost the same, the shorter wins.
+- No leg goes through the star, or starts or ends faster than light.
+- The best direct flight is mentioned even when it costs more, or there's no flyby. With no flyby, no picture is saved.
+- Planets' names match in any case. A system is refused if two share a name, a planet is as heavy as its star or reaches into it, a body would be a black hole, or a mass, radius or orbit is outside 1e-12 to 1e12.
+- The picture replaces any file of that name, except the system's own.
