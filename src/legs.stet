@@ -28,6 +28,11 @@ pub fn connect(star: Star, from: Planet, start: Day, to: Planet, end: Day) -> Le
   Leg { start, end, leaving: arc.start - from.velocity(), arriving: arc.end - to.velocity() }
 }
 
+// The leg is the one that `connect` gives for these planets on its own two days.
+pub spec fn Leg.joins(self, star: Star, from: Planet, to: Planet) -> Bool {
+  connect(star, from, @start, to, @end) is some(leg) and identical(leg, self)
+}
+
 // Both ends are outside the star, so the arc only hits it if it passes a periapsis that's inside.
 fn hits_star(star: Star, radius: F64, velocity: Vector, angle: F64) -> Bool {
   momentum = radius * velocity.y
@@ -50,14 +55,36 @@ pub fn charge(speed_change: F64) -> Fuel {
     else panic("no speed is more than a few times that of light")
 }
 
+// `fuel` is a burn from one speed to a higher one, in km/s, rounded up to 1 m/s.
+spec fn is_burn(fuel: Fuel, slower: F64, faster: F64) -> Bool {
+  F64(fuel) == ((faster - slower) * 1000.0).ceil()
+}
+
+// At the safe height, `fuel` takes a probe from a circular orbit to the speed that leaves it with
+// `velocity` once it has climbed away.
+pub spec fn is_launch(fuel: Fuel, planet: Planet, velocity: Vector) -> Bool {
+  depth = planet.gravity / (planet.radius + planet.safe_height)
+  is_burn(fuel, depth.sqrt(), (velocity.length_squared() + 2.0 * depth).sqrt())
+}
+
+// At the safe height, `fuel` slows a probe that fell in with `velocity` to the speed of escape.
+pub spec fn is_capture(fuel: Fuel, planet: Planet, velocity: Vector) -> Bool {
+  escape_squared = 2.0 * planet.gravity / (planet.radius + planet.safe_height)
+  is_burn(fuel, escape_squared.sqrt(), (velocity.length_squared() + escape_squared).sqrt())
+}
+
 // The burn from a circular orbit at the safe height that leaves the planet with `velocity`.
 pub fn launch_fuel(planet: Planet, velocity: Vector) -> Fuel {
+  claim is_launch(result, planet, velocity)
+
   circling = planet.gravity / planet.safe_radius()
   charge((velocity.length_squared() + 2.0 * circling).sqrt() - circling.sqrt())
 }
 
 // The burn at the safe height that just lets the planet hold on to the probe.
 pub fn capture_fuel(planet: Planet, velocity: Vector) -> Fuel {
+  claim is_capture(result, planet, velocity)
+
   escaping = 2.0 * planet.gravity / planet.safe_radius()
   charge((velocity.length_squared() + escaping).sqrt() - escaping.sqrt())
 }

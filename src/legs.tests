@@ -45,3 +45,23 @@ test "a leg meets its planet, and is refused just when it would go through the s
 
   expect 0 < refused < 40
 }
+
+// Follows a probe that's level at the safe height, until the planet has all but let go of it.
+fn speed_far_from(planet: Planet, low_speed: F64) -> F64 {
+  start = vec2(planet.radius + planet.safe_height, 0.0)
+  newton.fly(planet.gravity, start, vec2(0.0, low_speed), 1e15).velocity.length()
+}
+
+test "by Newton's law, the first and last burns are enough, and 1 m/s less isn't" {
+  planet = sol_planet(each("Earth", "Mars", "Jupiter"))
+  velocity = each(vec2(0.0, 0.7), vec2(-3.0, 4.0), vec2(40.0, -9.0))
+  circling = (planet.gravity / (planet.radius + planet.safe_height)).sqrt()
+
+  // Run backward, a capture is a launch from the speed of escape.
+  (unaided, fuel) = each(
+    (circling, launch_fuel(planet, velocity)),
+    (circling * 2.0.sqrt(), capture_fuel(planet, velocity)),
+  )
+  expect speed_far_from(planet, unaided + F64(fuel) / 1000.0) >= velocity.length()
+  expect speed_far_from(planet, unaided + F64(fuel - 1) / 1000.0) < velocity.length()
+}

@@ -75,8 +75,14 @@ pub fn Mission.allows(self, departure: Day, arrival: Day) -> Bool {
   @earliest <= departure <= @latest and arrival <= @last_arrival(departure)
 }
 
-pub fn Mission.launch_fuel(self, leg: Leg) -> Fuel { legs.launch_fuel(@home, leg.leaving) }
+pub fn Mission.launch_fuel(self, leg: Leg) -> Fuel {
+  claim legs.is_launch(result, @home, leg.leaving)
+
+  legs.launch_fuel(@home, leg.leaving)
+}
 
 pub fn Mission.arrival_fuel(self, leg: Leg) -> Fuel {
+  claim if @stops { legs.is_capture(result, @destination, leg.arriving) } else { result == 0 }
+
   if @stops { legs.capture_fuel(@destination, leg.arriving) } else { 0 }
 }

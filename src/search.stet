@@ -30,14 +30,21 @@ fn is_better(challenger: Candidate?, holder: Candidate?) -> Bool {
 }
 
 pub fn cheapest(mission: Mission) -> Trip? {
-  claim if result is some(trip) { trip.keeps_to(mission) }
+  claim if result is some(trip) { trip.keeps_to(mission) and trip.flies(mission) }
+
+  // So the safe height that a trip keeps is the one that the writer gave.
+  claim if result is some(trip) {
+    any via in mission.waypoints { identical(trip.via, via) }
+  }
 
   found = mission.waypoints.filter_map(via => cheapest_via(mission, via))
   try found.min_by(trip => (trip.fuel(), trip.days()))
 }
 
 fn cheapest_via(mission: Mission, via: Planet) -> Trip? {
-  claim if result is some(trip) { trip.keeps_to(mission) }
+  claim if result is some(trip) {
+    trip.keeps_to(mission) and trip.flies(mission) and identical(trip.via, via)
+  }
 
   grid = Grid(mission, via)
   samples = parallel.map(grid.encounters(mission), encounter => {

@@ -22,7 +22,13 @@ pub type Trip {
 // Works out the trip that keeps these dates. The search only proposes dates, so every rule about a
 // trip is enforced here.
 pub fn plan(mission: Mission, via: Planet, dates: Dates) -> Trip? {
-  claim if result is some(trip) { trip.keeps_to(mission) }
+  claim if result is some(trip) { trip.keeps_to(mission) and trip.flies(mission) }
+  claim if result is some(trip) {
+    identical(trip.via, via)
+      and trip.first.start == dates.departure
+      and trip.first.end == dates.encounter
+      and trip.second.end == dates.arrival
+  }
 
   if not mission.allows(dates.departure, dates.arrival) { return none }
   first = try legs.connect(mission.star, mission.home, dates.departure, via, dates.encounter)
@@ -42,6 +48,18 @@ pub spec fn Trip.keeps_to(self, mission: Mission) -> Bool {
     and @second.end - @first.start <= mission.max_days
 }
 
+// The legs run from home to the destination, and the first and last burns are the ones they need.
+pub spec fn Trip.flies(self, mission: Mission) -> Bool {
+  @first.joins(mission.star, mission.home, @via)
+    and @second.joins(mission.star, @via, mission.destination)
+    and legs.is_launch(@launch_fuel, mission.home, @first.leaving)
+    and if mission.stops {
+      legs.is_capture(@arrival_fuel, mission.destination, @second.arriving)
+    } else {
+      @arrival_fuel == 0
+    }
+}
+
 pub fn Trip.days(self) -> Int {
   claim result == @first.days() + @second.days()
 
@@ -49,8 +67,10 @@ pub fn Trip.days(self) -> Int {
 }
 
 pub fn Trip.fuel(self) -> Int {
-  // No part of the trip can pay for the flyby's burn.
-  claim result >= @flyby.fuel
+  claim result == @launch_fuel + @flyby.fuel + @arrival_fuel
+
+  // No part of the trip can pay for another's burn.
+  claim result >= @launch_fuel and result >= @flyby.fuel and result >= @arrival_fuel
 
   @launch_fuel + @flyby.fuel + @arrival_fuel
 }
