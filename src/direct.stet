@@ -56,7 +56,25 @@ fn cheapest_leaving_on(mission: Mission, departure: Day) -> Direct? {
     here = after
   }
 
+  // Where the star blocks the first sample, a quicker and straighter flight may still get past it.
+  first_sample = departure + 1 + (last - departure - 1) % step
+  if fly(mission, departure, first_sample) is none
+      and dash(mission, departure, step) is some(quick) {
+    best = cheaper(best, comb(mission, descend(mission, quick, step)))
+  }
+
   best
+}
+
+// A flight of less than `step` days. The very quickest may have to outrun light.
+fn dash(mission: Mission, departure: Day, step: Int) -> Direct? {
+  var days = 1
+  while days < step {
+    if fly(mission, departure, departure + days) is some(flight) { return flight }
+    days *= 2
+  }
+
+  none
 }
 
 // The bottom is less than `step` days from `dip`.

@@ -1,16 +1,22 @@
+import ./invented { Invented }
 import ./samples { Sketch, mission, request, sol }
 
-fn least_fuel_of_all(plan: Mission) -> Int? {
-  var costs = List<Int>()
+// The least fuel of any pair of dates, and the fewest days at that cost.
+fn best_of_all(plan: Mission) -> (Int, Int)? {
+  var costs = List<(Int, Int)>()
   for start in plan.earliest..=plan.latest {
     for end in start + 1..=start + plan.max_days {
       leg = legs.connect(plan.star, plan.home, start, plan.destination, end) else continue
       capture = if plan.stops { legs.capture_fuel(plan.destination, leg.arriving) } else { 0 }
-      costs.push(legs.launch_fuel(plan.home, leg.leaving) + capture)
+      costs.push((legs.launch_fuel(plan.home, leg.leaving) + capture, end - start))
     }
   }
 
   costs.min()
+}
+
+fn best_found(plan: Mission) -> (Int, Int)? {
+  cheapest(plan).map(flight => (flight.fuel, flight.leg.days()))
 }
 
 test "the search finds Hohmann's transfer to Mars in 2003" {
@@ -23,7 +29,20 @@ test "the search finds Hohmann's transfer to Mars in 2003" {
 test "no pair of dates is cheaper than the search's" (sketch: Sketch) {
   set_time_limit(120s)
   plan = sketch.mission()
-  expect cheapest(plan)?.fuel == least_fuel_of_all(plan)
+  expect best_found(plan) == best_of_all(plan)
+}
+
+type Percent = Int where 1 <= it <= 200
+
+test "no date is cheaper in an invented system, with the usual limit or another" (
+  sketch: Invented,
+  limit: Percent,
+) {
+  set_time_limit(120s)
+  usual = sketch.mission()
+  other = Mission { ..usual, max_days: (usual.max_days * limit).ceil_div(100) }
+  expect best_found(usual) == best_of_all(usual)
+  expect best_found(other) == best_of_all(other)
 }
 
 test "no flight arrives after the calendar ends" {
@@ -36,4 +55,27 @@ test "rounding doesn't hide the bottom of a shallow dip" {
   plan =
     Sketch { home: 2, destination: 3, start: 6, window: 2, max_days: 898, stops: true }.mission()
   expect cheapest(plan)?.fuel == 7753
+}
+
+// Two planets around a star that fills half of the inner one's orbit.
+fn around_giant(scale: F64, max_days: Int) -> Mission {
+  system = solar.parse("""
+    \{"epoch": "2400-01-01", "star": \{"name": "S", "mass_suns": 0.36, "radius_km": {1.44e9 * scale}},
+    "planets": [
+    \{"name": "A", "orbit_au": {19.762 * scale}, "angle_degrees": 166,
+      "mass_earths": 1.656, "radius_km": 7635, "safe_height_km": 19706},
+    \{"name": "B", "orbit_au": {11.289 * scale}, "angle_degrees": 257,
+      "mass_earths": 0.346, "radius_km": 4414, "safe_height_km": 4570}]}
+    """) catch e {
+    panic("{e.message}")
+  }
+
+  Mission { ..mission(system, request("A", "B", "2400-01-01", "2400-01-01")), max_days }
+}
+
+test "a quick flight is found when the star blocks all the slower ones" {
+  // In the larger system, a flight of one day would outrun light.
+  plan = each(around_giant(1.0, 8000), around_giant(9.0, 200_000))
+  expect best_found(plan) is not none
+  expect best_found(plan) == best_of_all(plan)
 }

@@ -1,0 +1,64 @@
+// Solar systems made up from a seed, so that the tests don't rest on two tame ones.
+import random { Rng }
+import time
+import ./missions { Mission, Request }
+import ./samples
+import ./solar { System }
+
+pub type Layout =
+  | scattered   // Orbits are anywhere from 0.2 to 30 au.
+  | crowded     // They're within a tenth of one size.
+  | one_orbit   // The planets share an orbit.
+  | giant_star  // The star fills much of the smallest orbit, and blocks many arcs.
+
+// Each doubling is as likely as any other.
+fn spread(edit rng: Rng, low: F64, high: F64) -> F64 { low * (high / low).pow(rng.float()) }
+
+fn planet_json(edit rng: Rng, name: Str, orbit_au: F64) -> Text {
+  mass = spread(edit rng, 0.001, 1000.0)
+  angle = 360.0 * rng.float()
+  safe_height = spread(edit rng, 100.0, 100_000.0)
+  """
+    \{"name": "{name}", "orbit_au": {orbit_au}, "angle_degrees": {angle}, "mass_earths": {mass},
+    "radius_km": {6400.0 * mass.cbrt()}, "safe_height_km": {safe_height}}
+    """
+}
+
+fn system(edit rng: Rng, layout: Layout) -> System {
+  typical = spread(edit rng, 0.2, 30.0)
+  var orbits = List<F64>(), planets = List<Text>()
+  for name in ["Home", "Waypoint", "Goal"] {
+    orbit = match layout {
+      :scattered | :giant_star => spread(edit rng, 0.2, 30.0)
+      :crowded => typical * spread(edit rng, 0.9, 1.1)
+      :one_orbit => typical
+    }
+
+    orbits.push(orbit)
+    planets.push(planet_json(edit rng, name, orbit))
+  }
+
+  room = min(orbits[0], min(orbits[1], orbits[2])) * solar.km_per_au
+  radius = if layout == :giant_star { room * spread(edit rng, 0.2, 0.98) } else { 700_000.0 }
+  mass = spread(edit rng, 0.2, 3.0)
+  source = """
+    \{"epoch": "2400-01-01", "planets": [{planets.join(", ")}],
+    "star": \{"name": "Star", "mass_suns": {mass}, "radius_km": {radius}}}
+    """
+  solar.parse(source) catch e { panic("{e.message}") }
+}
+
+// A generated mission, which leaves on one day and has the usual limit on its length.
+pub data Invented { layout: Layout, seed: u32, stops: Bool }
+
+pub fn Invented.mission(self) -> Mission {
+  var rng = random.new(@seed)
+  day = time.Date.from_day_number(samples.date("2400-01-01").day_number() + rng.below(40_000))
+  samples.mission(system(edit rng, @layout), Request {
+    from: "Home",
+    to: "Goal",
+    earliest: day,
+    latest: day,
+    stops: @stops,
+  })
+}
