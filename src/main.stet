@@ -33,7 +33,17 @@ Options is cli.Cli {
   via as "--via PLANET"
 }
 
+// The mission has the command line's dates, its limit on days, and its choice of whether to stop.
+spec fn is_as_asked(mission: Mission, options: Options) -> Bool {
+  mission.earliest == options.earliest.day_number()
+    and mission.latest == options.latest.day_number()
+    and (options.max_days is none or options.max_days == mission.max_days)
+    and mission.stops != options.no_stop
+}
+
 fn read_mission(options: Options) -> Mission {
+  claim if succeeds { is_as_asked(result, options) }
+
   source = io.read(options.system.path())
   sky = solar.parse(source) catch e {
     fail Mistake { message: "{options.system.text()}: {e.message}" }
@@ -50,8 +60,36 @@ fn read_mission(options: Options) -> Mission {
   })
 }
 
+fn print_lines(lines: [Text]) {
+  claim io.printed() == lines.flat_map(line => "{line}\n".bytes)
+
+  for line in lines { Console.print(line) }
+}
+
 // Returns the exit code, which is 1 if there's no trip with a flyby.
 fn run(options: Options) -> u8 {
+  // The report is about what both searches found, for the mission that was asked for.
+  claim before report.lines(asked, told, rival) {
+    is_as_asked(asked, options)
+      and any search.cheapest(given) returned best {
+        identical(given, asked) and identical(best, told)
+      }
+      and any direct.cheapest(given) returned best {
+        identical(given, asked) and identical(best, rival)
+      }
+  }
+
+  claim if succeeds {
+    any report.lines(_, _, _) returned lines { print_lines(lines) returned _ }
+  }
+
+  // The picture is of the report's trip, and mentions the same direct flight.
+  claim before picture.draw(setting, drawn, noted) {
+    any report.lines(asked, told, rival) returned _ {
+      identical(setting, asked) and identical(some(drawn), told) and identical(noted, rival)
+    }
+  }
+
   mission = read_mission(options)
   if io.is_same_file(options.system.path(), options.out.path()) {
     fail Mistake { message: "--out would overwrite the system's file" }
@@ -59,7 +97,7 @@ fn run(options: Options) -> u8 {
 
   trip = search.cheapest(mission)
   flight = direct.cheapest(mission)
-  for line in report.lines(mission, trip, flight) { Console.print(line) }
+  print_lines(report.lines(mission, trip, flight))
   found = trip else return io.report(1, "flyby: there's no trip to draw")
   drawing = picture.draw(mission, found, flight)
   io.save_or_print(options.out.path(), add => add(drawing))

@@ -32,6 +32,13 @@ pub data Mission {
 }
 
 pub fn Mission.new(system: System, request: Request) -> Mission {
+  claim if succeeds {
+    result.earliest == request.earliest.day_number()
+      and result.latest == request.latest.day_number()
+      and (request.max_days is none or request.max_days == result.max_days)
+      and result.stops == request.stops
+  }
+
   home = system.planet(request.from)
   destination = system.planet(request.to)
   if home.name == destination.name {

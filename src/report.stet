@@ -98,6 +98,11 @@ pub fn direct_note(trip: Trip?, flight: Direct?) -> Text {
     result.starts_with("A direct flight is cheaper by ")
   }
 
+  // Nor is the writer told that a direct flight is cheaper when it isn't.
+  claim if result.starts_with("A direct flight is cheaper") {
+    trip is some(drawn) and flight is some(other) and other.fuel < drawn.fuel()
+  }
+
   found = flight else return "No direct flight was found."
   details = "{words.fuel(found.fuel)}, leaving on {words.date(found.leg.start)} "
     + "and taking {words.days(found.leg.days())}"

@@ -43,9 +43,12 @@ fn main() {
     best_of_all(mission, mission.earliest + offset) else panic("each day has a flight")
   })
 
+  var one_day = copy mission
   for offset, best in daily {
     day = mission.earliest + offset
-    if best_found(Mission { ..mission, earliest: day, latest: day }) != best {
+    one_day.earliest = day
+    one_day.latest = day
+    if best_found(one_day) != best {
       panic("the search misses {best}, leaving on {time.Date.from_day_number(day)}")
     }
   }
