@@ -1,4 +1,4 @@
-import ./invented { Invented }
+import ./invented { Invented, Percent }
 import ./samples { Sketch, mission, request, sol }
 
 // The least fuel of any pair of dates, and the fewest days at that cost.
@@ -31,8 +31,6 @@ test "no pair of dates is cheaper than the search's" (sketch: Sketch) {
   plan = sketch.mission()
   expect best_found(plan) == best_of_all(plan)
 }
-
-type Percent = Int where 1 <= it <= 200
 
 test "no date is cheaper in an invented system, with the usual limit or another" (
   sketch: Invented,

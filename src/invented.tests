@@ -2,8 +2,9 @@
 import random { Rng }
 import time
 import ./missions { Mission, Request }
-import ./samples
+import ./samples { TripSketch }
 import ./solar { System }
+import ./trips { Dates, Trip }
 
 pub type Layout =
   | scattered   // Orbits are anywhere from 0.2 to 30 au.
@@ -61,4 +62,25 @@ pub fn Invented.mission(self) -> Mission {
     latest: day,
     stops: @stops,
   })
+}
+
+pub type Percent = Int where 1 <= it <= 200
+
+// A generated trip. In an invented system, a leg's length is a share of half the usual limit.
+pub type AnyTrip =
+  | in_ember(TripSketch)
+  | elsewhere(sketch: Invented, first: Percent, second: Percent)
+
+pub fn AnyTrip.plan(self) -> (Mission, Trip)? {
+  match self {
+    :in_ember(sketch) => sketch.plan()
+    :elsewhere(sketch, first, second) => {
+      usual = sketch.mission()
+      departure = usual.earliest
+      encounter = departure + (usual.max_days * first).ceil_div(200)
+      arrival = encounter + (usual.max_days * second).ceil_div(200)
+      asked = Mission { ..usual, max_days: arrival - departure }
+      (asked, try trips.plan(asked, asked.waypoints[0], Dates { departure, encounter, arrival }))
+    }
+  }
 }

@@ -1,6 +1,7 @@
 // The tests' own physics: Newton's law, followed in small steps. It shares no formula with the
 // program.
-import ./solar { Vector }
+import ./legs { Leg }
+import ./solar { Day, Planet, Star, Vector }
 
 pub data Flight { position: Vector, velocity: Vector, lowest: F64 }
 
@@ -25,4 +26,17 @@ pub fn fly(gravity: F64, position: Vector, velocity: Vector, seconds: F64) -> Fl
   }
 
   Flight { position: p, velocity: v, lowest }
+}
+
+// What the star sees of a probe that's beside the planet, and has `velocity` as seen from there.
+pub fn seen_from_star(star: Star, planet: Planet, day: Day, velocity: Vector) -> Vector {
+  outward = planet.position_on(day) / planet.orbit_radius
+  circling = (star.gravity / planet.orbit_radius).sqrt()
+  outward * velocity.x + outward.perpendicular() * (velocity.y + circling)
+}
+
+// Follows a probe from the start of a leg until `day`.
+pub fn fly_leg(star: Star, from: Planet, leg: Leg, day: Day) -> Flight {
+  velocity = seen_from_star(star, from, leg.start, leg.leaving)
+  fly(star.gravity, from.position_on(leg.start), velocity, F64(day - leg.start) * 86_400.0)
 }
