@@ -13,6 +13,20 @@ pub data Mark { kind: Kind, ink: Ink, points: List<Vector>, radius: F64 = 0.0, t
 pub fn Mark.start(self) -> Vector { @points[0] }
 pub fn Mark.end(self) -> Vector { @points[@points.size - 1] }
 
+// How near a line comes to `target`, at its points or between them.
+pub fn Mark.distance_to(self, target: Vector) -> F64 {
+  var least = gap(@start(), target)
+  for at in 1..@points.size {
+    from = @points[at - 1]
+    step = @points[at] - from
+    if step.length_squared() == 0.0 { continue }
+    share = ((target - from).dot(step) / step.length_squared()).clamp(0.0, 1.0)
+    least = min(least, gap(from + step * share, target))
+  }
+
+  least
+}
+
 pub data Frame { marks: List<Mark> }
 
 pub fn Frame.all(self, kind: Kind, ink: Ink) -> List<Mark> {

@@ -1,0 +1,69 @@
+import ./invented { AnyTrip }
+import ./newton
+import ./picture
+import ./solar { Day, Vector }
+import ./viewer { Frame, gap, rounding }
+
+// Where a day and a speed belong, going by the graph's lowest line, and its highest and that one's
+// label.
+fn place(frame: Frame, trip: Trip, day: Day, speed: F64) -> Vector {
+  rules = frame.all(:line(:thin), :faint)
+  top = rules.size - 1
+  top_speed = frame.all(:label, :muted)[top].text.to_float() else panic("a label is a number")
+  share = F64(day - trip.first.start) / F64(trip.second.end - trip.first.start)
+  rules[0].start().mix(rules[0].end(), share)
+    + (rules[top].start() - rules[0].start()) * (speed / top_speed)
+}
+
+test "the graph credits gravity with the report's gain, and the engine with no more than it burns" (
+  sketch: AnyTrip,
+) {
+  set_time_limit(120s)
+  (mission, trip) = sketch.plan() else return
+  frame = viewer.panel(picture.draw(mission, trip, none), "Speed").still()
+  day = trip.first.end
+  planet = vec2(0.0, trip.via.orbit_speed)
+  arriving = place(frame, trip, day, (planet + trip.first.arriving).length())
+  swung = place(frame, trip, day, (planet + trip.flyby.swung).length())
+  leaving = place(frame, trip, day, (planet + trip.second.leaving).length())
+
+  gravity = frame.first(:line(:bold), :via)
+  engine = frame.first(:line(:bold), :engine)
+  expect gap(frame.first(:line(:dashed), :before).end(), arriving) < rounding
+  expect gap(gravity.start(), arriving) < rounding and gap(gravity.end(), swung) < rounding
+  expect gap(engine.start(), swung) < rounding and gap(engine.end(), leaving) < rounding
+  expect gap(frame.first(:line(:dashed), :after).start(), leaving) < rounding
+
+  burn = gap(place(frame, trip, day, 0.0), place(frame, trip, day, F64(trip.flyby.fuel) / 1000.0))
+  expect gap(engine.start(), engine.end()) < burn + rounding
+}
+
+test "each line across the graph is at the speed on its label, and faster is higher" (
+  sketch: AnyTrip,
+) {
+  set_time_limit(120s)
+  (mission, trip) = sketch.plan() else return
+  frame = viewer.panel(picture.draw(mission, trip, none), "Speed").still()
+  rules = frame.all(:line(:thin), :faint)
+  expect rules[1].start().y < rules[0].start().y and rules[0].start().x < rules[0].end().x
+  for at, label in frame.all(:label, :muted) {
+    speed = label.text.to_float() else panic("a label is a number")
+    expect gap(rules[at].start(), place(frame, trip, trip.first.start, speed)) < rounding
+    expect gap(rules[at].start(), label.start()) < 10.0
+  }
+}
+
+test "on any day, the curve has the speed that Newton's law gives" (sketch: AnyTrip, share: u8) {
+  set_time_limit(120s)
+  (mission, trip) = sketch.plan() else return
+  frame = viewer.panel(picture.draw(mission, trip, none), "Speed").still()
+  day = trip.first.start + trip.days() * Int(share) / 255
+  (curve, flight) = if day <= trip.first.end {
+    (frame.first(:trail, :before), newton.fly_leg(mission.star, mission.home, trip.first, day))
+  } else {
+    (frame.first(:trail, :after), newton.fly_leg(mission.star, trip.via, trip.second, day))
+  }
+
+  // The curve is straight between samples, which cuts corners by less than a pixel.
+  expect curve.distance_to(place(frame, trip, day, flight.velocity.length())) < 1.0
+}
