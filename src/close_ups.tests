@@ -1,4 +1,7 @@
+import ./invented { AnyTrip }
+import ./picture
 import ./samples { TripSketch }
+import ./viewer { gap, rounding }
 
 test "the drawn pass is closest at the reported height, and never below the safe one" (
   sketch: TripSketch,
@@ -18,4 +21,83 @@ test "the drawn pass comes in and goes out as the flyby does" (sketch: TripSketc
   long = 1e6 * max(coast.position.length(), coast.gravity / (speed * speed)) / speed
   expect (coast.after(-long).position / -long - trip.flyby.incoming).length() < 1e-3 * speed
   expect (coast.after(long).position / long - trip.flyby.swung).length() < 1e-3 * speed
+}
+
+table Viewpoint | title: Str {
+  planet        | "The flyby, seen from"
+  star          | "The same flyby, seen from"
+}
+
+// The planet's velocity on the screen, where its orbit runs to the right.
+fn Viewpoint.drift(self, trip: Trip) -> Vector {
+  vec2(if self == :star { trip.via.orbit_speed } else { 0.0 }, 0.0)
+}
+
+// The star is up, so away from it is down the screen.
+fn upright(vector: Vector) -> Vector { vec2(0.0, 1.0) * vector.x + vec2(1.0, 0.0) * vector.y }
+
+test "both close-ups show one pass to scale, and only the star sees the planet move" (
+  sketch: AnyTrip,
+  viewpoint: Viewpoint,
+) {
+  set_time_limit(120s)
+  (mission, trip) = sketch.plan() else return
+  shown = viewer.panel(picture.draw(mission, trip, none), viewpoint.title)
+  drift = viewpoint.drift(trip)
+  coast = hyperbola(trip)
+  whole = -2.0 * sample_pass(trip)[0].seconds
+
+  // The scale is read from whichever starts farther from the encounter.
+  opening = shown.at(0.0)
+  center = shown.at(0.5).center(:via)
+  planet_start = drift * (-whole / 2.0)
+  probe_start = planet_start + upright(coast.after(-whole / 2.0).position)
+  scale = max(gap(opening.probe(), center), gap(opening.center(:via), center))
+    / max(probe_start.length(), planet_start.length())
+
+  dots = opening.all(:disc, :before) + opening.all(:disc, :after)
+  expect opening.says(
+    "Dots are {words.duration(whole / F64(dots.size - 1))} apart. The star is up."
+  )
+  expect opening.first(:ring, :engine).radius
+    .is_near((trip.via.radius + trip.via.safe_height) * scale, rounding)
+  expect opening.first(:disc, :via).radius.is_near(max(trip.via.radius * scale, 3.0), rounding)
+  for at, dot in dots {
+    progress = F64(at) / F64(dots.size - 1)
+    seconds = (progress - 0.5) * whole
+    frame = shown.at(progress)
+    planet = center + drift * (seconds * scale)
+    expect gap(frame.center(:via), planet) < rounding
+    expect gap(frame.probe(), planet + upright(coast.after(seconds).position) * scale) < rounding
+    expect gap(frame.probe(), dot.start()) < rounding
+  }
+}
+
+test "the probe is never seen inside the ring of the safe height" (
+  sketch: AnyTrip,
+  viewpoint: Viewpoint,
+) {
+  set_time_limit(120s)
+  (mission, trip) = sketch.plan() else return
+  shown = viewer.panel(picture.draw(mission, trip, none), viewpoint.title)
+  for progress in [0.0, 0.3, 0.45, 0.498, 0.5, 0.504, 0.55, 0.7, 1.0] {
+    frame = shown.at(progress)
+    ring = frame.first(:ring, :engine)
+    expect ring.start() == frame.center(:via)
+    expect gap(frame.probe(), ring.start()) > ring.radius - rounding
+  }
+}
+
+test "each close-up gives the speeds that are seen from there" (
+  sketch: AnyTrip,
+  viewpoint: Viewpoint,
+) {
+  set_time_limit(120s)
+  (mission, trip) = sketch.plan() else return
+  frame = viewer.panel(picture.draw(mission, trip, none), viewpoint.title).still()
+  before = (viewpoint.drift(trip) + upright(trip.first.arriving)).length()
+  after = (viewpoint.drift(trip) + upright(trip.flyby.swung)).length()
+  expect frame.says("in at {words.speed(before)}") and frame.says("out at {words.speed(after)}")
+  expect frame.says("The moving planet holds it back.") == (viewpoint == :star and after < before)
+  expect frame.says("The moving planet drags it along.") == (viewpoint == :star and after >= before)
 }
