@@ -1,6 +1,7 @@
 // These tests run the real main on a simulated machine.
 import server/scenarios { CommandResult, read_file, run_command }
 import ./samples
+import ./trips
 
 fn with_tool(scene: fn()) {
   files: List<(Str, [u8])> = [("ember.json", samples.ember_json), ("bad.json", "[]".bytes)]
@@ -95,5 +96,24 @@ test "the picture can't replace the system's file, and a failed save is reported
       == refusal("--out would overwrite the system's file")
     result = run_command("ember.json {to_cinder.replace("trip.svg", "missing/trip.svg")}")
     expect result.exit_code == 2 and result.stderr.contains("no such file or folder")
+  })
+}
+
+test "the saved picture is the whole drawing of the trip that was printed" with scenarios {
+  mission =
+    samples.mission(samples.ember(), samples.request("Haven", "Cinder", "2406-02-01", "2406-02-28"))
+  [departure, encounter, arrival] = ["2406-02-08", "2406-07-13", "2406-09-29"].map(
+    text => samples.date(text).day_number()
+  ) else panic("there are three")
+  trip = trips.plan(mission, samples.ember().planet("Veil"), trips.Dates {
+    departure,
+    encounter,
+    arrival,
+  }) else panic("the report gives these dates")
+
+  drawing = picture.draw(mission, trip, direct.cheapest(mission))
+  with_tool(() => {
+    expect run_command("ember.json {to_cinder}").stdout.contains(report.totals(trip))
+    expect read_file("trip.svg") == drawing
   })
 }

@@ -1,6 +1,8 @@
+import ./invented { AnyTrip }
 import ./samples { Sketch, TripSketch }
 import ./search
 import ./solar
+import ./viewer { gap, rounding }
 import ./words
 
 // The items of each `name="a;b;c"` in the drawing.
@@ -64,4 +66,60 @@ test "odd systems are drawn too" {
   trip = search.cheapest(mission) else panic("there should be a trip")
   drawing = draw(mission, trip, direct.cheapest(mission))
   expect not drawing.contains("NaN") and not drawing.contains("Infinity")
+}
+
+const probe_panels: List<Text> = ["The voyage", "Speed", "The flyby", "The same flyby"]
+
+test "the graph keeps time with the map, and the inset with the close-ups" (sketch: AnyTrip) {
+  set_time_limit(120s)
+  (mission, trip) = sketch.plan() else return
+  drawing = draw(mission, trip, none)
+  graph = viewer.panel(drawing, "Speed")
+  expect graph.moving_seconds == viewer.panel(drawing, "The voyage").moving_seconds
+  expect graph.at(0.5)
+    .probe().x
+    .is_near((graph.at(0.0).probe().x + graph.at(1.0).probe().x) / 2.0, rounding)
+
+  swing = viewer.panel(drawing, "Why the probe").moving_seconds
+  expect viewer.panel(drawing, "The flyby").moving_seconds == swing
+  expect viewer.panel(drawing, "The same flyby").moving_seconds == swing
+}
+
+// A trail's length is measured before its 121 points are rounded, and their errors add up.
+const trail_rounding = 0.25
+
+test "the probe's trail lights up just as far as the probe" (sketch: AnyTrip, share: u8) {
+  set_time_limit(120s)
+  (mission, trip) = sketch.plan() else return
+  drawing = draw(mission, trip, none)
+  progress = F64(share) / 255.0
+  for title in probe_panels {
+    frame = viewer.panel(drawing, title).at(progress)
+    first = frame.first(:trail, :before)
+    second = frame.first(:trail, :after)
+    is_on_first = gap(first.end(), frame.probe()) < trail_rounding
+      and gap(second.start(), second.end()) < trail_rounding
+    is_on_second = gap(second.end(), frame.probe()) < trail_rounding
+      and gap(first.end(), frame.first(:line(:dashed), :before).end()) < trail_rounding
+
+    // At the flyby itself, whose time is rounded, the graph's probe is on one side of its step.
+    flyby = if title.contains("flyby") { 0.5 } else { F64(trip.first.days()) / F64(trip.days()) }
+    expect (is_on_first and progress < flyby + 1e-6) or (is_on_second and progress > flyby - 1e-6)
+  }
+}
+
+test "a viewer that doesn't animate shows the end, with no path or arrow cut off" (
+  sketch: AnyTrip,
+) {
+  set_time_limit(120s)
+  (mission, trip) = sketch.plan() else return
+  drawing = draw(mission, trip, none)
+  for title in probe_panels + ["Why the probe"] {
+    shown = viewer.panel(drawing, title)
+    ending = shown.at(1.0)
+    for at, mark in shown.still().marks {
+      expect gap(mark.end(), ending.marks[at].end()) < rounding
+      if mark.kind is :trail | :arrow(_) | :line(_) { expect shown.holds(mark) }
+    }
+  }
 }

@@ -11,9 +11,11 @@ pub fn draw(frame: Box, star: Star, trip: Trip, voyage: Voyage) -> Html {
   plot = svg.box(56.0, 46.0, frame.size.x - 80.0, frame.size.y - 80.0)
   fastest =
     (voyage.first + voyage.second).max_by(point => point.speed) else panic("a voyage has points")
-  step = round_step(fastest.speed / 4.0)
-  line_count =
-    (fastest.speed / step).ceil().to_int() else panic("a step is a fair share of the speed")
+
+  // Where the engine brakes after the flyby, the step rises above both curves.
+  peak = max(fastest.speed, trip.speed_after())
+  step = round_step(peak / 4.0)
+  line_count = (peak / step).ceil().to_int() else panic("a step is a fair share of the speed")
   top_speed = step * F64(line_count)
 
   var shapes = List<Html>()

@@ -1,4 +1,5 @@
-import ./invented { AnyTrip }
+import ./invented { AnyTrip, Invented }
+import ./missions { Mission }
 import ./newton
 import ./picture
 import ./solar { Day, Vector }
@@ -66,4 +67,25 @@ test "on any day, the curve has the speed that Newton's law gives" (sketch: AnyT
 
   // The curve is straight between samples, which cuts corners by less than a pixel.
   expect curve.distance_to(place(frame, trip, day, flight.velocity.length())) < 1.0
+}
+
+fn check_within_scale(mission: Mission, trip: Trip) {
+  frame = viewer.panel(picture.draw(mission, trip, none), "Speed").still()
+  top = frame.all(:line(:thin), :faint).last() else panic("the graph has a scale")
+  for mark in frame.marks {
+    if mark.kind is :line(_) { expect mark.points.all(point => point.y >= top.start().y) }
+  }
+}
+
+test "no speed is above the graph's top line" (sketch: AnyTrip) {
+  set_time_limit(120s)
+  (mission, trip) = sketch.plan() else return
+  check_within_scale(mission, trip)
+}
+
+test "the scale has room for a gain that the engine takes back" {
+  system = Invented { layout: :one_orbit, seed: 0, stops: false }
+  (mission, trip) = AnyTrip.elsewhere(system, 133, 128).plan() else panic("it can be flown")
+  expect Voyage(mission, trip).second.all(point => point.speed < trip.speed_after() - 3.0)
+  check_within_scale(mission, trip)
 }
