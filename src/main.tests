@@ -117,3 +117,10 @@ test "the saved picture is the whole drawing of the trip that was printed" with 
     expect read_file("trip.svg") == drawing
   })
 }
+
+test "--via is obeyed, even where another planet is cheaper" with scenarios {
+  with_tool(() => {
+    expect run_command("ember.json {to_cinder} --via goliath --max-days 303").stdout
+      .starts_with("Haven to Cinder by way of Goliath: ")
+  })
+}
