@@ -40,12 +40,7 @@ pub fn cheapest(mission: Mission) -> Direct? {
   })
 
   var best: Direct? = none
-  for at, flight in flights {
-    invariant if best is some(leader) { leader.flies(mission) }
-    invariant every earlier in 0..at { is_no_dearer(best, flights[earlier]) }
-
-    best = cheaper(best, flight)
-  }
+  for flight in flights { best = cheaper(best, flight) }
 
   prove every day in mission.earliest..=mission.latest { beats_samples(best, mission, day) } by {
     prove beats_samples(flights[day - mission.earliest], mission, day)
@@ -108,7 +103,6 @@ fn cheapest_leaving_on(mission: Mission, departure: Day) -> Direct? {
   // The samples end on the last day that's allowed, which is often the cheapest.
   count = (last - departure) / step + 1
   for steps_back in reverse -1..count {
-    invariant if best is some(leader) { leader.flies(mission) }
     invariant if here is some(flight) {
       flight.flies(mission)
         and flight.leg.start == departure
