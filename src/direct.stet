@@ -127,10 +127,8 @@ fn cheapest_leaving_on(mission: Mission, departure: Day) -> Direct? {
     here = after
   }
 
-  // Where the star blocks the first sample, a quicker and straighter flight may still get past it.
-  first_sample = departure + 1 + (last - departure - 1) % step
-  if fly(mission, departure, first_sample) is none
-      and dash(mission, departure, step) is some(quick) {
+  // Where the star blocks every sample, a quicker and straighter flight may still get past it.
+  if best is none and dash(mission, departure, step) is some(quick) {
     best = cheaper(best, comb(mission, descend(mission, quick, step)))
   }
 
