@@ -52,6 +52,24 @@ test "a cheaper direct flight is mentioned" with scenarios {
   })
 }
 
+test "a cheaper direct flight is mentioned, whichever way it goes round the star" with scenarios {
+  (asked, note) = each(
+    // This one laps the star once.
+    (
+      "--from Haven --to Goliath --earliest 2404-03-20 --latest 2404-06-18",
+      "cheaper by 3.275 km/s: it burns 5.623 km/s, leaving on 2404-04-17 and taking 1,659 days.",
+    ),
+    // This one goes against the planets.
+    (
+      "--from Haven --to Goliath --earliest 2400-08-01 --latest 2400-08-01 --max-days 60",
+      "cheaper by 61.275 km/s: it burns 141.938 km/s, leaving on 2400-08-01 and taking 60 days.",
+    ),
+  )
+  with_tool(() => {
+    expect run_command("ember.json {asked} -o trip.svg").stdout.contains(note)
+  })
+}
+
 test "a probe that doesn't stop burns nothing on arrival" with scenarios {
   with_tool(() => {
     expect run_command("ember.json {to_cinder} --no-stop").stdout
