@@ -1,4 +1,6 @@
+import vectors { vec2 }
 import ./invented { Invented, Percent }
+import ./newton
 import ./samples { Sketch, mission, request, sol }
 
 // The least fuel of any pair of dates, and the fewest days at that cost.
@@ -41,6 +43,52 @@ test "no date is cheaper in an invented system, with the usual limit or another"
   other = Mission { ..usual, max_days: (usual.max_days * limit).ceil_div(100) }
   expect best_found(usual) == best_of_all(usual)
   expect best_found(other) == best_of_all(other)
+}
+
+// A probe that's let go from home. Its speed is a share of home's, its heading is in degrees from
+// home's, and it coasts for tenths of home's year.
+data Coast { speed: Percent, heading: Int where -180 <= it <= 180, tenths: Int where 1 <= it <= 80 }
+
+// The goal is put wherever the probe ends up, so this flight owes nothing to the program's solver.
+test "no flight that Newton's law allows is cheaper than the search's" (
+  sketch: Invented,
+  coast: Coast,
+) {
+  set_time_limit(120s)
+  usual = sketch.mission()
+  home = usual.home
+  days = (home.year_in_days() * F64(coast.tenths) / 10.0).ceil().to_int_clamped(1, 2_000_000)
+  heading = F64(coast.heading).to_radians()
+  velocity = vec2(heading.sin(), heading.cos()) * (home.orbit_speed * F64(coast.speed) / 100.0)
+  leaving = velocity - home.velocity()
+  start = newton.seen_from_star(usual.star, home, usual.earliest, leaving)
+
+  // A probe that drops straight into the star can't be followed.
+  if velocity.y.abs() < 0.01 * home.orbit_speed { return }
+  end = newton.fly(
+    usual.star.gravity,
+    home.position_on(usual.earliest),
+    start,
+    F64(days) * 86_400.0,
+  )
+  if end.lowest < 1.01 * usual.star.radius { return }
+
+  radius = end.position.length()
+  goal = solar.Planet {
+    ..usual.destination,
+    orbit_radius: radius,
+    orbit_speed: (usual.star.gravity / radius).sqrt(),
+    epoch: usual.earliest + days,
+    angle_at_epoch: end.position.y.atan2(end.position.x),
+  }
+
+  arriving = end.velocity - newton.seen_from_star(usual.star, goal, goal.epoch, vec2(0.0, 0.0))
+  capture = if usual.stops { legs.capture_fuel(goal, arriving) } else { 0 }
+  fuel = legs.launch_fuel(home, leaving) + capture
+
+  // Either burn may be rounded the other way.
+  plan = Mission { ..usual, destination: goal, max_days: days + each(0, days / 5) }
+  expect cheapest(plan) is some(flight) and flight.fuel <= fuel + 2
 }
 
 test "no flight arrives after the calendar ends" {
