@@ -1,5 +1,6 @@
 // The search for the cheapest flight with no flyby.
 import parallel
+import ./lambert { Path }
 import ./legs { Leg }
 import ./missions { Mission }
 import ./solar { Day }
@@ -11,7 +12,7 @@ pub data Direct { leg: Leg, fuel: Int }
 pub spec fn Direct.flies(self, mission: Mission) -> Bool {
   mission.earliest <= @leg.start <= mission.latest
     and @leg.end - @leg.start <= mission.max_days
-    and @leg.joins(mission.star, mission.home, mission.destination)
+    and @leg.joins(mission.star, mission.home, mission.destination, Path {})
     and @fuel == mission.launch_fuel(@leg) + mission.arrival_fuel(@leg)
 }
 

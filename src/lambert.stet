@@ -3,18 +3,46 @@
 // This uses the variables of Lancaster and Blanchard, as set out in Izzo's "Revisiting Lambert's
 // problem" (2015). Unlike the textbook method, they have no singularity at half a lap, which is
 // just where the cheapest transfers between circular orbits are.
-import math { tau }
+import math { pi, tau }
 import vectors { vec2 }
 import ./solar { Vector }
 
 // The velocities at an arc's two ends. In each, x points away from the star, and y points along
-// the circular orbit through that end.
+// the counterclockwise circular orbit through that end.
 pub data Arc { start: Vector, end: Vector }
 
-// Returns the counterclockwise arc of less than one lap that turns through `angle`, less any whole
-// laps. There's none if the two points coincide, or the time is absurdly short or long for them.
-pub fn solve(gravity: F64, start_radius: F64, end_radius: F64, angle: F64, seconds: F64) -> Arc? {
-  half_angle = angle.floor_mod(tau) / 2.0
+// Which of the arcs that join two points in a given time. `Path {}` is the usual one, which goes
+// the same way as the planets for less than a lap.
+pub data Path {
+  is_clockwise: Bool = false,
+  // The whole laps that come first.
+  laps: Size = 0,
+  // With whole laps, two orbits take the same time. This picks the one with the larger x.
+  is_second: Bool = false,
+}
+
+pub fn paths_with(laps: Size) -> List<Path> {
+  var paths: List<Path> = [Path { laps }, Path { laps, is_clockwise: true }]
+  if laps > 0 { paths += paths.map(path => Path { ..path, is_second: true }) }
+  paths
+}
+
+// The angle that's flown after the whole laps, to a point that's `angle` counterclockwise.
+pub fn Path.last_turn(self, angle: F64) -> F64 {
+  (if @is_clockwise { -angle } else { angle }).floor_mod(tau)
+}
+
+// Returns the arc to a point that's `angle` counterclockwise from the start. There's none if the
+// two points coincide, if the laps don't fit in the time, or if it's absurdly short or long.
+pub fn solve(
+  gravity: F64,
+  start_radius: F64,
+  end_radius: F64,
+  angle: F64,
+  seconds: F64,
+  path: Path = Path {},
+) -> Arc? {
+  half_angle = path.last_turn(angle) / 2.0
   mean_radius = (start_radius * end_radius).sqrt()
   fall = start_radius - end_radius
   across = 2.0 * mean_radius * half_angle.sin()
@@ -23,13 +51,14 @@ pub fn solve(gravity: F64, start_radius: F64, end_radius: F64, angle: F64, secon
 
   semiperimeter = (start_radius + end_radius + chord) / 2.0
   lambda = mean_radius * half_angle.cos() / semiperimeter
-  x = try find_x(lambda, seconds * (2.0 * gravity / semiperimeter).sqrt() / semiperimeter)
+  x = try find_x(lambda, path, seconds * (2.0 * gravity / semiperimeter).sqrt() / semiperimeter)
   y = y_of(lambda, x)
 
   scale = (gravity * semiperimeter / 2.0).sqrt()
   shared_part = scale * (lambda * y - x)
   falling_part = scale * (lambda * y + x) * fall / chord
-  momentum = scale * (y + lambda * x) * across / chord
+  sense = if path.is_clockwise { -1.0 } else { 1.0 }
+  momentum = sense * scale * (y + lambda * x) * across / chord
   Arc {
     start: vec2(shared_part - falling_part, momentum) / start_radius,
     end: vec2(-shared_part - falling_part, momentum) / end_radius,
@@ -61,14 +90,43 @@ fn flight_time(lambda: F64, x: F64) -> F64 {
   (psi / root - x + lambda * y) / energy
 }
 
-// The logarithm of the time is close to a straight line in ln(1 + x), so the secant method takes
-// few steps there. A step that would leave the bracket around the root halves the bracket instead.
-fn find_x(lambda: F64, time: F64) -> F64? {
+// Only an ellipse has laps. With them, the time falls and then rises again as x goes from -1 to 1.
+fn time_with_laps(lambda: F64, laps: Size, x: F64) -> F64 {
+  if laps == 0 { return flight_time(lambda, x) }
+  energy = (1.0 - x) * (1.0 + x)
+  flight_time(lambda, x) + F64(laps) * pi / (energy * energy.sqrt())
+}
+
+// An x that's between the two which take `time`. It closes in on the quickest, by the time's slope.
+fn between_roots(lambda: F64, laps: Size, time: F64) -> F64? {
+  var low = 0.0, high = 1.0, x = 0.0
+  for _ in 0..30 {
+    taken = time_with_laps(lambda, laps, x)
+
+    // With no margin, x could pass for a root, and the second orbit would be the first again.
+    if taken < time * (1.0 - 1e-10) { return x }
+    is_rising = 3.0 * taken * x + 2.0 * lambda.powi(3) * x / y_of(lambda, x) > 2.0
+    if is_rising { high = x } else { low = x }
+    x = (low + high) / 2.0
+  }
+
+  none
+}
+
+// The logarithm of the time is close to a straight line in ln(1 + x), or in ln(1 - x) for the
+// second orbit, so the secant method takes few steps there. A step that would leave the bracket
+// around the root halves the bracket instead.
+fn find_x(lambda: F64, path: Path, time: F64) -> F64? {
+  side = if path.is_second { -1.0 } else { 1.0 }
   var low = -30.0, high = 30.0
-  var guess = 0.0, last_guess = 0.0, last_miss = 0.0
+  if path.laps > 0 {
+    high = (1.0 + side * (try between_roots(lambda, path.laps, time))).ln()
+  }
+
+  var guess = min(high, 0.0), last_guess = 0.0, last_miss = 0.0
   for step in 0..100 {
-    x = guess.exp() - 1.0
-    miss = (flight_time(lambda, x) / time).ln()
+    x = side * (guess.exp() - 1.0)
+    miss = (time_with_laps(lambda, path.laps, x) / time).ln()
     if miss.abs() < 1e-11 { return x }
     if miss > 0.0 { low = guess } else { high = guess }
 

@@ -1,7 +1,7 @@
 // One coast from planet to planet, and the fuel for starting and stopping.
 import math { pi, tau }
 import vectors { vec2 }
-import ./lambert
+import ./lambert { Path }
 import ./solar { Day, Planet, Star, Vector, light_speed, seconds_per_day }
 
 // A speed change from the engine, in meters per second. Whole numbers keep the printed parts equal
@@ -15,28 +15,36 @@ pub data Leg { start: Day, end: Day, leaving: Vector, arriving: Vector } where s
 pub fn Leg.days(self) -> Int { @end - @start }
 
 // There's no leg if the probe would have to go through the star, or faster than light.
-pub fn connect(star: Star, from: Planet, start: Day, to: Planet, end: Day) -> Leg? {
+pub fn connect(
+  star: Star,
+  from: Planet,
+  start: Day,
+  to: Planet,
+  end: Day,
+  path: Path = Path {},
+) -> Leg? {
   claim if result is some(leg) { leg.start == start and leg.end == end }
 
   if end <= start { return none }
   angle = (to.angle_on(end) - from.angle_on(start)).floor_mod(tau)
   seconds = F64(end - start) * seconds_per_day
-  arc = try lambert.solve(star.gravity, from.orbit_radius, to.orbit_radius, angle, seconds)
+  arc = try lambert.solve(star.gravity, from.orbit_radius, to.orbit_radius, angle, seconds, path)
   is_possible = arc.start.length() < light_speed and arc.end.length() < light_speed
-  if not is_possible or hits_star(star, from.orbit_radius, arc.start, angle) { return none }
+  flown = tau * F64(path.laps) + path.last_turn(angle)
+  if not is_possible or hits_star(star, from.orbit_radius, arc.start, flown) { return none }
 
   Leg { start, end, leaving: arc.start - from.velocity(), arriving: arc.end - to.velocity() }
 }
 
 // The leg is the one that `connect` gives for these planets on its own two days.
-pub spec fn Leg.joins(self, star: Star, from: Planet, to: Planet) -> Bool {
-  connect(star, from, @start, to, @end) is some(leg) and identical(leg, self)
+pub spec fn Leg.joins(self, star: Star, from: Planet, to: Planet, path: Path) -> Bool {
+  connect(star, from, @start, to, @end, path) is some(leg) and identical(leg, self)
 }
 
 // Both ends are outside the star, so the arc only hits it if it passes a periapsis that's inside.
 fn hits_star(star: Star, radius: F64, velocity: Vector, angle: F64) -> Bool {
-  momentum = radius * velocity.y
-  eccentricity = vec2(velocity.y, velocity.x) * (momentum / star.gravity) - vec2(1.0, 0.0)
+  momentum = radius * velocity.y.abs()
+  eccentricity = vec2(velocity.y.abs(), velocity.x) * (momentum / star.gravity) - vec2(1.0, 0.0)
   periapsis = momentum * momentum / star.gravity / (1.0 + eccentricity.length())
   periapsis <= star.radius and eccentricity.y.atan2(eccentricity.x).floor_mod(tau) + angle >= tau
 }

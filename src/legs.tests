@@ -46,6 +46,27 @@ test "a leg meets its planet, and is refused just when it would go through the s
   expect 0 < refused < 40
 }
 
+test "so is a leg that goes clockwise, or laps the star first" {
+  earth = sol_planet("Earth")
+  mars = sol_planet("Mars")
+  giant = Star { ..sol().star, radius: 0.4 * solar.km_per_au }
+  path = each(lambert.paths_with(each(0, 1)))
+  days = 200 + 700 * path.laps
+  var refused = 0, flown = 0
+  for start in 0..800 by 20 {
+    leg = connect(Star { ..giant, radius: 1e7 }, earth, start, mars, start + days, path)
+      else continue
+    flight = newton.fly_leg(giant, earth, leg, leg.end)
+    expect (flight.position - mars.position_on(leg.end)).length() < 100.0
+
+    is_refused = connect(giant, earth, start, mars, leg.end, path) is none
+    expect is_refused == (flight.lowest <= giant.radius)
+    if is_refused { refused += 1 } else { flown += 1 }
+  }
+
+  expect refused > 0 and flown > 0
+}
+
 // Follows a probe that's level at the safe height, until the planet has all but let go of it.
 fn speed_far_from(planet: Planet, low_speed: F64) -> F64 {
   start = vec2(planet.radius + planet.safe_height, 0.0)

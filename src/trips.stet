@@ -1,5 +1,6 @@
 // A whole trip: a leg to the planet, the flyby, and a leg to the destination.
 import ./flybys { Flyby }
+import ./lambert { Path }
 import ./legs { Fuel, Leg }
 import ./missions { Mission }
 import ./solar { Day, Planet }
@@ -50,8 +51,8 @@ pub spec fn Trip.keeps_to(self, mission: Mission) -> Bool {
 
 // The legs run from home to the destination, and the first and last burns are the ones they need.
 pub spec fn Trip.flies(self, mission: Mission) -> Bool {
-  @first.joins(mission.star, mission.home, @via)
-    and @second.joins(mission.star, @via, mission.destination)
+  @first.joins(mission.star, mission.home, @via, Path {})
+    and @second.joins(mission.star, @via, mission.destination, Path {})
     and legs.is_launch(@launch_fuel, mission.home, @first.leaving)
     and if mission.stops {
       legs.is_capture(@arrival_fuel, mission.destination, @second.arriving)
