@@ -16,7 +16,8 @@
 7. The picture shows the same trip as the report.
 
 ## Other rules
-- Planets orbit counterclockwise in one plane. Each leg goes the same way, for less than one lap, so "a cheaper direct flight" means one of those, within the same dates and limit on days.
+- Planets orbit counterclockwise in one plane. Each leg of a trip with a flyby goes the same way, for less than one lap.
+- A direct flight is any single coast from home to the destination, within the same dates and limit on days. It may go either way round the star, and lap it up to 1,000 times first. Laps aren't tried where that many of Hohmann's orbit wouldn't fill a day.
 - A trip has one flyby, of a planet that's neither home nor the destination. The flyby takes no time on the calendar.
 - Departures, encounters and arrivals fall on whole days, so a system whose years last only days gets poor trips. Dates are Gregorian, and nothing arrives after 9999-12-31.
 - Without `--max-days`, the limit is three times the length of Hohmann's transfer from home to the destination. With `--via`, it's at least 1.5 times the two transfers by way of that planet.

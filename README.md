@@ -47,7 +47,7 @@ Proved, for any run that finishes:
 - **The safe height.** The flyby is of one of the planets being tried, and its height is never below that planet's safe height. Gravity is credited only with the turn for that height. The formula for that turn is only tested.
 - **Fuel.** The total is exactly the three burns, each rounded up to 1 m/s. The flyby's is the whole gap between the velocity that gravity gives and the one that the next leg needs. The first is the launch from home onto the first leg, and the last is the capture at the end of the second, or nothing with `--no-stop`. That the formulas for those two are good physics is only tested.
 - **The legs.** They're the solver's arcs from home to the flyby's planet, and from there to the destination. The second starts on the day that the first ends, and their days add up to the trip's length. The solver is only tested.
-- **The direct flight.** It's the solver's arc from home to the destination, and pays for its launch and capture by the same rules. No sampled flight is cheaper, and one is found if any sample can be flown. The samples are every day of departure, each with the last arrival that's allowed and the earlier ones at even steps. A step is a day if the limit on days is under 64, and otherwise at most 1/32 of it. Finding a cheaper flight between the samples is only tested.
+- **The direct flight.** It's one of the solver's arcs from home to the destination, and pays for its launch and capture by the same rules. No sampled flight is cheaper, and one is found if any sample can be flown. The samples go the same way as the planets, for less than a lap. They're every day of departure, each with the last arrival that's allowed and the earlier ones at even steps. A step is a day if the limit on days is under 64, and otherwise at most 1/32 of it. Finding a cheaper flight between the samples, or one that laps the star or goes against the planets, is only tested.
 - **The report.** It's made from what the two searches found, and each of its lines is printed. Its note on the direct flight begins "A direct flight is cheaper by" just when the one that was found is cheaper than the trip. Its figures are only tested.
 - **The picture** is given the same trip and direct flight as the report. What it makes of them is only tested.
 
@@ -55,7 +55,7 @@ Checked on every run, by a check that's proved to be made: the trip and the dire
 
 Only tested:
 - The legs, staying out of the star, the flyby's turn and the three burns, against a step-by-step simulation of Newton's law. The legs are flown in generated systems too. The burns are compared with textbook figures, and the search finds Voyager's window of 1977.
-- That no direct flight at all is cheaper, against trying every pair of dates: all 20 million in the example above, and in generated systems at up to twice the usual limit on days. Those have scattered, crowded or shared orbits, or a giant star.
+- That no direct flight at all is cheaper, against trying every pair of dates, both ways round the star and with any laps: all 20 million in the example above, and in generated systems at up to twice the usual limit on days. Those have scattered, crowded or shared orbits, or a giant star. Nor is a probe cheaper that's let go in any direction and followed by Newton's law.
 - The search for a flyby, against trying every date on short trips and on two long ones. It refines a grid, so on long trips it can miss the very cheapest.
 - The picture, by reading the SVG back and playing it in a small viewer of the tests' own, and not in a browser. The map's probe meets each planet on its day, the map and the speed graph follow Newton's law, the close-ups stay outside the safe height, and the inset's arrows and the graph's step are the trip's velocities.
 - Reading the system, choosing the planets by name, the numbers as they're printed, and saving the picture.

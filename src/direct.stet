@@ -1,18 +1,19 @@
 // The search for the cheapest flight with no flyby.
 import parallel
+import ./courses { Course, Record }
 import ./lambert { Path }
 import ./legs { Leg }
 import ./missions { Mission }
 import ./solar { Day }
 
 // The fuel, in meters per second, is for both ends.
-pub data Direct { leg: Leg, fuel: Int }
+pub data Direct { leg: Leg, fuel: Int, path: Path = Path {} }
 
 // The flight goes from home to the destination within the mission's limits, and pays for both ends.
 pub spec fn Direct.flies(self, mission: Mission) -> Bool {
   mission.earliest <= @leg.start <= mission.latest
     and @leg.end - @leg.start <= mission.max_days
-    and @leg.joins(mission.star, mission.home, mission.destination, Path {})
+    and @leg.joins(mission.star, mission.home, mission.destination, @path)
     and @fuel == mission.launch_fuel(@leg) + mission.arrival_fuel(@leg)
 }
 
@@ -21,37 +22,83 @@ spec fn is_no_dearer(chosen: Direct?, other: Direct?) -> Bool {
   if other is some(rival) { chosen is some(flight) and flight.fuel <= rival.fuel } else { true }
 }
 
-// No flight is cheaper that leaves on this day, and arrives on the last day that's allowed or a
-// whole number of steps before it.
-spec fn beats_samples(chosen: Direct?, mission: Mission, departure: Day) -> Bool {
-  last = mission.last_arrival(departure)
-  step = sample_step(mission, departure)
-  every steps_back in 0..=(last - departure) / step {
-    is_no_dearer(chosen, fly(mission, departure, last - steps_back * step))
+// No flight on the course is cheaper that leaves on this day, and arrives on the last day that's
+// allowed or a whole number of steps before it.
+spec fn beats_samples(chosen: Direct?, mission: Mission, course: Course, departure: Day) -> Bool {
+  last = last_arrival(mission, course, departure)
+  step = sample_step(mission, course, departure)
+  every steps_back in 0..=(last - departure - course.fewest_days) / step {
+    is_no_dearer(chosen, fly(mission, course, departure, last - steps_back * step))
   }
 }
 
-// Tries every day of the range, so that a flyby is never praised for beating a poor direct flight.
+// Every flight that goes the same way as the planets, for less than a lap.
+fn usual_course(mission: Mission) -> Course {
+  Course { path: Path {}, fewest_days: 0, most_days: mission.max_days }
+}
+
 pub fn cheapest(mission: Mission) -> Direct? {
   claim if result is some(flight) { flight.flies(mission) }
-  claim every day in mission.earliest..=mission.latest { beats_samples(result, mission, day) }
+  claim every day in mission.earliest..=mission.latest {
+    beats_samples(result, mission, usual_course(mission), day)
+  }
+
+  usual = cheapest_on(mission, usual_course(mission))
+  best = try_other_courses(mission, usual)
+  prove every day in mission.earliest..=mission.latest {
+    beats_samples(best, mission, usual_course(mission), day)
+  } by {
+    prove beats_samples(usual, mission, usual_course(mission), day)
+    prove is_no_dearer(best, usual)
+  }
+
+  best
+}
+
+// When the planets don't line up for the usual course, it can be far cheaper to lap the star until
+// they do, or, in a hurry, to go round it the other way.
+fn try_other_courses(mission: Mission, usual: Direct?) -> Direct? {
+  claim is_no_dearer(result, usual)
+  claim if result is some(flight) { flight.flies(mission) or identical(result, usual) }
+
+  var best = usual
+  for laps in 0..=courses.most_laps(mission) {
+    record = best.map(flight => Record { fuel: flight.fuel, days: flight.leg.days() })
+    others = courses.worth_trying(mission, laps, record)
+    if others.is_empty() { break }
+    for course in others {
+      if course.path != Path {} { best = cheaper(best, cheapest_on(mission, course)) }
+    }
+  }
+
+  best
+}
+
+// Tries every day of the range, so that a flyby is never praised for beating a poor direct flight.
+fn cheapest_on(mission: Mission, course: Course) -> Direct? {
+  claim if result is some(flight) { flight.flies(mission) }
+  claim every day in mission.earliest..=mission.latest {
+    beats_samples(result, mission, course, day)
+  }
 
   flights = parallel.filled_by(mission.latest - mission.earliest + 1, offset => {
-    cheapest_leaving_on(mission, mission.earliest + offset)
+    cheapest_leaving_on(mission, course, mission.earliest + offset)
   })
 
   var best: Direct? = none
   for flight in flights { best = cheaper(best, flight) }
 
-  prove every day in mission.earliest..=mission.latest { beats_samples(best, mission, day) } by {
-    prove beats_samples(flights[day - mission.earliest], mission, day)
+  prove every day in mission.earliest..=mission.latest {
+    beats_samples(best, mission, course, day)
+  } by {
+    prove beats_samples(flights[day - mission.earliest], mission, course, day)
     prove is_no_dearer(best, flights[day - mission.earliest])
   }
 
   best
 }
 
-fn fly(mission: Mission, departure: Day, arrival: Int) -> Direct? {
+fn fly(mission: Mission, course: Course, departure: Day, arrival: Int) -> Direct? {
   claim if result is some(flight) {
     flight.flies(mission) and flight.leg.start == departure and flight.leg.end == arrival
   }
@@ -59,16 +106,22 @@ fn fly(mission: Mission, departure: Day, arrival: Int) -> Direct? {
   // No leg that's within the limits is turned down.
   claim if Day.of(arrival) is some(end)
       and mission.earliest <= departure <= mission.latest
-      and end - departure <= mission.max_days
-      and legs.connect(mission.star, mission.home, departure, mission.destination, end)
+      and end - departure <= min(mission.max_days, course.most_days)
+      and legs.connect(mission.star, mission.home, departure, mission.destination, end, course.path)
         is not none {
     result is not none
   }
 
   day = try Day.of(arrival)
-  if not mission.allows(departure, day) { return none }
-  leg = try legs.connect(mission.star, mission.home, departure, mission.destination, day)
-  Direct { leg, fuel: mission.launch_fuel(leg) + mission.arrival_fuel(leg) }
+  if not mission.allows(departure, day) or day - departure > course.most_days { return none }
+  leg = try legs.connect(
+    mission.star, mission.home, departure, mission.destination, day, course.path,
+  )
+  Direct { leg, fuel: mission.launch_fuel(leg) + mission.arrival_fuel(leg), path: course.path }
+}
+
+fn last_arrival(mission: Mission, course: Course, departure: Day) -> Day {
+  min(mission.last_arrival(departure), departure + course.most_days)
 }
 
 // Of two that cost the same, the shorter wins.
@@ -83,26 +136,26 @@ fn cheaper(holder: Direct?, challenger: Direct?) -> Direct? {
 }
 
 // The days between the arrivals that are sampled.
-fn sample_step(mission: Mission, departure: Day) -> Int {
+fn sample_step(mission: Mission, course: Course, departure: Day) -> Int {
   claim 1 <= result <= max(mission.max_days / 32, 1)
 
-  last = mission.last_arrival(departure)
+  choices = last_arrival(mission, course, departure) - departure - course.fewest_days
   hohmann = legs.hohmann_days(mission.star, mission.home, mission.destination)
-  span = min(min(mission.destination.year_in_days(), hohmann), F64(last - departure))
+  span = min(min(mission.destination.year_in_days(), hohmann), F64(choices))
   max((span / 32.0).to_int() else panic("the span is within the calendar"), 1)
 }
 
 // Samples the arrival dates, and follows each dip in the cost to its bottom.
-fn cheapest_leaving_on(mission: Mission, departure: Day) -> Direct? {
+fn cheapest_leaving_on(mission: Mission, course: Course, departure: Day) -> Direct? {
   claim if result is some(flight) { flight.flies(mission) }
-  claim beats_samples(result, mission, departure)
+  claim beats_samples(result, mission, course, departure)
 
-  last = mission.last_arrival(departure)
-  step = sample_step(mission, departure)
+  last = last_arrival(mission, course, departure)
+  step = sample_step(mission, course, departure)
   var best: Direct? = none, before: Direct? = none, here: Direct? = none
 
   // The samples end on the last day that's allowed, which is often the cheapest.
-  count = (last - departure) / step + 1
+  count = (last - departure - course.fewest_days) / step + 1
   for steps_back in reverse -1..count {
     invariant if here is some(flight) {
       flight.flies(mission)
@@ -112,53 +165,60 @@ fn cheapest_leaving_on(mission: Mission, departure: Day) -> Direct? {
 
     // A sample that's cheaper than the best so far is on the way down to a dip that's still ahead.
     invariant every done in steps_back..count {
-      is_no_dearer(best, fly(mission, departure, last - done * step))
+      is_no_dearer(best, fly(mission, course, departure, last - done * step))
         or (is_better(here, before)
-          and is_no_dearer(here, fly(mission, departure, last - done * step)))
+          and is_no_dearer(here, fly(mission, course, departure, last - done * step)))
     }
 
     invariant is_no_dearer(best, here) or is_better(here, before)
 
-    after = fly(mission, departure, last - steps_back * step)
+    after = fly(mission, course, departure, last - steps_back * step)
     if here is some(dip) and is_better(here, before) and is_better(here, after) {
-      best = cheaper(best, comb(mission, descend(mission, dip, step)))
+      best = cheaper(best, comb(mission, course, descend(mission, course, dip, step)))
     }
 
     before = here
     here = after
   }
 
+  prove beats_samples(best, mission, course, departure)
+
   // Where the star blocks every sample, a quicker and straighter flight may still get past it.
-  if best is none and dash(mission, departure, step) is some(quick) {
-    best = cheaper(best, comb(mission, descend(mission, quick, step)))
+  if best is none and dash(mission, course, departure, step) is some(quick) {
+    best = cheaper(best, comb(mission, course, descend(mission, course, quick, step)))
   }
 
   best
 }
 
 // A flight of less than `step` days. The very quickest may have to outrun light.
-fn dash(mission: Mission, departure: Day, step: Int) -> Direct? {
+fn dash(mission: Mission, course: Course, departure: Day, step: Int) -> Direct? {
   claim if result is some(flight) { flight.flies(mission) }
 
   var days = 1
   while days < step {
-    if fly(mission, departure, departure + days) is some(flight) { return flight }
+    if fly(mission, course, departure, departure + days) is some(flight) { return flight }
     days *= 2
   }
 
   none
 }
 
-// The bottom is less than `step` days from `dip`.
-fn descend(mission: Mission, dip: Direct, step: Int) -> Direct {
+// The bottom is less than `step` days from `dip`. But where a lapping flight's two orbits are
+// nearly the same, there's often a second dip close by, so that looks further to each side.
+fn descend(mission: Mission, course: Course, dip: Direct, step: Int) -> Direct {
   claim result.fuel <= dip.fuel
   claim if dip.flies(mission) { result.flies(mission) }
 
+  reach = if course.path.laps == 0 { 1 } else { 8 }
   var best = dip, distance = step
   while distance > 1 {
     distance = distance.ceil_div(2)
-    for arrival in [best.leg.end - distance, best.leg.end + distance] {
-      if fly(mission, best.leg.start, arrival) is some(flight) and is_better(flight, best) {
+    center = best.leg.end
+    for offset in -reach..=reach {
+      if offset == 0 { continue }
+      arrival = center + offset * distance
+      if fly(mission, course, best.leg.start, arrival) is some(flight) and is_better(flight, best) {
         best = flight
       }
     }
@@ -169,14 +229,15 @@ fn descend(mission: Mission, dip: Direct, step: Int) -> Direct {
 
 // Rounding two burns up adds under 2 m/s, which makes a dip's floor bumpy. So this tries each day
 // on both sides, until the cost has risen by more than rounding could explain.
-fn comb(mission: Mission, bottom: Direct) -> Direct {
+fn comb(mission: Mission, course: Course, bottom: Direct) -> Direct {
   claim result.fuel <= bottom.fuel
   claim if bottom.flies(mission) { result.flies(mission) }
 
   var best = bottom
   for direction in [-1, 1] {
     var arrival: Int = bottom.leg.end + direction
-    while fly(mission, bottom.leg.start, arrival) is some(flight) and flight.fuel < best.fuel + 2 {
+    while fly(mission, course, bottom.leg.start, arrival) is some(flight)
+        and flight.fuel < best.fuel + 2 {
       if is_better(flight, best) { best = flight }
       arrival += direction
     }

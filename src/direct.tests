@@ -5,12 +5,23 @@ import ./samples { Sketch, mission, request, sol }
 
 // The least fuel of any pair of dates, and the fewest days at that cost.
 fn best_of_all(plan: Mission) -> (Int, Int)? {
+  // The smallest orbit that reaches the outer planet falls straight from there to the star.
+  quickest_lap = max(plan.home.year_in_days(), plan.destination.year_in_days()) / 8.0.sqrt()
   var costs = List<(Int, Int)>()
   for start in plan.earliest..=plan.latest {
     for end in start + 1..=start + plan.max_days {
-      leg = legs.connect(plan.star, plan.home, start, plan.destination, end) else continue
-      capture = if plan.stops { legs.capture_fuel(plan.destination, leg.arriving) } else { 0 }
-      costs.push((legs.launch_fuel(plan.home, leg.leaving) + capture, end - start))
+      for laps in 0..=plan.max_days {
+        flights = lambert.paths_with(laps).filter_map(path => {
+          legs.connect(plan.star, plan.home, start, plan.destination, end, path)
+        })
+
+        for leg in flights {
+          capture = if plan.stops { legs.capture_fuel(plan.destination, leg.arriving) } else { 0 }
+          costs.push((legs.launch_fuel(plan.home, leg.leaving) + capture, end - start))
+        }
+
+        if F64(laps + 1) * quickest_lap > F64(end - start) { break }
+      }
     }
   }
 
@@ -101,6 +112,17 @@ test "rounding doesn't hide the bottom of a shallow dip" {
   plan =
     Sketch { home: 2, destination: 3, start: 6, window: 2, max_days: 898, stops: true }.mission()
   expect cheapest(plan)?.fuel == 7753
+}
+
+test "of two dips that are days apart, the deeper is found" {
+  sketch = Sketch { home: 2, destination: 0, start: 5, window: 0, max_days: 1, stops: false }
+  expect best_found(Mission { ..sketch.mission(), max_days: 1176 }) == (5660, 1109)
+}
+
+test "no date is cheaper where there's time for dozens of laps" (sketch: Sketch) {
+  set_time_limit(120s)
+  plan = Mission { ..Sketch { ..sketch, window: 0 }.mission(), max_days: 3 * sketch.max_days }
+  expect best_found(plan) == best_of_all(plan)
 }
 
 // Two planets around a star that fills half of the inner one's orbit.

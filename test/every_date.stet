@@ -1,23 +1,31 @@
 // Compares the search for a direct flight with all 20 million pairs of dates in the README's
-// example. It does so for each day of departure too, since any of them could be a writer's only
-// one.
+// example, by every path. It does so for each day of departure too, since any of them could be a
+// writer's only one.
 import parallel
 import time
 import ../src/direct
+import ../src/lambert
 import ../src/legs
 import ../src/missions { Mission, Request }
 import ../src/solar { Day }
 
 const ember_json: [u8] = embed "../examples/ember.json"
 
+// No orbit that reaches Rime has a shorter lap, in days, so the limit has room for only one.
+const quickest_lap = 3000
+
 // The least fuel of any flight that leaves on `start`, and the fewest days at that cost.
 fn best_of_all(mission: Mission, start: Day) -> (Int, Int)? {
+  paths = lambert.paths_with(0) + lambert.paths_with(1)
   var costs = List<(Int, Int)>()
   for days in 1..=mission.max_days {
-    leg = legs.connect(mission.star, mission.home, start, mission.destination, start + days)
-      else continue
-    launch = legs.launch_fuel(mission.home, leg.leaving)
-    costs.push((launch + legs.capture_fuel(mission.destination, leg.arriving), days))
+    for path in paths {
+      if path.laps * quickest_lap > days { continue }
+      leg = legs.connect(mission.star, mission.home, start, mission.destination, start + days, path)
+        else continue
+      launch = legs.launch_fuel(mission.home, leg.leaving)
+      costs.push((launch + legs.capture_fuel(mission.destination, leg.arriving), days))
+    }
   }
 
   costs.min()

@@ -25,3 +25,16 @@ expect_text long.svg '5.363 km/s of fuel'
 "$PROGRAM" ember.json --from Haven --to Cinder --via Veil --earliest 2406-02-08 \
   --latest 2406-02-08 --max-days 3652424 -o short.svg > out
 expect_text out '233 days and 7.006 km/s of fuel'
+
+# Years that last a moment have room for any number of laps, which mustn't take hours to try.
+cat > speck.json <<'JSON'
+{"epoch": "2400-01-01", "star": {"name": "Speck", "mass_suns": 1e-12, "radius_km": 1e-9},
+ "planets": [
+  {"name": "A", "orbit_au": 1e-12, "angle_degrees": 0,
+   "mass_earths": 1e-12, "radius_km": 1e-12, "safe_height_km": 0},
+  {"name": "B", "orbit_au": 2e-12, "angle_degrees": 90,
+   "mass_earths": 1e-12, "radius_km": 1e-12, "safe_height_km": 0}]}
+JSON
+timeout 60 "$PROGRAM" speck.json --from A --to B --earliest 2400-01-01 --latest 2400-01-31 \
+  --max-days 3000 -o speck.svg > out 2> err || [ $? = 1 ]
+expect_text out 'Searched departures'
