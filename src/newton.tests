@@ -1,5 +1,6 @@
 // The tests' own physics: Newton's law, followed in small steps. It shares no formula with the
 // program.
+import vectors { vec2 }
 import ./legs { Leg }
 import ./solar { Day, Planet, Star, Vector }
 
@@ -39,4 +40,26 @@ pub fn seen_from_star(star: Star, planet: Planet, day: Day, velocity: Vector) ->
 pub fn fly_leg(star: Star, from: Planet, leg: Leg, day: Day) -> Flight {
   velocity = seen_from_star(star, from, leg.start, leg.leaving)
   fly(star.gravity, from.position_on(leg.start), velocity, F64(day - leg.start) * 86_400.0)
+}
+
+// How near a probe comes to the center of `planet`, where it draws near and then away again in the
+// course of a leg. So the leg's own two ends don't count.
+pub fn nearest_pass(star: Star, from: Planet, leg: Leg, planet: Planet) -> F64 {
+  var flight = fly_leg(star, from, leg, leg.start), seconds = 0.0
+  var nearest = F64.infinity(), last_gap = 0.0, is_closing = false
+  whole = F64(leg.days()) * 86_400.0
+  while seconds < whole {
+    angle = planet.angle_on(leg.start) + seconds * planet.orbit_speed / planet.orbit_radius
+    gap = (flight.position - vec2(angle.cos(), angle.sin()) * planet.orbit_radius).length()
+    if is_closing and gap > last_gap { nearest = min(nearest, last_gap) }
+    is_closing = gap < last_gap
+    last_gap = gap
+
+    distance = flight.position.length()
+    dt = 0.002 * distance / max(flight.velocity.length(), (star.gravity / distance).sqrt())
+    flight = fly(star.gravity, flight.position, flight.velocity, dt)
+    seconds += dt
+  }
+
+  nearest
 }

@@ -1,3 +1,4 @@
+import ./newton
 import ./samples { Sketch, date, mission, request, sol }
 
 // Plans every trip that the mission allows.
@@ -44,6 +45,15 @@ test "a trip keeps to the dates and the safe height, and its days add up" (sketc
   expect plan.earliest <= trip.first.start <= plan.latest
   expect trip.first.days() + trip.second.days() == trip.days() <= plan.max_days
   expect trip.flyby.height >= trip.via.safe_height
+}
+
+test "the probe doesn't pass below the safe height before or after the flyby" {
+  system = solar.parse(samples.ember_json.replace("200000", "20000000"))
+  asked = request("Rime", "Veil", "2410-02-03", "2410-02-03")
+  plan = mission(system, missions.Request { ..asked, via: "Goliath" })
+  trip = cheapest(plan) else panic("there should be a trip")
+  (from, leg) = each((plan.home, trip.first), (trip.via, trip.second))
+  expect newton.nearest_pass(plan.star, from, leg, trip.via) > 20_000_000.0
 }
 
 test "no trip arrives after the calendar ends" {
