@@ -1,4 +1,4 @@
-import ./invented { AnyTrip }
+import ./invented { AnyTrip, Percent }
 import ./newton
 import ./solar { Star }
 
@@ -17,4 +17,35 @@ test "by Newton's law, a trip meets each planet on its day and stays out of the 
   (mission, trip) = sketch.plan() else return
   check_leg(mission.star, mission.home, trip.first, trip.via)
   check_leg(mission.star, trip.via, trip.second, mission.destination)
+}
+
+// A real safe height is seldom in the way, so these are up to half the size of the planet's orbit.
+fn with_wide_berth(planet: Planet, share: Percent) -> Planet {
+  Planet { ..planet, safe_height: planet.orbit_radius * F64(share) / 400.0 }
+}
+
+test "by Newton's law, no leg passes below the safe height of a planet that the trip visits" (
+  sketch: AnyTrip,
+  share: Percent,
+) {
+  set_time_limit(120s)
+  (usual, route) = sketch.plan() else return
+  mission = Mission {
+    ..usual,
+    home: with_wide_berth(usual.home, share),
+    destination: with_wide_berth(usual.destination, share),
+  }
+
+  dates = Dates {
+    departure: route.first.start,
+    encounter: route.first.end,
+    arrival: route.second.end,
+  }
+
+  trip = plan(mission, with_wide_berth(route.via, share), dates) else return
+  for planet in [mission.home, trip.via, mission.destination] {
+    lowest = planet.radius + planet.safe_height
+    expect newton.nearest_pass(mission.star, mission.home, trip.first, planet) >= lowest
+    expect newton.nearest_pass(mission.star, trip.via, trip.second, planet) >= lowest
+  }
 }
