@@ -4,7 +4,7 @@
 - **Which trip is drawn when flying direct is cheaper?** The cheapest flyby is, since the inset needs one. The direct flight is mentioned beside it.
 - **What counts as fuel?** The total speed change from the engine: leaving home, at the flyby and stopping at the destination. The spec gives no engine or probe mass, so there are no kilograms.
 - **Must the flyby gain speed?** No. A trip toward the star is often cheapest if it sheds speed, and the program then says so.
-- **Whose safe height?** The flyby planet's. Home's and the destination's set the heights of the first and last burns. Between planets only the star pulls on the probe, and planets that it isn't visiting are ignored.
+- **Whose safe height?** That of each planet that the trip visits: home, the flyby's and the destination. Home's and the destination's also set the heights of the first and last burns. Between planets only the star pulls on the probe, and planets that it isn't visiting are ignored. The direct flight, which is only a comparison, isn't checked for passes on the way.
 
 ## Rules that must always hold
 1. The probe never passes below the planet's safe height.
@@ -25,6 +25,7 @@
 - The flyby's burn comes after the probe is clear of the planet. A burn at the closest point could be cheaper, and isn't tried.
 - A flyby is no higher than the edge of the planet's sphere of influence, unless the safe height is.
 - Each burn is rounded up to 1 m/s, so a free flyby usually reads 0.001 km/s. Of two trips that cost the same, the shorter wins.
+- A leg is aimed at the centers of the planets at its ends. Wherever else it draws near to one of the trip's three planets and then away again, it's above that planet's safe height.
 - No leg goes through the star, or starts or ends faster than light.
 - The best direct flight is mentioned even when it costs more, or there's no flyby. With no flyby, no picture is saved.
 - Planets' names match in any case. A system is refused if two share a name, a planet is as heavy as its star or reaches into it, a body would be a black hole, or a mass, radius or orbit is outside 1e-12 to 1e12.

@@ -51,10 +51,10 @@ Proved, for any run that finishes:
 - **The report.** It's made from what the two searches found, and each of its lines is printed. Its note on the direct flight begins "A direct flight is cheaper by" just when the one that was found is cheaper than the trip. Its figures are only tested.
 - **The picture** is given the same trip and direct flight as the report. What it makes of them is only tested.
 
-Checked on every run, by a check that's proved to be made: the trip and the direct flight leave within the command line's range of dates, and keep to its limit on days.
+Checked on every run, by a check that's proved to be made: the trip and the direct flight leave within the command line's range of dates, and keep to its limit on days. Neither leg of the trip passes below the safe height of one of its three planets on the way. The check's own arithmetic is only tested.
 
 Only tested:
-- The legs, staying out of the star, the flyby's turn and the three burns, against a step-by-step simulation of Newton's law. The legs are flown in generated systems too. The burns are compared with textbook figures, and the search finds Voyager's window of 1977.
+- The legs, staying out of the star and clear of the planets, the flyby's turn and the three burns, against a step-by-step simulation of Newton's law. The legs are flown in generated systems too. The burns are compared with textbook figures, and the search finds Voyager's window of 1977.
 - That no direct flight at all is cheaper, against trying every pair of dates, both ways round the star and with any laps: all 20 million in the example above, and in generated systems at up to twice the usual limit on days. Those have scattered, crowded or shared orbits, or a giant star. Nor is a probe cheaper that's let go in any direction and followed by Newton's law.
 - The search for a flyby, against trying every date on short trips and on two long ones. It refines a grid, so on long trips it can miss the very cheapest.
 - The picture, by reading the SVG back and playing it in a small viewer of the tests' own, and not in a browser. The map's probe meets each planet on its day, the map and the speed graph follow Newton's law, the close-ups stay outside the safe height, and the inset's arrows and the graph's step are the trip's velocities.

@@ -16,7 +16,27 @@ pub fn Coast.path(self, seconds: F64, steps: Int) -> List<Sample> {
   List.filled_by(steps + 1, step => @at_anomaly(whole * (F64(step) / F64(steps))))
 }
 
-fn Coast.at_anomaly(self, anomaly: F64) -> Sample {
+// Anomalies from time zero to `seconds`. From one to the next, neither the probe nor a planet near
+// it moves by much more than a twentieth of its distance from the body. One is just inside each
+// end, to show which way things are going there.
+pub fn Coast.marks(self, seconds: F64) -> List<F64> {
+  whole = @anomaly_after(seconds)
+  var marks: List<F64> = [0.0], anomaly = min(@step_from(0.0), whole) / 100.0
+  last = whole - min(@step_from(whole), whole) / 100.0
+  while anomaly < last {
+    marks.push(anomaly)
+    anomaly += max(@step_from(anomaly), whole / 10_000.0)
+  }
+
+  marks + [last, whole]
+}
+
+fn Coast.step_from(self, anomaly: F64) -> F64 {
+  here = @at_anomaly(anomaly)
+  0.05 * @gravity.sqrt() / max(here.speed, (@gravity / here.position.length()).sqrt())
+}
+
+pub fn Coast.at_anomaly(self, anomaly: F64) -> Sample {
   radius = @position.length()
   root = @gravity.sqrt()
   inverse_axis = 2.0 / radius - @velocity.length_squared() / @gravity

@@ -1,6 +1,7 @@
 // One coast from planet to planet, and the fuel for starting and stopping.
 import math { pi, tau }
 import vectors { vec2 }
+import ./coasts { Coast }
 import ./lambert { Path }
 import ./solar { Day, Planet, Star, Vector, light_speed, seconds_per_day }
 
@@ -13,6 +14,13 @@ pub type Fuel = Int where 0 <= it <= 1_000_000_000_000
 pub data Leg { start: Day, end: Day, leaving: Vector, arriving: Vector } where start < end
 
 pub fn Leg.days(self) -> Int { @end - @start }
+
+// The leg as the star sees it, in the map's directions.
+pub fn Leg.coast(self, star: Star, from: Planet) -> Coast {
+  position = from.position_on(@start)
+  velocity = (@leaving + from.velocity()).rotate(position / from.orbit_radius)
+  Coast { gravity: star.gravity, position, velocity }
+}
 
 // There's no leg if the probe would have to go through the star, or faster than light.
 pub fn connect(

@@ -43,17 +43,20 @@ pub fn fly_leg(star: Star, from: Planet, leg: Leg, day: Day) -> Flight {
 }
 
 // How near a probe comes to the center of `planet`, where it draws near and then away again in the
-// course of a leg. So the leg's own two ends don't count.
-pub fn nearest_pass(star: Star, from: Planet, leg: Leg, planet: Planet) -> F64 {
+// course of a leg, each by more than `waver` km. So the leg's own two ends don't count.
+pub fn nearest_pass(star: Star, from: Planet, leg: Leg, planet: Planet, waver: F64 = 0.0) -> F64 {
   var flight = fly_leg(star, from, leg, leg.start), seconds = 0.0
-  var nearest = F64.infinity(), last_gap = 0.0, is_closing = false
+  var nearest = F64.infinity(), turning_point = 0.0, is_closing = false
   whole = F64(leg.days()) * 86_400.0
   while seconds < whole {
     angle = planet.angle_on(leg.start) + seconds * planet.orbit_speed / planet.orbit_radius
     gap = (flight.position - vec2(angle.cos(), angle.sin()) * planet.orbit_radius).length()
-    if is_closing and gap > last_gap { nearest = min(nearest, last_gap) }
-    is_closing = gap < last_gap
-    last_gap = gap
+    turning_point = if is_closing { min(turning_point, gap) } else { max(turning_point, gap) }
+    if (gap - turning_point).abs() > waver {
+      if is_closing { nearest = min(nearest, turning_point) }
+      is_closing = not is_closing
+      turning_point = gap
+    }
 
     distance = flight.position.length()
     dt = 0.002 * distance / max(flight.velocity.length(), (star.gravity / distance).sqrt())

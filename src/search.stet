@@ -52,8 +52,8 @@ fn cheapest_via(mission: Mission, via: Planet) -> Trip? {
     best_on(mission, via, departures, encounter, grid.arrivals(mission, encounter))
   })
 
-  refined = parallel.map(deepest_dips(samples), dip => refine(mission, via, grid, dip))
-  best = try refined.min_by(candidate => candidate.rank())
+  refined = parallel.map(deepest_dips(samples), dip => refine_safely(mission, via, grid, dip))
+  best = try refined.filter_map(found => found).min_by(candidate => candidate.rank())
   trips.plan(mission, via, best.dates) else panic("the search only keeps dates that can be flown")
 }
 
@@ -120,14 +120,19 @@ fn best_on(
   departures: [Day],
   encounter: Day,
   arrivals: [Day],
+  checks_clearance: Bool = false,
 ) -> Candidate? {
   var inbound = departures.filter_map(day => {
     leg = try legs.connect(mission.star, mission.home, day, via, encounter)
+    if checks_clearance and not trips.keeps_clear(mission, via, mission.home, leg) { return none }
+
     Half(day, mission.launch_fuel(leg), leg.arriving)
   })
 
   var outbound = arrivals.filter_map(day => {
     leg = try legs.connect(mission.star, via, encounter, mission.destination, day)
+    if checks_clearance and not trips.keeps_clear(mission, via, via, leg) { return none }
+
     Half(day, mission.arrival_fuel(leg), leg.leaving)
   })
 
@@ -172,12 +177,26 @@ fn deepest_dips(samples: [Candidate?]) -> List<Candidate> {
   dips
 }
 
+// Checking that a leg keeps clear of the planets takes far longer than solving it, and it nearly
+// always does. So every leg is checked only around a trip that turns out to come too close.
+fn refine_safely(mission: Mission, via: Planet, grid: Grid, dip: Candidate) -> Candidate? {
+  found = try refine(mission, via, grid, dip.dates, checks_clearance: false)
+  if trips.plan(mission, via, found.dates) is not none { return found }
+  refine(mission, via, grid, found.dates, checks_clearance: true)
+}
+
 // Cheap trips lie along narrow valleys, where all three dates have to move together. So each round
 // searches a whole box of dates, and the box shrinks only when it holds nothing better.
-fn refine(mission: Mission, via: Planet, grid: Grid, dip: Candidate) -> Candidate {
-  first_leg = dip.dates.encounter - dip.dates.departure
-  second_leg = dip.dates.arrival - dip.dates.encounter
-  var best = dip
+fn refine(
+  mission: Mission,
+  via: Planet,
+  grid: Grid,
+  start: Dates,
+  checks_clearance: Bool,
+) -> Candidate? {
+  first_leg = start.encounter - start.departure
+  second_leg = start.arrival - start.encounter
+  var best: Candidate? = none
   var steps = Grid {
     departure: widened(grid.departure, first_leg),
     encounter: widened(grid.encounter, first_leg),
@@ -185,16 +204,15 @@ fn refine(mission: Mission, via: Planet, grid: Grid, dip: Candidate) -> Candidat
   }
 
   loop {
-    center = best.dates
+    center = best?.dates else start
     departures = days_around(center.departure, steps.departure)
     arrivals = days_around(center.arrival, steps.arrival)
     for encounter in days_around(center.encounter, steps.encounter) {
-      if best_on(mission, via, departures, encounter, arrivals) is some(found) {
-        if is_better(found, best) { best = found }
-      }
+      found = best_on(mission, via, departures, encounter, arrivals, checks_clearance)
+      if is_better(found, best) { best = found }
     }
 
-    if best.dates != center { continue }
+    if (try best).dates != center { continue }
     if steps == steps.halved() { return best }
     steps = steps.halved()
   }

@@ -1,4 +1,5 @@
 // A whole trip: a leg to the planet, the flyby, and a leg to the destination.
+import ./clearance
 import ./flybys { Flyby }
 import ./lambert { Path }
 import ./legs { Fuel, Leg }
@@ -34,6 +35,8 @@ pub fn plan(mission: Mission, via: Planet, dates: Dates) -> Trip? {
   if not mission.allows(dates.departure, dates.arrival) { return none }
   first = try legs.connect(mission.star, mission.home, dates.departure, via, dates.encounter)
   second = try legs.connect(mission.star, via, dates.encounter, mission.destination, dates.arrival)
+  if not keeps_clear(mission, via, mission.home, first) { return none }
+  if not keeps_clear(mission, via, via, second) { return none }
   Trip {
     via,
     first,
@@ -44,15 +47,25 @@ pub fn plan(mission: Mission, via: Planet, dates: Dates) -> Trip? {
   }
 }
 
+// On its way from `from`, the leg passes below the safe height of none of a trip's planets.
+pub fn keeps_clear(mission: Mission, via: Planet, from: Planet, leg: Leg) -> Bool {
+  clearance.is_clear(mission.star, from, leg, mission.home)
+    and clearance.is_clear(mission.star, from, leg, via)
+    and clearance.is_clear(mission.star, from, leg, mission.destination)
+}
+
 pub spec fn Trip.keeps_to(self, mission: Mission) -> Bool {
   mission.earliest <= @first.start <= mission.latest
     and @second.end - @first.start <= mission.max_days
 }
 
-// The legs run from home to the destination, and the first and last burns are the ones they need.
+// The legs run from home to the destination, clear of all three planets, and the first and last
+// burns are the ones they need.
 pub spec fn Trip.flies(self, mission: Mission) -> Bool {
   @first.joins(mission.star, mission.home, @via, Path {})
     and @second.joins(mission.star, @via, mission.destination, Path {})
+    and keeps_clear(mission, @via, mission.home, @first)
+    and keeps_clear(mission, @via, @via, @second)
     and legs.is_launch(@launch_fuel, mission.home, @first.leaving)
     and if mission.stops {
       legs.is_capture(@arrival_fuel, mission.destination, @second.arriving)

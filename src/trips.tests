@@ -45,7 +45,10 @@ test "by Newton's law, no leg passes below the safe height of a planet that the 
   trip = plan(mission, with_wide_berth(route.via, share), dates) else return
   for planet in [mission.home, trip.via, mission.destination] {
     lowest = planet.radius + planet.safe_height
-    expect newton.nearest_pass(mission.star, mission.home, trip.first, planet) >= lowest
-    expect newton.nearest_pass(mission.star, trip.via, trip.second, planet) >= lowest
+
+    // A probe that barely pauses as it leaves a planet, or nears it, isn't making another pass.
+    waver = 0.001 * planet.orbit_radius
+    expect newton.nearest_pass(mission.star, mission.home, trip.first, planet, waver) >= lowest
+    expect newton.nearest_pass(mission.star, trip.via, trip.second, planet, waver) >= lowest
   }
 }

@@ -1,5 +1,4 @@
 // A trip's path around the star, sampled for drawing.
-import ./coasts { Coast }
 import ./legs { Leg }
 import ./missions { Mission }
 import ./solar { Planet, Vector, seconds_per_day }
@@ -23,9 +22,7 @@ pub fn Voyage.new(mission: Mission, trip: Trip) -> Voyage {
 }
 
 fn sample(mission: Mission, trip: Trip, from: Planet, leg: Leg) -> List<Point> {
-  position = from.position_on(leg.start)
-  velocity = (leg.leaving + from.velocity()).rotate(position / from.orbit_radius)
-  coast = Coast { gravity: mission.star.gravity, position, velocity }
+  coast = leg.coast(mission.star, from)
   coast.path(F64(leg.days()) * seconds_per_day, steps_per_leg).map(each_sample => Point {
     progress: (F64(leg.start - trip.first.start) + each_sample.seconds / seconds_per_day)
       / F64(trip.days()),
