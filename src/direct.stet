@@ -25,7 +25,7 @@ spec fn is_no_dearer(chosen: Direct?, other: Direct?) -> Bool {
 // No flight on the course is cheaper that leaves on this day, and arrives on the last day that's
 // allowed or a whole number of steps before it.
 spec fn beats_samples(chosen: Direct?, mission: Mission, course: Course, departure: Day) -> Bool {
-  last = last_arrival(mission, course, departure)
+  last = min(mission.last_arrival(departure), departure + course.most_days)
   step = sample_step(mission, course, departure)
   every steps_back in 0..=(last - departure - course.fewest_days) / step {
     is_no_dearer(chosen, fly(mission, course, departure, last - steps_back * step))
@@ -34,6 +34,9 @@ spec fn beats_samples(chosen: Direct?, mission: Mission, course: Course, departu
 
 // Every flight that goes the same way as the planets, for less than a lap.
 fn usual_course(mission: Mission) -> Course {
+  claim result.path == Path { is_clockwise: false, laps: 0, is_second: false }
+  claim result.fewest_days == 0 and result.most_days == mission.max_days
+
   Course { path: Path {}, fewest_days: 0, most_days: mission.max_days }
 }
 
