@@ -22,9 +22,11 @@ After a few seconds, it prints:
     The flyby saves 2.266 km/s: the best direct flight burns 7.631 km/s, leaving on 2403-07-28 and taking 1,877 days.
     Searched departures from 2400-01-01 to 2409-12-31, and trips of up to 5,652 days.
 
-- `--via PLANET` tries only that planet for the flyby, which is also quicker. Trying them all over a century of dates takes about 40 seconds on four cores.
+- `--via PLANET` tries only that planet for the flyby, which is also quicker. If that planet is out of the way, the usual limit on days is raised to suit, so this can find a cheaper trip than trying them all does. Trying them all over a century of dates takes about 40 seconds on four cores.
 - `--max-days N` limits the trip's length. Cheap trips are slow, so use this for a tighter plot.
 - `--no-stop` flies past the destination without braking.
+
+The direct flight that it's compared with may lap the star on the way, or go round it against the planets.
 
 It exits with 1 if it finds no trip with a flyby, and with 2 for a mistake in the input or a file that can't be read or saved.
 
@@ -56,6 +58,6 @@ Checked on every run, by a check that's proved to be made: the trip and the dire
 Only tested:
 - The legs, staying out of the star and clear of the planets, the flyby's turn and the three burns, against a step-by-step simulation of Newton's law. The legs are flown in generated systems too. The burns are compared with textbook figures, and the search finds Voyager's window of 1977.
 - That no direct flight at all is cheaper, against trying every pair of dates, both ways round the star and with any laps: all 20 million in the example above, and in generated systems at up to twice the usual limit on days. Those have scattered, crowded or shared orbits, or a giant star. Nor is a probe cheaper that's let go in any direction and followed by Newton's law.
-- The search for a flyby, against trying every date on short trips and on two long ones. It refines a grid, so on long trips it can miss the very cheapest.
+- The search for a flyby, against trying every date on short trips and on two long ones. No proof says that it finds a trip, or a cheap one. It refines a grid, and in Ember's system it misses the very cheapest about one time in twenty, by up to a few tenths of a km/s.
 - The picture, by reading the SVG back and playing it in a small viewer of the tests' own, and not in a browser. The map's probe meets each planet on its day, the map and the speed graph follow Newton's law, the close-ups stay outside the safe height, and the inset's arrows and the graph's step are the trip's velocities.
 - Reading the system, choosing the planets by name, the numbers as they're printed, and saving the picture.

@@ -7,7 +7,8 @@ import ./missions { Mission }
 import ./solar { Day, Planet, Vector }
 import ./trips { Dates, Trip }
 
-// The grid has at least this many dates in a planet's year, in a typical leg and in the trip.
+// The grid has this many dates in a planet's year, in a typical leg and in the trip, except where
+// `widened` thins it out.
 const grid_density = 96.0
 
 // How many of the grid's dips in cost are refined, for each planet.
