@@ -50,9 +50,6 @@ pub fn cheapest(mission: Mission) -> Direct? {
   best = try_other_courses(mission, usual)
   prove every day in mission.earliest..=mission.latest {
     beats_samples(best, mission, usual_course(mission), day)
-  } by {
-    prove beats_samples(usual, mission, usual_course(mission), day)
-    prove is_no_dearer(best, usual)
   }
 
   best
