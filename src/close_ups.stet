@@ -5,7 +5,7 @@ import vectors { vec2 }
 import ./coasts { Coast, Sample }
 import ./solar { Star, Vector }
 import ./svg { Box, Key, View }
-import ./trips { Trip }
+import ./trips { Encounter }
 import ./words
 
 pub const loop_seconds = 8
@@ -16,52 +16,60 @@ const steps_per_tick = 10
 pub fn on_screen(vector: Vector) -> Vector { vec2(vector.y, vector.x) }
 
 // The probe's hyperbola around the planet, with time zero at the closest point.
-fn hyperbola(trip: Trip) -> Coast {
-  flyby = trip.flyby
-  closest = trip.via.radius + flyby.height
+fn hyperbola(encounter: Encounter) -> Coast {
+  flyby = encounter.flyby
+  closest = encounter.via.radius + flyby.height
   angle = flyby.incoming.y.atan2(flyby.incoming.x) + flyby.turn / 2.0
   heading = vec2(angle.cos(), angle.sin())
   Coast {
-    gravity: trip.via.gravity,
+    gravity: encounter.via.gravity,
     position: heading.perpendicular() * -closest.copysign(flyby.turn),
-    velocity: heading * (flyby.incoming.length_squared() + 2.0 * trip.via.gravity / closest).sqrt(),
+    velocity: heading
+      * (flyby.incoming.length_squared() + 2.0 * encounter.via.gravity / closest).sqrt(),
   }
 }
 
 // Evenly timed samples, out to about four times the closest distance on each side.
-fn sample_pass(trip: Trip) -> List<Sample> {
-  coast = hyperbola(trip)
+fn sample_pass(encounter: Encounter) -> List<Sample> {
+  coast = hyperbola(encounter)
   closest = coast.position.length()
-  typical_speed = (trip.flyby.incoming.length_squared() + 0.45 * coast.gravity / closest).sqrt()
+  typical_speed =
+    (encounter.flyby.incoming.length_squared() + 0.45 * coast.gravity / closest).sqrt()
   step_seconds = 4.0 * closest / typical_speed / F64(steps_each_way)
   List.filled_by(2 * steps_each_way + 1, at => coast.after(F64(at - steps_each_way) * step_seconds))
 }
 
-pub fn from_planet(frame: Box, trip: Trip) -> Html {
-  speed = trip.flyby.incoming.length()
+pub fn from_planet(frame: Box, encounter: Encounter) -> Html {
+  speed = encounter.flyby.incoming.length()
   moral = "The path bends, but the speed is the same."
-  heights = "Lowest {words.height(trip.flyby.height)}; safe {words.height(trip.via.safe_height)}"
-  svg.panel(frame, "The flyby, seen from {trip.via.name}", [
-    scene(frame, trip, vec2(0.0, 0.0)),
+  heights =
+    "Lowest {words.height(encounter.flyby.height)}; safe {words.height(encounter.via.safe_height)}"
+  svg.panel(frame, "The flyby, seen from {encounter.via.name}", [
+    scene(frame, encounter, vec2(0.0, 0.0)),
     svg.label(vec2(16.0, 63.0), heights, :engine, size: 12.0, room: frame.size.x - 32.0),
-    captions(frame, speed, trip.flyby.swung.length(), moral),
+    captions(frame, speed, encounter.flyby.swung.length(), moral),
   ])
 }
 
-pub fn from_star(frame: Box, star: Star, trip: Trip) -> Html {
-  pull = if trip.speed_after() < trip.speed_before() { "holds it back" } else { "drags it along" }
+pub fn from_star(frame: Box, star: Star, encounter: Encounter) -> Html {
+  pull = if encounter.speed_after() < encounter.speed_before() {
+    "holds it back"
+  } else {
+    "drags it along"
+  }
+
   svg.panel(frame, "The same flyby, seen from {star.name}", [
-    scene(frame, trip, trip.via.velocity()),
-    captions(frame, trip.speed_before(), trip.speed_after(), "The moving planet {pull}."),
+    scene(frame, encounter, encounter.via.velocity()),
+    captions(frame, encounter.speed_before(), encounter.speed_after(), "The moving planet {pull}."),
   ])
 }
 
 // `drift` is the planet's velocity from this viewpoint.
-fn scene(frame: Box, trip: Trip, drift: Vector) -> Html {
-  samples = sample_pass(trip)
+fn scene(frame: Box, encounter: Encounter, drift: Vector) -> Html {
+  samples = sample_pass(encounter)
   probe_path = samples.map(sample => on_screen(sample.position + drift * sample.seconds))
   planet_path = samples.map(sample => on_screen(drift * sample.seconds))
-  margin = vec2(1.0, 1.0) * trip.via.safe_radius()
+  margin = vec2(1.0, 1.0) * encounter.via.safe_radius()
   view = View.fitting(
     probe_path + planet_path + [margin, -margin],
     svg.box(20.0, 80.0, frame.size.x - 40.0, frame.size.y - 150.0),
@@ -70,8 +78,8 @@ fn scene(frame: Box, trip: Trip, drift: Vector) -> Html {
   planet = evenly_timed(planet_path, view)
 
   body = [
-    svg.disc(vec2(0.0, 0.0), max(trip.via.radius * view.scale, 3.0), :via),
-    svg.ring(vec2(0.0, 0.0), trip.via.safe_radius() * view.scale, :engine, :dashed),
+    svg.disc(vec2(0.0, 0.0), max(encounter.via.radius * view.scale, 3.0), :via),
+    svg.ring(vec2(0.0, 0.0), encounter.via.safe_radius() * view.scale, :engine, :dashed),
   ]
   tick = words.duration(samples[steps_per_tick].seconds - samples[0].seconds)
   var shapes: List<Html> = [

@@ -7,20 +7,20 @@ test "the drawn pass is closest at the reported height, and never below the safe
   sketch: TripSketch,
 ) {
   (_, trip) = sketch.plan() else return
-  distances = sample_pass(trip).map(sample => sample.position.length())
-  closest = trip.via.radius + trip.flyby.height
+  distances = sample_pass(trip.encounters()[0]).map(sample => sample.position.length())
+  closest = trip.planets[1].radius + trip.flybys[0].height
   expect distances[steps_each_way].is_near(closest, 1e-9 * closest)
-  expect distances.all(distance => distance >= trip.via.safe_radius() * (1.0 - 1e-9))
+  expect distances.all(distance => distance >= trip.planets[1].safe_radius() * (1.0 - 1e-9))
   expect 3.0 * closest < distances[0] < 5.0 * closest
 }
 
 test "the drawn pass comes in and goes out as the flyby does" (sketch: TripSketch) {
   (_, trip) = sketch.plan() else return
-  coast = hyperbola(trip)
-  speed = trip.flyby.incoming.length()
+  coast = hyperbola(trip.encounters()[0])
+  speed = trip.flybys[0].incoming.length()
   long = 1e6 * max(coast.position.length(), coast.gravity / (speed * speed)) / speed
-  expect (coast.after(-long).position / -long - trip.flyby.incoming).length() < 1e-3 * speed
-  expect (coast.after(long).position / long - trip.flyby.swung).length() < 1e-3 * speed
+  expect (coast.after(-long).position / -long - trip.flybys[0].incoming).length() < 1e-3 * speed
+  expect (coast.after(long).position / long - trip.flybys[0].swung).length() < 1e-3 * speed
 }
 
 table Viewpoint | title: Str {
@@ -29,8 +29,8 @@ table Viewpoint | title: Str {
 }
 
 // The planet's velocity on the screen, where its orbit runs to the right.
-fn Viewpoint.drift(self, trip: Trip) -> Vector {
-  vec2(if self == :star { trip.via.orbit_speed } else { 0.0 }, 0.0)
+fn Viewpoint.drift(self, trip: trips.Trip) -> Vector {
+  vec2(if self == :star { trip.planets[1].orbit_speed } else { 0.0 }, 0.0)
 }
 
 // The star is up, so away from it is down the screen.
@@ -44,8 +44,8 @@ test "both close-ups show one pass to scale, and only the star sees the planet m
   (mission, trip) = sketch.plan() else return
   shown = viewer.panel(picture.draw(mission, trip, none), viewpoint.title)
   drift = viewpoint.drift(trip)
-  coast = hyperbola(trip)
-  whole = -2.0 * sample_pass(trip)[0].seconds
+  coast = hyperbola(trip.encounters()[0])
+  whole = -2.0 * sample_pass(trip.encounters()[0])[0].seconds
 
   // The scale is read from whichever starts farther from the encounter.
   opening = shown.at(0.0)
@@ -60,8 +60,9 @@ test "both close-ups show one pass to scale, and only the star sees the planet m
     "Dots are {words.duration(whole / F64(dots.size - 1))} apart. The star is up."
   )
   expect opening.first(:ring, :engine).radius
-    .is_near((trip.via.radius + trip.via.safe_height) * scale, rounding)
-  expect opening.first(:disc, :via).radius.is_near(max(trip.via.radius * scale, 3.0), rounding)
+    .is_near((trip.planets[1].radius + trip.planets[1].safe_height) * scale, rounding)
+  expect opening.first(:disc, :via).radius
+    .is_near(max(trip.planets[1].radius * scale, 3.0), rounding)
   for at, dot in dots {
     progress = F64(at) / F64(dots.size - 1)
     seconds = (progress - 0.5) * whole
@@ -95,8 +96,8 @@ test "each close-up gives the speeds that are seen from there" (
   set_time_limit(120s)
   (mission, trip) = sketch.plan() else return
   frame = viewer.panel(picture.draw(mission, trip, none), viewpoint.title).still()
-  before = (viewpoint.drift(trip) + upright(trip.first.arriving)).length()
-  after = (viewpoint.drift(trip) + upright(trip.flyby.swung)).length()
+  before = (viewpoint.drift(trip) + upright(trip.legs[0].arriving)).length()
+  after = (viewpoint.drift(trip) + upright(trip.flybys[0].swung)).length()
   expect frame.says("in at {words.speed(before)}") and frame.says("out at {words.speed(after)}")
   expect frame.says("The moving planet holds it back.") == (viewpoint == :star and after < before)
   expect frame.says("The moving planet drags it along.") == (viewpoint == :star and after >= before)

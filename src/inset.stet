@@ -5,25 +5,25 @@ import ./close_ups { loop_seconds, on_screen }
 import ./report
 import ./solar { Star }
 import ./svg { Box, Ink, Stroke, View }
-import ./trips { Trip }
+import ./trips { Encounter }
 import ./words
 
 const line_height = 23.0
 const legend_height = 156.0
 
-pub fn draw(frame: Box, star: Star, trip: Trip) -> Html {
+pub fn draw(frame: Box, star: Star, encounter: Encounter) -> Html {
   area = svg.box(24.0, 44.0, frame.size.x - 48.0, frame.size.y - 52.0 - legend_height)
-  svg.panel(frame, "Why the probe {report.speed_change(trip)}", [
-    arrows(area, trip),
-    svg.shifted(legend(frame.size.x, star, trip), vec2(0.0, frame.size.y - legend_height)),
+  svg.panel(frame, "Why the probe {report.speed_change(encounter)}", [
+    arrows(area, encounter),
+    svg.shifted(legend(frame.size.x, star, encounter), vec2(0.0, frame.size.y - legend_height)),
   ])
 }
 
 // The star sees the planet's velocity plus the probe's own. Gravity swings the second of those
 // around a circle, which changes the length of their sum.
-fn arrows(area: Box, trip: Trip) -> Html {
-  flyby = trip.flyby
-  planet = on_screen(trip.via.velocity())
+fn arrows(area: Box, encounter: Encounter) -> Html {
+  flyby = encounter.flyby
+  planet = on_screen(encounter.via.velocity())
   speed = flyby.incoming.length()
   margin = vec2(speed, speed)
   needed = planet + on_screen(flyby.outgoing)
@@ -49,38 +49,38 @@ fn arrows(area: Box, trip: Trip) -> Html {
 
 data Entry { ink: Ink, stroke: Stroke, text: Text }
 
-fn legend(width: F64, star: Star, trip: Trip) -> List<Html> {
-  planet = trip.via.name
+fn legend(width: F64, star: Star, encounter: Encounter) -> List<Html> {
+  planet = encounter.via.name
   entries = [
     Entry {
       ink: :via,
       stroke: :bold,
-      text: "{planet} moves along its orbit at {words.speed(trip.via.orbit_speed)}.",
+      text: "{planet} moves along its orbit at {words.speed(encounter.via.orbit_speed)}.",
     },
     Entry {
       ink: :before,
       stroke: :dashed,
-      text: "It sees the probe come in at {words.speed(trip.flyby.incoming.length())}.",
+      text: "It sees the probe come in at {words.speed(encounter.flyby.incoming.length())}.",
     },
     Entry {
       ink: :after,
       stroke: :dashed,
-      text: "Its gravity turns that arrow by {words.angle(trip.flyby.turn)}, and can't make it longer.",
+      text: "Its gravity turns that arrow by {words.angle(encounter.flyby.turn)}, and can't make it longer.",
     },
     Entry {
       ink: :before,
       stroke: :bold,
-      text: "{star.name} sees the two arrows added together: {words.speed(trip.speed_before())} before the turn,",
+      text: "{star.name} sees the two arrows added together: {words.speed(encounter.speed_before())} before the turn,",
     },
     Entry {
       ink: :after,
       stroke: :bold,
-      text: "and {words.speed(trip.speed_after())} after it. {planet}'s orbit makes up the difference, too slightly to notice.",
+      text: "and {words.speed(encounter.speed_after())} after it. {planet}'s orbit makes up the difference, too slightly to notice.",
     },
     Entry {
       ink: :engine,
       stroke: :bold,
-      text: "The engine supplies what gravity can't: {words.fuel(trip.flyby.fuel)}.",
+      text: "The engine supplies what gravity can't: {words.fuel(encounter.flyby.fuel)}.",
     },
   ]
 

@@ -4,11 +4,11 @@ import ./solar { Vector }
 import ./viewer { Frame, gap, rounding }
 
 // The scale is read from the longest arrow, since a short one is too coarsely rounded.
-fn pixels_per_speed(frame: Frame, trip: Trip) -> F64 {
+fn pixels_per_speed(frame: Frame, trip: trips.Trip) -> F64 {
   lengths = [
-    (trip.via.orbit_speed, Ink.via, Stroke.bold),
-    (trip.first.arriving.length(), Ink.before, Stroke.dashed),
-    (gap(trip.flyby.swung, trip.second.leaving), Ink.engine, Stroke.bold),
+    (trip.planets[1].orbit_speed, Ink.via, Stroke.bold),
+    (trip.legs[0].arriving.length(), Ink.before, Stroke.dashed),
+    (gap(trip.flybys[0].swung, trip.legs[1].leaving), Ink.engine, Stroke.bold),
   ]
   (speed, ink, stroke) = lengths.max_by(length => length.0) else panic("there are three")
   arrow = frame.first(:arrow(stroke), ink)
@@ -16,9 +16,9 @@ fn pixels_per_speed(frame: Frame, trip: Trip) -> F64 {
 }
 
 // Where the arrow ends for a velocity that the planet sees. It moves right, and the star is up.
-fn tip(frame: Frame, trip: Trip, velocity: Vector) -> Vector {
+fn tip(frame: Frame, trip: trips.Trip, velocity: Vector) -> Vector {
   frame.center(:star)
-    + vec2(trip.via.orbit_speed + velocity.y, velocity.x) * pixels_per_speed(frame, trip)
+    + vec2(trip.planets[1].orbit_speed + velocity.y, velocity.x) * pixels_per_speed(frame, trip)
 }
 
 // Finds the arrow among the diagram's, which come before the legend's one of each kind.
@@ -36,15 +36,15 @@ test "the inset's arrows are the trip's velocities, all to one scale" (sketch: A
   frame = viewer.panel(picture.draw(mission, trip, none), "Why the probe").still()
   origin = frame.center(:star)
   hub = tip(frame, trip, vec2(0.0, 0.0))
-  before = tip(frame, trip, trip.first.arriving)
-  after = tip(frame, trip, trip.flyby.swung)
+  before = tip(frame, trip, trip.legs[0].arriving)
+  after = tip(frame, trip, trip.flybys[0].swung)
 
   check_arrow(frame, :via, :bold, origin, hub)
   check_arrow(frame, :before, :dashed, hub, before)
   check_arrow(frame, :after, :dashed, hub, after)
   check_arrow(frame, :before, :bold, origin, before)
   check_arrow(frame, :after, :bold, origin, after)
-  check_arrow(frame, :engine, :bold, after, tip(frame, trip, trip.second.leaving))
+  check_arrow(frame, :engine, :bold, after, tip(frame, trip, trip.legs[1].leaving))
 
   circle = frame.first(:ring, :muted)
   expect gap(circle.start(), hub) < rounding
@@ -56,10 +56,10 @@ test "the inset's hand swings the short way, from the way in to the way out" (sk
   set_time_limit(120s)
   (mission, trip) = sketch.plan() else return
   shown = viewer.panel(picture.draw(mission, trip, none), "Why the probe")
-  incoming = trip.first.arriving
-  half = trip.flyby.turn / 2.0
+  incoming = trip.legs[0].arriving
+  half = trip.flybys[0].turn / 2.0
   midway = incoming.rotate(vec2(half.cos(), half.sin()))
-  for (progress, velocity) in [(0.0, incoming), (0.5, midway), (1.0, trip.flyby.swung)] {
+  for (progress, velocity) in [(0.0, incoming), (0.5, midway), (1.0, trip.flybys[0].swung)] {
     frame = shown.at(progress)
     wanted = tip(frame, trip, velocity)
     if frame.all(:arrow(:thin), :bright) is [hand] {
@@ -74,14 +74,14 @@ test "each line of the legend has its own arrow's number" (sketch: AnyTrip) {
   set_time_limit(120s)
   (mission, trip) = sketch.plan() else return
   frame = viewer.panel(picture.draw(mission, trip, none), "Why the probe").still()
-  planet = vec2(0.0, trip.via.orbit_speed)
+  planet = vec2(0.0, trip.planets[1].orbit_speed)
   for (ink, stroke, number) in [
     (Ink.via, Stroke.bold, words.speed(planet.length())),
-    (Ink.before, Stroke.dashed, words.speed(trip.first.arriving.length())),
-    (Ink.after, Stroke.dashed, words.angle(trip.flyby.turn)),
-    (Ink.before, Stroke.bold, words.speed((planet + trip.first.arriving).length())),
-    (Ink.after, Stroke.bold, words.speed((planet + trip.flyby.swung).length())),
-    (Ink.engine, Stroke.bold, words.fuel(trip.flyby.fuel)),
+    (Ink.before, Stroke.dashed, words.speed(trip.legs[0].arriving.length())),
+    (Ink.after, Stroke.dashed, words.angle(trip.flybys[0].turn)),
+    (Ink.before, Stroke.bold, words.speed((planet + trip.legs[0].arriving).length())),
+    (Ink.after, Stroke.bold, words.speed((planet + trip.flybys[0].swung).length())),
+    (Ink.engine, Stroke.bold, words.fuel(trip.flybys[0].fuel)),
   ] {
     key = frame.all(:arrow(stroke), ink).last() else panic("the legend has each arrow")
     expect frame.all(:label, :bright).any(label => {

@@ -4,7 +4,7 @@ import time
 import ./missions { Mission, Request }
 import ./samples { TripSketch }
 import ./solar { System }
-import ./trips { Dates, Trip }
+import ./trips { Trip }
 
 pub type Layout =
   | scattered   // Orbits are anywhere from 0.2 to 30 au.
@@ -80,7 +80,28 @@ pub fn AnyTrip.plan(self) -> (Mission, Trip)? {
       encounter = departure + (usual.max_days * first).ceil_div(200)
       arrival = encounter + (usual.max_days * second).ceil_div(200)
       asked = Mission { ..usual, max_days: arrival - departure }
-      (asked, try trips.plan(asked, asked.waypoints[0], Dates { departure, encounter, arrival }))
+      (asked, try trips.plan(asked, [asked.waypoints[0]], [departure, encounter, arrival]))
     }
   }
+}
+
+// One more flyby: which of the planets that may come next, and the length of the leg after it.
+pub data Detour { choice: u8, length: Percent }
+
+// A generated trip with one to four flybys.
+pub data AnyChain { start: AnyTrip, detours: List<Detour> where it.size <= 3 }
+
+pub fn AnyChain.plan(self) -> (Mission, Trip)? {
+  (usual, trip) = try @start.plan()
+  var route = copy trip.route(), dates = trip.dates()
+  for at, detour in @detours {
+    var choices = usual.waypoints + [usual.home]
+    if at < @detours.size - 1 { choices.push(usual.destination) }
+    choices.retain(planet => planet.name != route[at].name)
+    route.push(choices[Int(detour.choice) % choices.size])
+    dates.push(dates[at + 2] + (trip.days() * detour.length).ceil_div(200))
+  }
+
+  asked = Mission { ..usual, max_days: dates[dates.size - 1] - dates[0] }
+  (asked, try trips.plan(asked, route, dates))
 }

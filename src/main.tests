@@ -120,14 +120,9 @@ test "the picture can't replace the system's file, and a failed save is reported
 test "the saved picture is the whole drawing of the trip that was printed" with scenarios {
   mission =
     samples.mission(samples.ember(), samples.request("Haven", "Cinder", "2406-02-01", "2406-02-28"))
-  [departure, encounter, arrival] = ["2406-02-08", "2406-07-13", "2406-09-29"].map(
-    text => samples.date(text).day_number()
-  ) else panic("there are three")
-  trip = trips.plan(mission, samples.ember().planet("Veil"), trips.Dates {
-    departure,
-    encounter,
-    arrival,
-  }) else panic("the report gives these dates")
+  days = ["2406-02-08", "2406-07-13", "2406-09-29"].map(text => samples.date(text).day_number())
+  trip = trips.plan(mission, [samples.ember().planet("Veil")], days)
+    else panic("the report gives these dates")
 
   drawing = picture.draw(mission, trip, direct.cheapest(mission))
   with_tool(() => {

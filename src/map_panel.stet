@@ -27,12 +27,13 @@ pub fn draw(frame: Box, mission: Mission, trip: Trip, voyage: Voyage) -> Html {
   ]
   for planet in mission.waypoints {
     // An orbit that's far out of view would only strain the viewer.
-    if planet.name != trip.via.name and planet.orbit_radius * view.scale < frame.size.length() {
+    if planet.name != trip.planets[1].name
+        and planet.orbit_radius * view.scale < frame.size.length() {
       shapes.push(orbiting(planet, :muted, 2.5, view, trip))
     }
   }
 
-  for at, planet in [mission.home, trip.via, mission.destination] {
+  for at, planet in [mission.home, trip.planets[1], mission.destination] {
     shapes.push(orbiting(planet, event_inks[at], 6.0, view, trip))
   }
 
@@ -50,7 +51,7 @@ fn north_up(position: Vector) -> Vector { vec2(position.x, -position.y) }
 
 // Shows the whole path and the two smaller orbits. All of the largest would leave the rest tiny.
 fn choose_view(frame: Box, mission: Mission, trip: Trip, voyage: Voyage) -> View {
-  radii = [mission.home, trip.via, mission.destination].map(planet => planet.orbit_radius)
+  radii = [mission.home, trip.planets[1], mission.destination].map(planet => planet.orbit_radius)
   middle = radii.sorted_by(radius => radius)[1]
   path = (voyage.first + voyage.second).map(point => north_up(point.position))
   View.fitting(
@@ -61,9 +62,9 @@ fn choose_view(frame: Box, mission: Mission, trip: Trip, voyage: Voyage) -> View
 
 fn orbiting(planet: Planet, ink: Ink, size: F64, view: View, trip: Trip) -> Html {
   radius = planet.orbit_radius * view.scale
-  start = planet.angle_on(trip.first.start).to_degrees()
+  start = planet.angle_on(trip.departure()).to_degrees()
   from = start.floor_mod(360.0)
-  to = from + planet.angle_on(trip.second.end).to_degrees() - start
+  to = from + planet.angle_on(trip.arrival()).to_degrees() - start
 
   var body: List<Html> = [svg.disc(vec2(0.0, 0.0), size, ink)]
 

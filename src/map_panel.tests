@@ -9,19 +9,19 @@ fn map_of(mission: Mission, trip: Trip) -> Panel {
 }
 
 fn on_day(map: Panel, trip: Trip, day: Day) -> Frame {
-  map.at(F64(day - trip.first.start) / F64(trip.second.end - trip.first.start))
+  map.at(F64(day - trip.departure()) / F64(trip.arrival() - trip.departure()))
 }
 
 // Times are rounded to a millionth of the trip, and a probe may cross the map in its shorter leg.
 fn probe_rounding(trip: Trip) -> F64 {
-  rounding + 1e-6 * 600.0 * F64(trip.days()) / F64(min(trip.first.days(), trip.second.days()))
+  rounding + 1e-6 * 600.0 * F64(trip.days()) / F64(min(trip.legs[0].days(), trip.legs[1].days()))
 }
 
 // Where a place in the system belongs on the map, going by the star and the largest orbit shown.
 fn place(frame: Frame, mission: Mission, trip: Trip, position: Vector) -> Vector {
   orbits = [
     (mission.home.orbit_radius, Ink.home),
-    (trip.via.orbit_radius, Ink.via),
+    (trip.planets[1].orbit_radius, Ink.via),
     (mission.destination.orbit_radius, Ink.destination),
   ]
   (radius, ink) = orbits.max_by(orbit => orbit.0) else panic("there are three")
@@ -35,9 +35,9 @@ test "the probe meets each planet on the report's day, inside that planet's ring
   (mission, trip) = sketch.plan() else return
   map = map_of(mission, trip)
   for (day, ink) in [
-    (trip.first.start, Ink.home),
-    (trip.first.end, Ink.via),
-    (trip.second.end, Ink.destination),
+    (trip.departure(), Ink.home),
+    (trip.legs[0].end, Ink.via),
+    (trip.arrival(), Ink.destination),
   ] {
     frame = on_day(map, trip, day)
     expect gap(frame.probe(), frame.center(ink)) < probe_rounding(trip)
@@ -51,11 +51,11 @@ test "on any day, the planets are on their orbits and the probe is where Newton'
 ) {
   set_time_limit(120s)
   (mission, trip) = sketch.plan() else return
-  day = trip.first.start + trip.days() * Int(share) / 255
+  day = trip.departure() + trip.days() * Int(share) / 255
   frame = on_day(map_of(mission, trip), trip, day)
   for (planet, ink) in [
     (mission.home, Ink.home),
-    (trip.via, Ink.via),
+    (trip.planets[1], Ink.via),
     (mission.destination, Ink.destination),
   ] {
     orbit = frame.first(:ring, ink)
@@ -69,10 +69,10 @@ test "on any day, the planets are on their orbits and the probe is where Newton'
     })
   }
 
-  flight = if day <= trip.first.end {
-    newton.fly_leg(mission.star, mission.home, trip.first, day)
+  flight = if day <= trip.legs[0].end {
+    newton.fly_leg(mission.star, mission.home, trip.legs[0], day)
   } else {
-    newton.fly_leg(mission.star, trip.via, trip.second, day)
+    newton.fly_leg(mission.star, trip.planets[1], trip.legs[1], day)
   }
 
   // The probe moves in straight lines between samples, which cuts corners by less than a pixel.

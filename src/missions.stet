@@ -74,6 +74,11 @@ pub fn Mission.new(system: System, request: Request) -> Mission {
   }
 }
 
+// Every planet of a trip that swings past those of `route`, in order.
+pub fn Mission.planets_on(self, route: [Planet]) -> List<Planet> {
+  [@home] + route + [@destination]
+}
+
 pub fn Mission.last_arrival(self, departure: Day) -> Day {
   min(departure + @max_days, last_calendar_day)
 }

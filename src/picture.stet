@@ -16,6 +16,7 @@ pub fn draw(mission: Mission, trip: Trip, flight: Direct?) -> Text {
   title = report.title(mission, trip)
   note_ink: Ink = if report.is_direct_cheaper(trip, flight) { :engine } else { :muted }
   voyage = Voyage(mission, trip)
+  encounter = trip.encounters()[0]
   parts = [
     svg.label(vec2(24.0, 46.0), title, :bright, size: 28.0, room: 800.0),
     svg.label(
@@ -35,9 +36,9 @@ pub fn draw(mission: Mission, trip: Trip, flight: Direct?) -> Text {
     ),
     map_panel.draw(box(24.0, 94.0, 600.0, 580.0), mission, trip, voyage),
     speed_graph.draw(box(24.0, 686.0, 600.0, 190.0), mission.star, trip, voyage),
-    close_ups.from_planet(box(636.0, 94.0, 304.0, 370.0), trip),
-    close_ups.from_star(box(952.0, 94.0, 304.0, 370.0), mission.star, trip),
-    inset.draw(box(636.0, 476.0, 620.0, 400.0), mission.star, trip),
+    close_ups.from_planet(box(636.0, 94.0, 304.0, 370.0), encounter),
+    close_ups.from_star(box(952.0, 94.0, 304.0, 370.0), mission.star, encounter),
+    inset.draw(box(636.0, 476.0, 620.0, 400.0), mission.star, encounter),
   ]
   document: Html = """
     <svg xmlns="http://www.w3.org/2000/svg" viewBox="0 0 1280 900" font-family="Helvetica, Arial, sans-serif">

@@ -30,12 +30,12 @@ test "the picture gives the report's dates, fuel, height and speeds" (sketch: Tr
   (mission, trip) = sketch.plan() else return
   drawing = draw(mission, trip, none)
   expect drawing.contains(report.totals(trip))
-  expect drawing.contains("Lowest {words.height(trip.flyby.height)};")
+  expect drawing.contains("Lowest {words.height(trip.flybys[0].height)};")
   expect drawing.contains(">{words.days(sketch.first)} to the flyby<")
   expect drawing.contains(">{words.days(sketch.second)} after it<")
-  expect drawing.contains("Why the probe {report.speed_change(trip)}")
-  expect drawing.contains("{words.speed(trip.speed_before())} before the turn")
-  expect drawing.contains("and {words.speed(trip.speed_after())} after it")
+  expect drawing.contains("Why the probe {report.speed_change(trip.encounters()[0])}")
+  expect drawing.contains("{words.speed(trip.encounters()[0].speed_before())} before the turn")
+  expect drawing.contains("and {words.speed(trip.encounters()[0].speed_after())} after it")
   for event in report.events(mission, trip) {
     expect drawing.contains(event.date) and drawing.contains("burning {event.fuel}")
   }
@@ -103,7 +103,7 @@ test "the probe's trail lights up just as far as the probe" (sketch: AnyTrip, sh
       and gap(first.end(), frame.first(:line(:dashed), :before).end()) < trail_rounding
 
     // At the flyby itself, whose time is rounded, the graph's probe is on one side of its step.
-    flyby = if title.contains("flyby") { 0.5 } else { F64(trip.first.days()) / F64(trip.days()) }
+    flyby = if title.contains("flyby") { 0.5 } else { F64(trip.legs[0].days()) / F64(trip.days()) }
     expect (is_on_first and progress < flyby + 1e-6) or (is_on_second and progress > flyby - 1e-6)
   }
 }

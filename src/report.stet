@@ -1,7 +1,9 @@
 // The findings in words. The picture repeats some of these sentences.
 import ./direct { Direct }
+import ./legs { Fuel }
 import ./missions { Mission }
-import ./trips { Trip }
+import ./solar { Day }
+import ./trips { Encounter, Trip }
 import ./words
 
 pub fn lines(mission: Mission, trip: Trip?, flight: Direct?) -> List<Text> {
@@ -12,35 +14,30 @@ pub fn lines(mission: Mission, trip: Trip?, flight: Direct?) -> List<Text> {
 }
 
 pub fn title(mission: Mission, trip: Trip) -> Text {
-  "{mission.home.name} to {mission.destination.name} by way of {trip.via.name}"
+  route = words.series(trip.route().map(via => via.name))
+  "{mission.home.name} to {mission.destination.name} by way of {route}"
 }
 
 pub fn totals(trip: Trip) -> Text {
   "{words.days(trip.days())} and {words.fuel(trip.fuel())} of fuel"
 }
 
-// One of the three moments at which the engine may burn.
+// One of the moments at which the engine may burn.
 pub data Event { date: Text, action: Text, fuel: Text }
 
-pub fn events(mission: Mission, trip: Trip) -> [Event; 3] {
+pub fn events(mission: Mission, trip: Trip) -> List<Event> {
   verb = if mission.stops { "Stop at" } else { "Fly past" }
-  [
-    Event {
-      date: words.date(trip.first.start),
-      action: "Leave {mission.home.name}",
-      fuel: words.fuel(trip.launch_fuel),
-    },
-    Event {
-      date: words.date(trip.first.end),
-      action: "Swing past {trip.via.name}",
-      fuel: words.fuel(trip.flyby.fuel),
-    },
-    Event {
-      date: words.date(trip.second.end),
-      action: "{verb} {mission.destination.name}",
-      fuel: words.fuel(trip.arrival_fuel),
-    },
-  ]
+  swings = List.filled_by(trip.flybys.size, at => {
+    Event(trip.legs[at].end, "Swing past {trip.route()[at].name}", trip.flybys[at].fuel)
+  })
+
+  launch = Event(trip.departure(), "Leave {mission.home.name}", trip.launch_fuel)
+  arrival = Event(trip.arrival(), "{verb} {mission.destination.name}", trip.arrival_fuel)
+  [launch] + swings + [arrival]
+}
+
+fn Event.new(day: Day, action: Str, fuel: Fuel) -> Event {
+  Event { date: words.date(day), action, fuel: words.fuel(fuel) }
 }
 
 fn Event.line(self) -> Text { "  {@date}  {@action}, burning {@fuel}" }
@@ -48,36 +45,34 @@ fn Event.line(self) -> Text { "  {@date}  {@action}, burning {@fuel}" }
 fn coast_line(days: Int) -> Text { "              coast for {words.days(days)}" }
 
 fn trip_lines(mission: Mission, trip: Trip) -> List<Text> {
-  [launch, swing, arrival] = events(mission, trip)
-  [
-    "{title(mission, trip)}: {totals(trip)}",
-    "",
-    launch.line(),
-    coast_line(trip.first.days()),
-    swing.line(),
-    coast_line(trip.second.days()),
-    arrival.line(),
-    "",
-    height_note(trip),
-    speed_note(mission, trip),
-  ]
+  var story: List<Text> = ["{title(mission, trip)}: {totals(trip)}", ""]
+  for at, event in events(mission, trip) {
+    if at > 0 { story.push(coast_line(trip.legs[at - 1].days())) }
+    story.push(event.line())
+  }
+
+  for encounter in trip.encounters() {
+    story.extend(["", height_note(encounter), speed_note(mission, encounter)])
+  }
+
+  story
 }
 
-fn height_note(trip: Trip) -> Text {
-  "The probe passes {words.height(trip.flyby.height)} above {trip.via.name}, "
-    + "whose safe height is {words.height(trip.via.safe_height)}."
+fn height_note(encounter: Encounter) -> Text {
+  "The probe passes {words.height(encounter.flyby.height)} above {encounter.via.name}, "
+    + "whose safe height is {words.height(encounter.via.safe_height)}."
 }
 
 // What gravity did to the speed, as in "gains 4.20 km/s". It's the difference of the two speeds as
 // they're printed.
-pub fn speed_change(trip: Trip) -> Text {
-  change = trip.speed_after().round_to(2) - trip.speed_before().round_to(2)
+pub fn speed_change(encounter: Encounter) -> Text {
+  change = encounter.speed_after().round_to(2) - encounter.speed_before().round_to(2)
   "{if change < 0.0 { "sheds" } else { "gains" }} {words.speed(change.abs())}"
 }
 
-fn speed_note(mission: Mission, trip: Trip) -> Text {
-  "Gravity turns it by {words.angle(trip.flyby.turn)}, and it {speed_change(trip)}: "
-    + "from {words.speed(trip.speed_before())} to {words.speed(trip.speed_after())}, "
+fn speed_note(mission: Mission, encounter: Encounter) -> Text {
+  "Gravity turns it by {words.angle(encounter.flyby.turn)}, and it {speed_change(encounter)}: "
+    + "from {words.speed(encounter.speed_before())} to {words.speed(encounter.speed_after())}, "
     + "as seen from {mission.star.name}."
 }
 
@@ -110,7 +105,8 @@ pub fn direct_note(trip: Trip?, flight: Direct?) -> Text {
   if is_direct_cheaper(rival, found) {
     "A direct flight is cheaper by {words.fuel(rival.fuel() - found.fuel)}: it burns {details}."
   } else {
-    "The flyby saves {words.fuel(found.fuel - rival.fuel())}: the best direct flight burns {details}."
+    saves = if rival.flybys.size == 1 { "flyby saves" } else { "flybys save" }
+    "The {saves} {words.fuel(found.fuel - rival.fuel())}: the best direct flight burns {details}."
   }
 }
 

@@ -1,24 +1,18 @@
-import ./invented { AnyTrip }
+import ./invented { AnyChain }
 import ./samples { date, mission, request, sol }
-import ./trips { Dates }
 
-fn day(text: Str) -> Int { date(text).day_number() }
+fn day(text: Str) -> Day { date(text).day_number() }
 
 test "the note on the direct flight says which is cheaper, down to 1 m/s" {
   plan = mission(sol(), request("Earth", "Saturn", "1977-09-05", "1977-09-05"))
-  dates = Dates {
-    departure: day("1977-09-05"),
-    encounter: day("1979-03-05"),
-    arrival: day("1980-11-12"),
-  }
-
-  trip = trips.plan(plan, samples.sol_planet("Jupiter"), dates) else panic("Voyager 1 flew it")
+  dates = ["1977-09-05", "1979-03-05", "1980-11-12"].map(text => day(text))
+  trip = trips.plan(plan, [samples.sol_planet("Jupiter")], dates) else panic("Voyager 1 flew it")
   (difference, opening) = each(
     (-1, "A direct flight is cheaper by 0.001 km/s: it burns "),
     (0, "The flyby saves 0.000 km/s: "),
     (1, "The flyby saves 0.001 km/s: "),
   )
-  flight = Direct { leg: trip.first, fuel: trip.fuel() + difference }
+  flight = Direct { leg: trip.legs[0], fuel: trip.fuel() + difference }
   expect direct_note(trip, flight).starts_with(opening)
 }
 
@@ -42,20 +36,41 @@ fn figure(line: Str, opening: Str) -> Int {
   rest.cut(' ').0.replace(",", "").replace(".", "").to_int() else panic("{rest} isn't a number")
 }
 
-test "as they're printed, the days and the burns add up, and the pass is safe" (sketch: AnyTrip) {
+test "as they're printed, the days and the burns add up, and the pass is safe" (sketch: AnyChain) {
   (plan, trip) = sketch.plan() else return
-  [total, _, launch, first, swing, second, arrival, _, pass, ..] =
-    lines(plan, trip, none) else panic("the report is too short")
-  days = [launch, swing, arrival].map(line => day(line.trim().cut(' ').0))
-  expect days == [trip.first.start, trip.first.end, trip.second.end]
-  expect figure(first, "for ") == days[1] - days[0] and figure(second, "for ") == days[2] - days[1]
-  expect figure(total, ": ") == days[2] - days[0]
+  printed = lines(plan, trip, none)
+  total = printed[0]
+  itinerary = List.filled_by(trip.planets.size, at => copy printed[2 + 2 * at])
+  days = itinerary.map(line => day(line.trim().cut(' ').0))
+  expect days == trip.legs.map(leg => leg.start) + [trip.arrival()]
+  for at, planet in trip.planets { expect itinerary[at].contains(" {planet.name}, ") }
+  for at in 0..trip.legs.size {
+    expect figure(printed[3 + 2 * at], "for ") == days[at + 1] - days[at]
+  }
 
-  burns = [launch, swing, arrival].map(line => figure(line, "burning "))
-  expect burns == [trip.launch_fuel, trip.flyby.fuel, trip.arrival_fuel]
-  expect figure(total, " and ") == burns.sum()
+  expect figure(total, ": ") == days[trip.legs.size] - days[0]
 
-  expect figure(pass, "passes ") >= figure(pass, "safe height is ")
-  expect F64(figure(pass, "passes ")).is_near(trip.flyby.height, 1.0)
-  expect F64(figure(pass, "safe height is ")).is_near(trip.via.safe_height, 1.0)
+  burns = itinerary.map(line => figure(line, "burning "))
+  expect burns == [trip.launch_fuel] + trip.flybys.map(flyby => flyby.fuel) + [trip.arrival_fuel]
+  expect figure(total, " days and ") == burns.sum()
+
+  for at, via in trip.route() {
+    pass = printed[2 + 2 * trip.planets.size + 3 * at]
+    expect pass.contains(" above {via.name}, ")
+    expect figure(pass, "passes ") >= figure(pass, "safe height is ")
+    expect F64(figure(pass, "passes ")).is_near(trip.flybys[at].height, 1.0)
+    expect F64(figure(pass, "safe height is ")).is_near(via.safe_height, 1.0)
+  }
+}
+
+test "several flybys are listed in the title, and share the credit" {
+  (plan, trip) = samples.voyage([
+    ("Haven", "2407-03-25"),
+    ("Veil", "2407-06-24"),
+    ("Haven", "2408-04-03"),
+    ("Goliath", "2409-10-19"),
+  ])
+  expect title(plan, trip) == "Haven to Goliath by way of Veil and Haven"
+  expect direct_note(trip, Direct { leg: trip.legs[0], fuel: 5717 })
+    .starts_with("The flybys save 0.752 km/s: ")
 }

@@ -1,8 +1,8 @@
 // Solar systems and missions that the tests share.
 import time
 import ./missions { Mission, Request }
-import ./trips { Dates, Trip }
-import ./solar { Planet, System }
+import ./trips { Trip }
+import ./solar { Day, Planet, System }
 
 pub const ember_json: [u8] = embed "../examples/ember.json"
 
@@ -78,6 +78,19 @@ pub data TripSketch { sketch: Sketch, via: Int where 0 <= it <= 2, first: LegDay
 pub fn TripSketch.plan(self) -> (Mission, Trip)? {
   asked = Mission { ..@sketch.mission(), max_days: @first + @second }
   departure = asked.earliest
-  dates = Dates { departure, encounter: departure + @first, arrival: departure + @first + @second }
-  (asked, try trips.plan(asked, asked.waypoints[@via], dates))
+  dates: List<Day> = [departure, departure + @first, departure + @first + @second]
+  (asked, try trips.plan(asked, [asked.waypoints[@via]], dates))
+}
+
+// The trip in Ember's system that's at each of these planets on its date.
+pub fn voyage(stops: [(Str, Str)]) -> (Mission, Trip) {
+  (from, departure) = stops[0]
+  dates = stops.map(stop => date(stop.1).day_number())
+  asked = request(from, stops[stops.size - 1].0, departure, departure)
+  plan = mission(ember(), Request { ..asked, max_days: dates[dates.size - 1] - dates[0] })
+  route = stops[1..stops.size - 1].map(stop => ember().planet(stop.0)) catch e {
+    panic("{e.message}")
+  }
+
+  (plan, trips.plan(plan, route, dates) else panic("these dates can't be flown"))
 }

@@ -5,7 +5,7 @@ import ./flybys { Flyby }
 import ./legs
 import ./missions { Mission }
 import ./solar { Day, Planet, Vector }
-import ./trips { Dates, Trip }
+import ./trips { Trip }
 
 // The grid has this many dates in a planet's year, in a typical leg and in the trip, except where
 // `widened` thins it out.
@@ -16,6 +16,12 @@ const dips_to_refine = 32
 
 // Each round of refining tries this many dates on both sides of each of the three.
 const refining_reach = 8
+
+data Dates { departure: Day, encounter: Day, arrival: Day }
+
+fn Dates.plan(self, mission: Mission, via: Planet) -> Trip? {
+  trips.plan(mission, [via], [@departure, @encounter, @arrival])
+}
 
 data Candidate { dates: Dates, fuel: Int }
 
@@ -35,7 +41,7 @@ pub fn cheapest(mission: Mission) -> Trip? {
 
   // So the safe height that a trip keeps is the one that the writer gave.
   claim if result is some(trip) {
-    any via in mission.waypoints { identical(trip.via, via) }
+    any via in mission.waypoints { trip.follows([via]) }
   }
 
   found = mission.waypoints.filter_map(via => cheapest_via(mission, via))
@@ -44,7 +50,7 @@ pub fn cheapest(mission: Mission) -> Trip? {
 
 fn cheapest_via(mission: Mission, via: Planet) -> Trip? {
   claim if result is some(trip) {
-    trip.keeps_to(mission) and trip.flies(mission) and identical(trip.via, via)
+    trip.keeps_to(mission) and trip.flies(mission) and trip.follows([via])
   }
 
   grid = Grid(mission, via)
@@ -55,7 +61,7 @@ fn cheapest_via(mission: Mission, via: Planet) -> Trip? {
 
   refined = parallel.map(deepest_dips(samples), dip => refine_safely(mission, via, grid, dip))
   best = try refined.filter_map(found => found).min_by(candidate => candidate.rank())
-  trips.plan(mission, via, best.dates) else panic("the search only keeps dates that can be flown")
+  best.dates.plan(mission, via) else panic("the search only keeps dates that can be flown")
 }
 
 // The days between neighboring dates of each kind.
@@ -123,16 +129,19 @@ fn best_on(
   arrivals: [Day],
   checks_clearance: Bool = false,
 ) -> Candidate? {
+  planets = mission.planets_on([via])
   var inbound = departures.filter_map(day => {
     leg = try legs.connect(mission.star, mission.home, day, via, encounter)
-    if checks_clearance and not trips.keeps_clear(mission, via, mission.home, leg) { return none }
+    if checks_clearance and not trips.keeps_clear(mission.star, planets, mission.home, leg) {
+      return none
+    }
 
     Half(day, mission.launch_fuel(leg), leg.arriving)
   })
 
   var outbound = arrivals.filter_map(day => {
     leg = try legs.connect(mission.star, via, encounter, mission.destination, day)
-    if checks_clearance and not trips.keeps_clear(mission, via, via, leg) { return none }
+    if checks_clearance and not trips.keeps_clear(mission.star, planets, via, leg) { return none }
 
     Half(day, mission.arrival_fuel(leg), leg.leaving)
   })
@@ -182,7 +191,7 @@ fn deepest_dips(samples: [Candidate?]) -> List<Candidate> {
 // always does. So every leg is checked only around a trip that turns out to come too close.
 fn refine_safely(mission: Mission, via: Planet, grid: Grid, dip: Candidate) -> Candidate? {
   found = try refine(mission, via, grid, dip.dates, checks_clearance: false)
-  if trips.plan(mission, via, found.dates) is not none { return found }
+  if found.dates.plan(mission, via) is not none { return found }
   refine(mission, via, grid, found.dates, checks_clearance: true)
 }
 

@@ -8,7 +8,7 @@ fn least_fuel_of_all(plan: Mission) -> Int? {
     for departure in plan.earliest..=plan.latest {
       for arrival in departure + 2..=departure + plan.max_days {
         for encounter in departure + 1..arrival {
-          trip = trips.plan(plan, via, Dates { departure, encounter, arrival }) else continue
+          trip = trips.plan(plan, [via], [departure, encounter, arrival]) else continue
           costs.push(trip.fuel())
         }
       }
@@ -22,10 +22,10 @@ test "the search finds Voyager's window of 1977, by way of Jupiter" {
   asked = request("Earth", "Saturn", "1977-01-01", "1977-12-31")
   trip = cheapest(mission(sol(), missions.Request { ..asked, max_days: 1460, stops: false }))
     else panic("there should be a trip")
-  expect trip.via.name == "Jupiter"
-  expect date("1977-08-15").day_number() <= trip.first.start <= date("1977-09-20").day_number()
-  expect trip.flyby.fuel < 50
-  expect 7.0 < trip.speed_after() - trip.speed_before() < 13.0
+  expect trip.planets[1].name == "Jupiter"
+  expect date("1977-08-15").day_number() <= trip.departure() <= date("1977-09-20").day_number()
+  expect trip.flybys[0].fuel < 50
+  expect 7.0 < trip.encounters()[0].speed_after() - trip.encounters()[0].speed_before() < 13.0
 }
 
 test "on short trips, where the grid has every day, no dates are cheaper" (sketch: Sketch) {
@@ -42,9 +42,9 @@ test "a trip keeps to the dates and the safe height, and its days add up" (sketc
     return
   }
 
-  expect plan.earliest <= trip.first.start <= plan.latest
-  expect trip.first.days() + trip.second.days() == trip.days() <= plan.max_days
-  expect trip.flyby.height >= trip.via.safe_height
+  expect plan.earliest <= trip.departure() <= plan.latest
+  expect trip.legs[0].days() + trip.legs[1].days() == trip.days() <= plan.max_days
+  expect trip.flybys[0].height >= trip.planets[1].safe_height
 }
 
 test "the probe doesn't pass below the safe height before or after the flyby" {
@@ -52,8 +52,8 @@ test "the probe doesn't pass below the safe height before or after the flyby" {
   asked = request("Rime", "Veil", "2410-02-03", "2410-02-03")
   plan = mission(system, missions.Request { ..asked, via: "Goliath" })
   trip = cheapest(plan) else panic("there should be a trip")
-  (from, leg) = each((plan.home, trip.first), (trip.via, trip.second))
-  expect newton.nearest_pass(plan.star, from, leg, trip.via) > 20_000_000.0
+  (from, leg) = each((plan.home, trip.legs[0]), (trip.planets[1], trip.legs[1]))
+  expect newton.nearest_pass(plan.star, from, leg, trip.planets[1]) > 20_000_000.0
 }
 
 test "no trip arrives after the calendar ends" {

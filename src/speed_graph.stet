@@ -13,7 +13,7 @@ pub fn draw(frame: Box, star: Star, trip: Trip, voyage: Voyage) -> Html {
     (voyage.first + voyage.second).max_by(point => point.speed) else panic("a voyage has points")
 
   // Where the engine brakes after the flyby, the step rises above both curves.
-  peak = max(fastest.speed, trip.speed_after())
+  peak = max(fastest.speed, trip.encounters()[0].speed_after())
   step = round_step(peak / 4.0)
   line_count = (peak / step).ceil().to_int() else panic("a step is a fair share of the speed")
   top_speed = step * F64(line_count)
@@ -35,7 +35,7 @@ pub fn draw(frame: Box, star: Star, trip: Trip, voyage: Voyage) -> Html {
 
   first = voyage.first.map(point => key(plot, point.progress, point.speed / top_speed))
   second = voyage.second.map(point => key(plot, point.progress, point.speed / top_speed))
-  swung = key(plot, second[0].progress, trip.speed_after() / top_speed).point
+  swung = key(plot, second[0].progress, trip.encounters()[0].speed_after() / top_speed).point
   baseline = frame.size.y - 13.0
   shapes.extend([
     svg.line([first[first.size - 1].point, swung], :via, :bold),
@@ -43,12 +43,12 @@ pub fn draw(frame: Box, star: Star, trip: Trip, voyage: Voyage) -> Html {
     svg.flight(first, second, loop_seconds),
     svg.label(
       vec2(plot.corner.x, baseline),
-      "{words.days(trip.first.days())} to the flyby",
+      "{words.days(trip.legs[0].days())} to the flyby",
       :before,
     ),
     svg.label(
       vec2(plot.corner.x + plot.size.x, baseline),
-      "{words.days(trip.second.days())} after it",
+      "{words.days(trip.legs[1].days())} after it",
       :after,
       align: :right,
     ),

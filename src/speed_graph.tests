@@ -11,7 +11,7 @@ fn place(frame: Frame, trip: Trip, day: Day, speed: F64) -> Vector {
   rules = frame.all(:line(:thin), :faint)
   top = rules.size - 1
   top_speed = frame.all(:label, :muted)[top].text.to_float() else panic("a label is a number")
-  share = F64(day - trip.first.start) / F64(trip.second.end - trip.first.start)
+  share = F64(day - trip.departure()) / F64(trip.arrival() - trip.departure())
   rules[0].start().mix(rules[0].end(), share)
     + (rules[top].start() - rules[0].start()) * (speed / top_speed)
 }
@@ -22,11 +22,11 @@ test "the graph credits gravity with the report's gain, and the engine with no m
   set_time_limit(120s)
   (mission, trip) = sketch.plan() else return
   frame = viewer.panel(picture.draw(mission, trip, none), "Speed").still()
-  day = trip.first.end
-  planet = vec2(0.0, trip.via.orbit_speed)
-  arriving = place(frame, trip, day, (planet + trip.first.arriving).length())
-  swung = place(frame, trip, day, (planet + trip.flyby.swung).length())
-  leaving = place(frame, trip, day, (planet + trip.second.leaving).length())
+  day = trip.legs[0].end
+  planet = vec2(0.0, trip.planets[1].orbit_speed)
+  arriving = place(frame, trip, day, (planet + trip.legs[0].arriving).length())
+  swung = place(frame, trip, day, (planet + trip.flybys[0].swung).length())
+  leaving = place(frame, trip, day, (planet + trip.legs[1].leaving).length())
 
   gravity = frame.first(:line(:bold), :via)
   engine = frame.first(:line(:bold), :engine)
@@ -35,7 +35,8 @@ test "the graph credits gravity with the report's gain, and the engine with no m
   expect gap(engine.start(), swung) < rounding and gap(engine.end(), leaving) < rounding
   expect gap(frame.first(:line(:dashed), :after).start(), leaving) < rounding
 
-  burn = gap(place(frame, trip, day, 0.0), place(frame, trip, day, F64(trip.flyby.fuel) / 1000.0))
+  burn =
+    gap(place(frame, trip, day, 0.0), place(frame, trip, day, F64(trip.flybys[0].fuel) / 1000.0))
   expect gap(engine.start(), engine.end()) < burn + rounding
 }
 
@@ -49,7 +50,7 @@ test "each line across the graph is at the speed on its label, and faster is hig
   expect rules[1].start().y < rules[0].start().y and rules[0].start().x < rules[0].end().x
   for at, label in frame.all(:label, :muted) {
     speed = label.text.to_float() else panic("a label is a number")
-    expect gap(rules[at].start(), place(frame, trip, trip.first.start, speed)) < rounding
+    expect gap(rules[at].start(), place(frame, trip, trip.departure(), speed)) < rounding
     expect gap(rules[at].start(), label.start()) < 10.0
   }
 }
@@ -58,11 +59,11 @@ test "on any day, the curve has the speed that Newton's law gives" (sketch: AnyT
   set_time_limit(120s)
   (mission, trip) = sketch.plan() else return
   frame = viewer.panel(picture.draw(mission, trip, none), "Speed").still()
-  day = trip.first.start + trip.days() * Int(share) / 255
-  (curve, flight) = if day <= trip.first.end {
-    (frame.first(:trail, :before), newton.fly_leg(mission.star, mission.home, trip.first, day))
+  day = trip.departure() + trip.days() * Int(share) / 255
+  (curve, flight) = if day <= trip.legs[0].end {
+    (frame.first(:trail, :before), newton.fly_leg(mission.star, mission.home, trip.legs[0], day))
   } else {
-    (frame.first(:trail, :after), newton.fly_leg(mission.star, trip.via, trip.second, day))
+    (frame.first(:trail, :after), newton.fly_leg(mission.star, trip.planets[1], trip.legs[1], day))
   }
 
   // The curve is straight between samples, which cuts corners by less than a pixel.
@@ -86,6 +87,7 @@ test "no speed is above the graph's top line" (sketch: AnyTrip) {
 test "the scale has room for a gain that the engine takes back" {
   system = Invented { layout: :one_orbit, seed: 0, stops: false }
   (mission, trip) = AnyTrip.elsewhere(system, 133, 128).plan() else panic("it can be flown")
-  expect Voyage(mission, trip).second.all(point => point.speed < trip.speed_after() - 3.0)
+  expect Voyage(mission, trip).second
+    .all(point => point.speed < trip.encounters()[0].speed_after() - 3.0)
   check_within_scale(mission, trip)
 }

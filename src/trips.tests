@@ -1,6 +1,5 @@
-import ./invented { AnyTrip, Percent }
+import ./invented { AnyChain, Percent }
 import ./newton
-import ./solar { Star }
 
 fn check_leg(star: Star, from: Planet, leg: Leg, to: Planet) {
   flight = newton.fly_leg(star, from, leg, leg.end)
@@ -11,12 +10,12 @@ fn check_leg(star: Star, from: Planet, leg: Leg, to: Planet) {
 }
 
 test "by Newton's law, a trip meets each planet on its day and stays out of the star" (
-  sketch: AnyTrip,
+  sketch: AnyChain,
 ) {
   set_time_limit(120s)
   (mission, trip) = sketch.plan() else return
-  check_leg(mission.star, mission.home, trip.first, trip.via)
-  check_leg(mission.star, trip.via, trip.second, mission.destination)
+  planets = [mission.home] + trip.route() + [mission.destination]
+  for at, leg in trip.legs { check_leg(mission.star, planets[at], leg, planets[at + 1]) }
 }
 
 // A real safe height is seldom in the way, so these are up to half the size of the planet's orbit.
@@ -25,30 +24,26 @@ fn with_wide_berth(planet: Planet, share: Percent) -> Planet {
 }
 
 test "by Newton's law, no leg passes below the safe height of a planet that the trip visits" (
-  sketch: AnyTrip,
+  sketch: AnyChain,
   share: Percent,
 ) {
   set_time_limit(120s)
-  (usual, route) = sketch.plan() else return
+  (usual, drawn) = sketch.plan() else return
   mission = Mission {
     ..usual,
     home: with_wide_berth(usual.home, share),
     destination: with_wide_berth(usual.destination, share),
   }
 
-  dates = Dates {
-    departure: route.first.start,
-    encounter: route.first.end,
-    arrival: route.second.end,
-  }
-
-  trip = plan(mission, with_wide_berth(route.via, share), dates) else return
-  for planet in [mission.home, trip.via, mission.destination] {
+  route = drawn.route().map(via => with_wide_berth(via, share))
+  trip = plan(mission, route, drawn.dates()) else return
+  for planet in [mission.home] + route + [mission.destination] {
     lowest = planet.radius + planet.safe_height
 
     // A probe that barely pauses as it leaves a planet, or nears it, isn't making another pass.
     waver = 0.001 * planet.orbit_radius
-    expect newton.nearest_pass(mission.star, mission.home, trip.first, planet, waver) >= lowest
-    expect newton.nearest_pass(mission.star, trip.via, trip.second, planet, waver) >= lowest
+    for at, leg in trip.legs {
+      expect newton.nearest_pass(mission.star, trip.planets[at], leg, planet, waver) >= lowest
+    }
   }
 }

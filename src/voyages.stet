@@ -16,15 +16,15 @@ pub data Voyage { first: List<Point>, second: List<Point> }
 
 pub fn Voyage.new(mission: Mission, trip: Trip) -> Voyage {
   Voyage {
-    first: sample(mission, trip, mission.home, trip.first),
-    second: sample(mission, trip, trip.via, trip.second),
+    first: sample(mission, trip, mission.home, trip.legs[0]),
+    second: sample(mission, trip, trip.planets[1], trip.legs[1]),
   }
 }
 
 fn sample(mission: Mission, trip: Trip, from: Planet, leg: Leg) -> List<Point> {
   coast = leg.coast(mission.star, from)
   coast.path(F64(leg.days()) * seconds_per_day, steps_per_leg).map(each_sample => Point {
-    progress: (F64(leg.start - trip.first.start) + each_sample.seconds / seconds_per_day)
+    progress: (F64(leg.start - trip.departure()) + each_sample.seconds / seconds_per_day)
       / F64(trip.days()),
     position: each_sample.position,
     speed: each_sample.speed,

@@ -7,10 +7,10 @@ fn is_at(point: Point, planet: Planet, day: Int) -> Bool {
 test "the drawn path meets each planet on its day" (sketch: TripSketch) {
   (mission, trip) = sketch.plan() else return
   voyage = Voyage(mission, trip)
-  expect is_at(voyage.first[0], mission.home, trip.first.start)
-  expect is_at(voyage.first[steps_per_leg], trip.via, trip.first.end)
-  expect is_at(voyage.second[0], trip.via, trip.first.end)
-  expect is_at(voyage.second[steps_per_leg], mission.destination, trip.second.end)
+  expect is_at(voyage.first[0], mission.home, trip.departure())
+  expect is_at(voyage.first[steps_per_leg], trip.planets[1], trip.legs[0].end)
+  expect is_at(voyage.second[0], trip.planets[1], trip.legs[0].end)
+  expect is_at(voyage.second[steps_per_leg], mission.destination, trip.arrival())
 
   expect voyage.first[0].progress == 0.0
     and voyage.second[steps_per_leg].progress.is_near(1.0, 1e-9)

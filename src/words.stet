@@ -8,6 +8,14 @@ pub fn days(count: Int) -> Text {
   if count == 1 { "1 day" } else { "{count.with_commas()} days" }
 }
 
+// As in "Veil, Haven and Veil".
+pub fn series(names: [Text]) -> Text {
+  require names.size > 0
+
+  last = names[names.size - 1]
+  if names.size == 1 { last } else { "{names[..names.size - 1].join(", ")} and {last}" }
+}
+
 pub fn fuel(meters_per_second: Int) -> Text {
   require meters_per_second >= 0
 
@@ -36,6 +44,8 @@ pub fn duration(seconds: F64) -> Text {
 }
 
 expect days(1) == "1 day" and days(1200) == "1,200 days"
+expect series(["A"]) == "A" and series(["A", "B"]) == "A and B"
+expect series(["A", "B", "A"]) == "A, B and A"
 expect fuel(7) == "0.007 km/s" and fuel(12_340) == "12.340 km/s"
 expect speed(3.14159) == "3.14 km/s" and angle(-0.5) == "28.6°"
 expect height(1234.1) == "1,235 km" and height(300.0) == "300 km"
