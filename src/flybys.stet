@@ -54,3 +54,27 @@ pub fn Flyby.new(planet: Planet, incoming: Vector, outgoing: Vector) -> Flyby {
   swung = incoming.rotate(vec2(turn.cos(), turn.sin()))
   Flyby { incoming, swung, outgoing, turn, height, fuel: legs.charge((outgoing - swung).length()) }
 }
+
+// A probe on its way in, with what's needed to rule out most ways of leaving at a glance.
+pub type Approach {
+  pub readonly incoming: Vector,
+  speed: F64,
+  // The cosine and sine of the turn at the safe height.
+  sharpest: Vector,
+}
+
+pub fn Approach.new(planet: Planet, incoming: Vector) -> Approach {
+  speed = incoming.length()
+  turn = turn_at(planet, speed, planet.safe_height)
+  Approach { incoming, speed, sharpest: vec2(turn.cos(), turn.sin()) }
+}
+
+// False only if leaving with `outgoing`, whose length is `speed`, costs more than `fuel`.
+pub fn Approach.may_reach(self, outgoing: Vector, speed: F64, fuel: Int) -> Bool {
+  // The extra half allows for floats that round differently here than in a Flyby.
+  burn = (F64(fuel) + 0.5) * 0.001
+  if (speed - @speed).abs() > burn { return false }
+  if @incoming.dot(outgoing) >= @speed * speed * @sharpest.x { return true }
+  turn = vec2(@sharpest.x, @sharpest.y.copysign(@incoming.cross(outgoing)))
+  (outgoing - @incoming.rotate(turn)).length_squared() <= burn * burn
+}

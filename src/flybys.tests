@@ -61,3 +61,20 @@ test "Newton's law gives the same height and turn, and the fuel covers the rest"
   expect (flight.velocity - flyby.swung).length() < 1e-4
   expect F64(flyby.fuel).is_near((flyby.outgoing - flight.velocity).length() * 1000.0 + 0.5, 0.6)
 }
+
+test "a glance never rules out a flyby that the fuel would pay for" (
+  speed_in: Speed,
+  speed_out: Speed,
+  degrees: Degrees,
+  is_giant: Bool,
+) {
+  planet = sol_planet(if is_giant { "Jupiter" } else { "Venus" })
+  flyby = Flyby(planet, heading(F64(speed_in), 40.0), heading(F64(speed_out), F64(degrees)))
+  approach = Approach(planet, flyby.incoming)
+  expect approach.may_reach(flyby.outgoing, F64(speed_out), flyby.fuel)
+
+  // It leaves out only the cost of being turned too far.
+  if flyby.height < planet.reach {
+    expect not approach.may_reach(flyby.outgoing, F64(speed_out), flyby.fuel - 2)
+  }
+}

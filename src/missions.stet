@@ -5,6 +5,8 @@ import ./solar { Day, Mistake, Planet, Star, System }
 
 const last_calendar_day = 2_932_896  // 9999-12-31
 
+pub const most_vias = 4
+
 pub type TripDays = Int where 1 <= it <= 3_652_424  // the whole calendar
 
 pub data Request {
