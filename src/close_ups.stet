@@ -78,7 +78,7 @@ fn scene(frame: Box, encounter: Encounter, drift: Vector) -> Html {
   planet = evenly_timed(planet_path, view)
 
   body = [
-    svg.disc(vec2(0.0, 0.0), max(encounter.via.radius * view.scale, 3.0), :via),
+    svg.disc(vec2(0.0, 0.0), max(encounter.via.radius * view.scale, 3.0), :via_1),
     svg.ring(vec2(0.0, 0.0), encounter.via.safe_radius() * view.scale, :engine, :dashed),
   ]
   tick = words.duration(samples[steps_per_tick].seconds - samples[0].seconds)
@@ -90,14 +90,15 @@ fn scene(frame: Box, encounter: Encounter, drift: Vector) -> Html {
       size: 12.0,
       room: frame.size.x - 32.0,
     ),
-    svg.line([planet[0].point, planet[planet.size - 1].point], :via, :thin),
+    svg.line([planet[0].point, planet[planet.size - 1].point], :via_1, :thin),
     svg.moving(body, planet, loop_seconds),
   ]
   for at in 0..probe.size by steps_per_tick {
-    shapes.push(svg.disc(probe[at].point, 2.5, if at < steps_each_way { :before } else { :after }))
+    shapes.push(svg.disc(probe[at].point, 2.5, if at < steps_each_way { :leg_1 } else { :leg_2 }))
   }
 
-  shapes.push(svg.flight(probe[..=steps_each_way], probe[steps_each_way..], loop_seconds))
+  halves: List<List<Key>> = [probe[..=steps_each_way], probe[steps_each_way..]]
+  shapes.push(svg.flight(halves, [:leg_1, :leg_2], loop_seconds))
   "{shapes}"
 }
 
@@ -115,14 +116,14 @@ fn captions(frame: Box, before: F64, after: F64, moral: Str) -> Html {
     svg.label(
       vec2(16.0, bottom - 40.0),
       "in at {words.speed(before)}",
-      :before,
+      :leg_1,
       size: 14.0,
       room: 125.0,
     ),
     svg.label(
       vec2(right, bottom - 40.0),
       "out at {words.speed(after)}",
-      :after,
+      :leg_2,
       size: 14.0,
       align: :right,
       room: 135.0,

@@ -49,26 +49,26 @@ test "both close-ups show one pass to scale, and only the star sees the planet m
 
   // The scale is read from whichever starts farther from the encounter.
   opening = shown.at(0.0)
-  center = shown.at(0.5).center(:via)
+  center = shown.at(0.5).center(:via_1)
   planet_start = drift * (-whole / 2.0)
   probe_start = planet_start + upright(coast.after(-whole / 2.0).position)
-  scale = max(gap(opening.probe(), center), gap(opening.center(:via), center))
+  scale = max(gap(opening.probe(), center), gap(opening.center(:via_1), center))
     / max(probe_start.length(), planet_start.length())
 
-  dots = opening.all(:disc, :before) + opening.all(:disc, :after)
+  dots = opening.all(:disc, :leg_1) + opening.all(:disc, :leg_2)
   expect opening.says(
     "Dots are {words.duration(whole / F64(dots.size - 1))} apart. The star is up."
   )
   expect opening.first(:ring, :engine).radius
     .is_near((trip.planets[1].radius + trip.planets[1].safe_height) * scale, rounding)
-  expect opening.first(:disc, :via).radius
+  expect opening.first(:disc, :via_1).radius
     .is_near(max(trip.planets[1].radius * scale, 3.0), rounding)
   for at, dot in dots {
     progress = F64(at) / F64(dots.size - 1)
     seconds = (progress - 0.5) * whole
     frame = shown.at(progress)
     planet = center + drift * (seconds * scale)
-    expect gap(frame.center(:via), planet) < rounding
+    expect gap(frame.center(:via_1), planet) < rounding
     expect gap(frame.probe(), planet + upright(coast.after(seconds).position) * scale) < rounding
     expect gap(frame.probe(), dot.start()) < rounding
   }
@@ -84,7 +84,7 @@ test "the probe is never seen inside the ring of the safe height" (
   for progress in [0.0, 0.3, 0.45, 0.498, 0.5, 0.504, 0.55, 0.7, 1.0] {
     frame = shown.at(progress)
     ring = frame.first(:ring, :engine)
-    expect ring.start() == frame.center(:via)
+    expect ring.start() == frame.center(:via_1)
     expect gap(frame.probe(), ring.start()) > ring.radius - rounding
   }
 }

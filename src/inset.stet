@@ -35,11 +35,11 @@ fn arrows(area: Box, encounter: Encounter) -> Html {
   hand = svg.arrow(vec2(0.0, 0.0), before - hub, :bright, :thin)
   shapes: List<Html> = [
     svg.ring(hub, speed * view.scale, :muted, :dashed),
-    svg.arrow(view.origin, hub, :via, :bold),
-    svg.arrow(hub, before, :before, :dashed),
-    svg.arrow(hub, after, :after, :dashed),
-    svg.arrow(view.origin, before, :before, :bold),
-    svg.arrow(view.origin, after, :after, :bold),
+    svg.arrow(view.origin, hub, :via_1, :bold),
+    svg.arrow(hub, before, :leg_1, :dashed),
+    svg.arrow(hub, after, :leg_2, :dashed),
+    svg.arrow(view.origin, before, :leg_1, :bold),
+    svg.arrow(view.origin, after, :leg_2, :bold),
     svg.arrow(after, view.place(needed), :engine, :bold),
     svg.shifted([svg.turning([hand], 0.0, -flyby.turn.to_degrees(), loop_seconds)], hub),
     svg.disc(view.origin, 4.0, :star),
@@ -53,27 +53,27 @@ fn legend(width: F64, star: Star, encounter: Encounter) -> List<Html> {
   planet = encounter.via.name
   entries = [
     Entry {
-      ink: :via,
+      ink: :via_1,
       stroke: :bold,
       text: "{planet} moves along its orbit at {words.speed(encounter.via.orbit_speed)}.",
     },
     Entry {
-      ink: :before,
+      ink: :leg_1,
       stroke: :dashed,
       text: "It sees the probe come in at {words.speed(encounter.flyby.incoming.length())}.",
     },
     Entry {
-      ink: :after,
+      ink: :leg_2,
       stroke: :dashed,
       text: "Its gravity turns that arrow by {words.angle(encounter.flyby.turn)}, and can't make it longer.",
     },
     Entry {
-      ink: :before,
+      ink: :leg_1,
       stroke: :bold,
       text: "{star.name} sees the two arrows added together: {words.speed(encounter.speed_before())} before the turn,",
     },
     Entry {
-      ink: :after,
+      ink: :leg_2,
       stroke: :bold,
       text: "and {words.speed(encounter.speed_after())} after it. {planet}'s orbit makes up the difference, too slightly to notice.",
     },

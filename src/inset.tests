@@ -6,8 +6,8 @@ import ./viewer { Frame, gap, rounding }
 // The scale is read from the longest arrow, since a short one is too coarsely rounded.
 fn pixels_per_speed(frame: Frame, trip: trips.Trip) -> F64 {
   lengths = [
-    (trip.planets[1].orbit_speed, Ink.via, Stroke.bold),
-    (trip.legs[0].arriving.length(), Ink.before, Stroke.dashed),
+    (trip.planets[1].orbit_speed, Ink.via_1, Stroke.bold),
+    (trip.legs[0].arriving.length(), Ink.leg_1, Stroke.dashed),
     (gap(trip.flybys[0].swung, trip.legs[1].leaving), Ink.engine, Stroke.bold),
   ]
   (speed, ink, stroke) = lengths.max_by(length => length.0) else panic("there are three")
@@ -39,11 +39,11 @@ test "the inset's arrows are the trip's velocities, all to one scale" (sketch: A
   before = tip(frame, trip, trip.legs[0].arriving)
   after = tip(frame, trip, trip.flybys[0].swung)
 
-  check_arrow(frame, :via, :bold, origin, hub)
-  check_arrow(frame, :before, :dashed, hub, before)
-  check_arrow(frame, :after, :dashed, hub, after)
-  check_arrow(frame, :before, :bold, origin, before)
-  check_arrow(frame, :after, :bold, origin, after)
+  check_arrow(frame, :via_1, :bold, origin, hub)
+  check_arrow(frame, :leg_1, :dashed, hub, before)
+  check_arrow(frame, :leg_2, :dashed, hub, after)
+  check_arrow(frame, :leg_1, :bold, origin, before)
+  check_arrow(frame, :leg_2, :bold, origin, after)
   check_arrow(frame, :engine, :bold, after, tip(frame, trip, trip.legs[1].leaving))
 
   circle = frame.first(:ring, :muted)
@@ -76,11 +76,11 @@ test "each line of the legend has its own arrow's number" (sketch: AnyTrip) {
   frame = viewer.panel(picture.draw(mission, trip, none), "Why the probe").still()
   planet = vec2(0.0, trip.planets[1].orbit_speed)
   for (ink, stroke, number) in [
-    (Ink.via, Stroke.bold, words.speed(planet.length())),
-    (Ink.before, Stroke.dashed, words.speed(trip.legs[0].arriving.length())),
-    (Ink.after, Stroke.dashed, words.angle(trip.flybys[0].turn)),
-    (Ink.before, Stroke.bold, words.speed((planet + trip.legs[0].arriving).length())),
-    (Ink.after, Stroke.bold, words.speed((planet + trip.flybys[0].swung).length())),
+    (Ink.via_1, Stroke.bold, words.speed(planet.length())),
+    (Ink.leg_1, Stroke.dashed, words.speed(trip.legs[0].arriving.length())),
+    (Ink.leg_2, Stroke.dashed, words.angle(trip.flybys[0].turn)),
+    (Ink.leg_1, Stroke.bold, words.speed((planet + trip.legs[0].arriving).length())),
+    (Ink.leg_2, Stroke.bold, words.speed((planet + trip.flybys[0].swung).length())),
     (Ink.engine, Stroke.bold, words.fuel(trip.flybys[0].fuel)),
   ] {
     key = frame.all(:arrow(stroke), ink).last() else panic("the legend has each arrow")

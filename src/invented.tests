@@ -87,9 +87,10 @@ pub fn AnyTrip.plan(self) -> (Mission, Trip)? {
 
 // One more flyby: which of the planets that may come next, and the length of the leg after it.
 pub data Detour { choice: u8, length: Percent }
+pub type Detours = List<Detour> where it.size <= 3
 
 // A generated trip with one to four flybys.
-pub data AnyChain { start: AnyTrip, detours: List<Detour> where it.size <= 3 }
+pub data AnyChain { start: AnyTrip, detours: Detours }
 
 pub fn AnyChain.plan(self) -> (Mission, Trip)? {
   (usual, trip) = try @start.plan()

@@ -2,6 +2,7 @@
 import markup
 import vectors { vec2 }
 import ./missions { Mission }
+import ./palette { leg_inks, planet_ink }
 import ./report
 import ./solar { Planet, Vector }
 import ./svg { Box, Ink, Key, View }
@@ -10,15 +11,11 @@ import ./voyages { Voyage, loop_seconds }
 
 const itinerary_height = 76.0
 
-// The ink of each of the report's events.
-pub const event_inks: [Ink; 3] = [:home, :via, :destination]
-
 pub fn draw(frame: Box, mission: Mission, trip: Trip, voyage: Voyage) -> Html {
-  view = choose_view(frame, mission, trip, voyage)
-  first =
-    voyage.first.map(p => Key { progress: p.progress, point: view.place(north_up(p.position)) })
-  second =
-    voyage.second.map(p => Key { progress: p.progress, point: view.place(north_up(p.position)) })
+  view = choose_view(frame, trip, voyage)
+  paths = voyage.legs.map(points => {
+    points.map(p => Key { progress: p.progress, point: view.place(north_up(p.position)) })
+  })
 
   star_size = max(mission.star.radius * view.scale, 5.0)
   var shapes: List<Html> = [
@@ -27,21 +24,18 @@ pub fn draw(frame: Box, mission: Mission, trip: Trip, voyage: Voyage) -> Html {
   ]
   for planet in mission.waypoints {
     // An orbit that's far out of view would only strain the viewer.
-    if planet.name != trip.planets[1].name
-        and planet.orbit_radius * view.scale < frame.size.length() {
+    is_near = planet.orbit_radius * view.scale < frame.size.length()
+    if is_near and not trip.planets.any(visited => visited.name == planet.name) {
       shapes.push(orbiting(planet, :muted, 2.5, view, trip))
     }
   }
 
-  for at, planet in [mission.home, trip.planets[1], mission.destination] {
-    shapes.push(orbiting(planet, event_inks[at], 6.0, view, trip))
+  for planet in solar.distinct_planets(trip.planets) {
+    shapes.push(orbiting(planet, planet_ink(trip, planet), 6.0, view, trip))
   }
 
-  for at, key in [first[0], second[0], second[second.size - 1]] {
-    shapes.push(svg.ring(key.point, 10.0, event_inks[at], :bold))
-  }
-
-  shapes.push(svg.flight(first, second, loop_seconds))
+  shapes += event_rings(trip, view)
+  shapes.push(svg.flight(paths, leg_inks, loop_seconds))
   shapes.push(itinerary(frame, mission, trip))
   svg.panel(frame, "The voyage, seen from above {mission.star.name}", shapes)
 }
@@ -49,11 +43,11 @@ pub fn draw(frame: Box, mission: Mission, trip: Trip, voyage: Voyage) -> Html {
 // A screen's y points down.
 fn north_up(position: Vector) -> Vector { vec2(position.x, -position.y) }
 
-// Shows the whole path and the two smaller orbits. All of the largest would leave the rest tiny.
-fn choose_view(frame: Box, mission: Mission, trip: Trip, voyage: Voyage) -> View {
-  radii = [mission.home, trip.planets[1], mission.destination].map(planet => planet.orbit_radius)
-  middle = radii.sorted_by(radius => radius)[1]
-  path = (voyage.first + voyage.second).map(point => north_up(point.position))
+// Shows the whole path and the smaller orbits. All of the largest would leave the rest tiny.
+fn choose_view(frame: Box, trip: Trip, voyage: Voyage) -> View {
+  radii = solar.distinct_planets(trip.planets).map(planet => planet.orbit_radius)
+  middle = radii.sorted_by(radius => radius)[radii.size - 2]
+  path = voyage.points().map(point => north_up(point.position))
   View.fitting(
     path + [vec2(middle, middle), vec2(-middle, -middle)],
     svg.box(50.0, 64.0, frame.size.x - 100.0, frame.size.y - 88.0 - itinerary_height),
@@ -78,20 +72,61 @@ fn orbiting(planet: Planet, ink: Ink, size: F64, view: View, trip: Trip) -> Html
   svg.shifted([svg.ring(vec2(0.0, 0.0), radius, ink, :thin), lap], view.origin)
 }
 
+// Where there are several flybys, each goes by its number. That's also its place among the events.
+fn is_numbered(trip: Trip, event: Int) -> Bool {
+  trip.flybys.size > 1 and 1 <= event <= trip.flybys.size
+}
+
+fn number(center: Vector, event: Int, ink: Ink) -> Html {
+  svg.label(center + vec2(0.0, 4.5), "{event}", ink, align: :center)
+}
+
+// A flyby's number goes on whichever side of its ring has the most room.
+fn event_rings(trip: Trip, view: View) -> List<Html> {
+  dates = trip.dates()
+  centers =
+    List.filled_by(dates.size, at => view.place(north_up(trip.planets[at].position_on(dates[at]))))
+  var shapes = List<Html>(), taken = centers + [view.origin]
+  for at, center in centers {
+    ink = planet_ink(trip, trip.planets[at])
+    shapes.push(svg.ring(center, 10.0, ink, :bold))
+    if not is_numbered(trip, at) { continue }
+
+    sides = List.filled_by(12, hour => {
+      angle = F64(30 * hour).to_radians()
+      center + vec2(angle.cos(), angle.sin()) * 20.0
+    })
+
+    spot = sides.max_by(side => room_at(side, taken)) else panic("a ring has sides")
+    shapes.push(number(spot, at, ink))
+    taken.push(spot)
+  }
+
+  shapes
+}
+
+fn room_at(spot: Vector, taken: [Vector]) -> F64 {
+  var room = F64.infinity()
+  for other in taken { room = min(room, (spot - other).length()) }
+  room
+}
+
 fn itinerary(frame: Box, mission: Mission, trip: Trip) -> Html {
-  column = (frame.size.x - 24.0) / 3.0
+  column = (frame.size.x - 24.0) / F64(trip.planets.size)
   room = column - 32.0
   var shapes: List<Html> = [
     "<rect width=\"{frame.size.x}\" height=\"{itinerary_height}\" rx=\"10\" fill=\"#1a2442\"/>",
   ]
   for at, event in report.events(mission, trip) {
+    ink = planet_ink(trip, trip.planets[at])
     left = 42.0 + column * F64(at)
     shapes.extend([
-      svg.ring(vec2(left - 17.0, 20.0), 7.0, event_inks[at], :bold),
-      svg.label(vec2(left, 25.0), event.action, event_inks[at], size: 14.0, room: room),
+      svg.ring(vec2(left - 17.0, 20.0), 7.0, ink, :bold),
+      svg.label(vec2(left, 25.0), event.action, ink, size: 14.0, room: room),
       svg.label(vec2(left, 44.0), event.date, :bright),
       svg.label(vec2(left, 62.0), "burning {event.fuel}", :muted, room: room),
     ])
+    if is_numbered(trip, at) { shapes.push(number(vec2(left - 17.0, 39.5), at, ink)) }
   }
 
   svg.shifted(shapes, vec2(0.0, frame.size.y - itinerary_height))

@@ -3,6 +3,7 @@
 import vectors { vec2 }
 import ./legs { Leg }
 import ./solar { Day, Planet, Star, Vector }
+import ./trips { Trip }
 
 pub data Flight { position: Vector, velocity: Vector, lowest: F64 }
 
@@ -65,4 +66,10 @@ pub fn nearest_pass(star: Star, from: Planet, leg: Leg, planet: Planet, waver: F
   }
 
   nearest
+}
+
+// Which leg of a trip the probe is on, and its flight from the start of that leg until `day`.
+pub fn fly_trip(star: Star, trip: Trip, day: Day) -> (Int, Flight) {
+  at = trip.legs.find_where(leg => day <= leg.end) else panic("the trip is over by then")
+  (at, fly_leg(star, trip.planets[at], trip.legs[at], day))
 }

@@ -95,12 +95,12 @@ test "the probe's trail lights up just as far as the probe" (sketch: AnyTrip, sh
   progress = F64(share) / 255.0
   for title in probe_panels {
     frame = viewer.panel(drawing, title).at(progress)
-    first = frame.first(:trail, :before)
-    second = frame.first(:trail, :after)
+    first = frame.first(:trail, :leg_1)
+    second = frame.first(:trail, :leg_2)
     is_on_first = gap(first.end(), frame.probe()) < trail_rounding
       and gap(second.start(), second.end()) < trail_rounding
     is_on_second = gap(second.end(), frame.probe()) < trail_rounding
-      and gap(first.end(), frame.first(:line(:dashed), :before).end()) < trail_rounding
+      and gap(first.end(), frame.first(:line(:dashed), :leg_1).end()) < trail_rounding
 
     // At the flyby itself, whose time is rounded, the graph's probe is on one side of its step.
     flyby = if title.contains("flyby") { 0.5 } else { F64(trip.legs[0].days()) / F64(trip.days()) }

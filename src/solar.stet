@@ -58,6 +58,16 @@ pub fn Planet.is_named(self, name: Str) -> Bool {
   unicode.name_key(@name) == unicode.name_key(name)
 }
 
+// Leaves out each planet that has come before.
+pub fn distinct_planets(planets: [Planet]) -> List<Planet> {
+  var seen = List<Planet>()
+  for planet in planets {
+    if not seen.any(other => other.name == planet.name) { seen.push(planet) }
+  }
+
+  seen
+}
+
 pub fn System.planet(self, name: Str) -> Planet {
   @planets.first_where(planet => planet.is_named(name)) else {
     names = @planets.map(planet => planet.name).join(", ")

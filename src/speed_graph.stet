@@ -1,19 +1,20 @@
-// The probe's speed over the whole trip, on the map's clock. The flyby is the step in the curve.
+// The probe's speed over the whole trip, on the map's clock. Each flyby is a step in the curve.
 import markup
 import vectors { vec2 }
+import ./palette { leg_inks, planet_ink }
 import ./solar { Star }
-import ./svg { Box, Key }
+import ./svg { Align, Box, Key }
 import ./trips { Trip }
 import ./voyages { Point, Voyage, loop_seconds }
 import ./words
 
 pub fn draw(frame: Box, star: Star, trip: Trip, voyage: Voyage) -> Html {
   plot = svg.box(56.0, 46.0, frame.size.x - 80.0, frame.size.y - 80.0)
-  fastest =
-    (voyage.first + voyage.second).max_by(point => point.speed) else panic("a voyage has points")
+  fastest = voyage.points().max_by(point => point.speed) else panic("a voyage has points")
 
-  // Where the engine brakes after the flyby, the step rises above both curves.
-  peak = max(fastest.speed, trip.encounters()[0].speed_after())
+  // Where the engine brakes after a flyby, the step rises above both curves.
+  var peak = fastest.speed
+  for encounter in trip.encounters() { peak = max(peak, encounter.speed_after()) }
   step = round_step(peak / 4.0)
   line_count = (peak / step).ceil().to_int() else panic("a step is a fair share of the speed")
   top_speed = step * F64(line_count)
@@ -33,27 +34,48 @@ pub fn draw(frame: Box, star: Star, trip: Trip, voyage: Voyage) -> Html {
     )
   }
 
-  first = voyage.first.map(point => key(plot, point.progress, point.speed / top_speed))
-  second = voyage.second.map(point => key(plot, point.progress, point.speed / top_speed))
-  swung = key(plot, second[0].progress, trip.encounters()[0].speed_after() / top_speed).point
-  baseline = frame.size.y - 13.0
-  shapes.extend([
-    svg.line([first[first.size - 1].point, swung], :via, :bold),
-    svg.line([swung, second[0].point], :engine, :bold),
-    svg.flight(first, second, loop_seconds),
-    svg.label(
-      vec2(plot.corner.x, baseline),
-      "{words.days(trip.legs[0].days())} to the flyby",
-      :before,
-    ),
-    svg.label(
-      vec2(plot.corner.x + plot.size.x, baseline),
-      "{words.days(trip.legs[1].days())} after it",
-      :after,
-      align: :right,
-    ),
-  ])
+  curves = voyage.legs.map(points => points.map(p => key(plot, p.progress, p.speed / top_speed)))
+  for at, encounter in trip.encounters() {
+    arriving = curves[at][curves[at].size - 1]
+    leaving = curves[at + 1][0]
+    swung = key(plot, leaving.progress, encounter.speed_after() / top_speed).point
+    shapes.push(svg.line([arriving.point, swung], planet_ink(trip, encounter.via), :bold))
+    shapes.push(svg.line([swung, leaving.point], :engine, :bold))
+  }
+
+  shapes.push(svg.flight(curves, leg_inks, loop_seconds))
+  shapes += leg_captions(plot, trip)
+  if trip.flybys.size > 1 { shapes += step_numbers(plot, trip, curves) }
   svg.panel(frame, "Speed in km/s, seen from {star.name}", shapes)
+}
+
+fn leg_captions(plot: Box, trip: Trip) -> List<Html> {
+  last = trip.flybys.size
+  List.filled_by(trip.legs.size, at => {
+    goal = if last == 1 {
+      if at == 0 { "to the flyby" } else { "after it" }
+    } else {
+      if at < last { "to flyby {at + 1}" } else { "after flyby {last}" }
+    }
+
+    align: Align = if at == 0 { :left } else if at < last { :center } else { :right }
+    place = key(plot, F64(at) / F64(last), 0.0).point + vec2(0.0, 21.0)
+    svg.label(place, "{words.days(trip.legs[at].days())} {goal}", leg_inks[at], align: align)
+  })
+}
+
+// Each flyby's number is above its step, unless it has to make room for another's.
+fn step_numbers(plot: Box, trip: Trip, curves: [List<Key>]) -> List<Html> {
+  spacing = 12.0
+  var numbers = List<Html>(), x = 0.0
+  for at, via in trip.route() {
+    rightmost = plot.corner.x + plot.size.x - spacing * F64(trip.flybys.size - 1 - at)
+    x = min(max(curves[at + 1][0].point.x, x + spacing), rightmost)
+    place = vec2(x, plot.corner.y - 3.0)
+    numbers.push(svg.label(place, "{at + 1}", planet_ink(trip, via), align: :center))
+  }
+
+  numbers
 }
 
 // `height` is a share of the plot's.

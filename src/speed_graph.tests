@@ -1,4 +1,4 @@
-import ./invented { AnyTrip, Invented }
+import ./invented { AnyChain, AnyTrip, Invented }
 import ./missions { Mission }
 import ./newton
 import ./picture
@@ -17,31 +17,36 @@ fn place(frame: Frame, trip: Trip, day: Day, speed: F64) -> Vector {
 }
 
 test "the graph credits gravity with the report's gain, and the engine with no more than it burns" (
-  sketch: AnyTrip,
+  sketch: AnyChain,
 ) {
   set_time_limit(120s)
   (mission, trip) = sketch.plan() else return
   frame = viewer.panel(picture.draw(mission, trip, none), "Speed").still()
-  day = trip.legs[0].end
-  planet = vec2(0.0, trip.planets[1].orbit_speed)
-  arriving = place(frame, trip, day, (planet + trip.legs[0].arriving).length())
-  swung = place(frame, trip, day, (planet + trip.flybys[0].swung).length())
-  leaving = place(frame, trip, day, (planet + trip.legs[1].leaving).length())
+  steps = frame.marks.filter(mark => mark.kind == :line(:bold))
+  expect steps.size == 2 * trip.flybys.size
+  for at, via in trip.route() {
+    day = trip.legs[at].end
+    planet = vec2(0.0, via.orbit_speed)
+    arriving = place(frame, trip, day, (planet + trip.legs[at].arriving).length())
+    swung = place(frame, trip, day, (planet + trip.flybys[at].swung).length())
+    leaving = place(frame, trip, day, (planet + trip.legs[at + 1].leaving).length())
 
-  gravity = frame.first(:line(:bold), :via)
-  engine = frame.first(:line(:bold), :engine)
-  expect gap(frame.first(:line(:dashed), :before).end(), arriving) < rounding
-  expect gap(gravity.start(), arriving) < rounding and gap(gravity.end(), swung) < rounding
-  expect gap(engine.start(), swung) < rounding and gap(engine.end(), leaving) < rounding
-  expect gap(frame.first(:line(:dashed), :after).start(), leaving) < rounding
+    gravity = steps[2 * at]
+    engine = steps[2 * at + 1]
+    expect gravity.ink == planet_ink(trip, via) and engine.ink == :engine
+    expect gap(frame.first(:line(:dashed), leg_inks[at]).end(), arriving) < rounding
+    expect gap(gravity.start(), arriving) < rounding and gap(gravity.end(), swung) < rounding
+    expect gap(engine.start(), swung) < rounding and gap(engine.end(), leaving) < rounding
+    expect gap(frame.first(:line(:dashed), leg_inks[at + 1]).start(), leaving) < rounding
 
-  burn =
-    gap(place(frame, trip, day, 0.0), place(frame, trip, day, F64(trip.flybys[0].fuel) / 1000.0))
-  expect gap(engine.start(), engine.end()) < burn + rounding
+    burn =
+      gap(place(frame, trip, day, 0.0), place(frame, trip, day, F64(trip.flybys[at].fuel) / 1000.0))
+    expect gap(engine.start(), engine.end()) < burn + rounding
+  }
 }
 
 test "each line across the graph is at the speed on its label, and faster is higher" (
-  sketch: AnyTrip,
+  sketch: AnyChain,
 ) {
   set_time_limit(120s)
   (mission, trip) = sketch.plan() else return
@@ -55,16 +60,13 @@ test "each line across the graph is at the speed on its label, and faster is hig
   }
 }
 
-test "on any day, the curve has the speed that Newton's law gives" (sketch: AnyTrip, share: u8) {
+test "on any day, the curve has the speed that Newton's law gives" (sketch: AnyChain, share: u8) {
   set_time_limit(120s)
   (mission, trip) = sketch.plan() else return
   frame = viewer.panel(picture.draw(mission, trip, none), "Speed").still()
   day = trip.departure() + trip.days() * Int(share) / 255
-  (curve, flight) = if day <= trip.legs[0].end {
-    (frame.first(:trail, :before), newton.fly_leg(mission.star, mission.home, trip.legs[0], day))
-  } else {
-    (frame.first(:trail, :after), newton.fly_leg(mission.star, trip.planets[1], trip.legs[1], day))
-  }
+  (leg, flight) = newton.fly_trip(mission.star, trip, day)
+  curve = frame.first(:trail, leg_inks[leg])
 
   // The curve is straight between samples, which cuts corners by less than a pixel.
   expect curve.distance_to(place(frame, trip, day, flight.velocity.length())) < 1.0
@@ -78,7 +80,7 @@ fn check_within_scale(mission: Mission, trip: Trip) {
   }
 }
 
-test "no speed is above the graph's top line" (sketch: AnyTrip) {
+test "no speed is above the graph's top line" (sketch: AnyChain) {
   set_time_limit(120s)
   (mission, trip) = sketch.plan() else return
   check_within_scale(mission, trip)
@@ -87,7 +89,7 @@ test "no speed is above the graph's top line" (sketch: AnyTrip) {
 test "the scale has room for a gain that the engine takes back" {
   system = Invented { layout: :one_orbit, seed: 0, stops: false }
   (mission, trip) = AnyTrip.elsewhere(system, 133, 128).plan() else panic("it can be flown")
-  expect Voyage(mission, trip).second
+  expect Voyage(mission, trip).legs[1]
     .all(point => point.speed < trip.encounters()[0].speed_after() - 3.0)
   check_within_scale(mission, trip)
 }

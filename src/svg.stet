@@ -10,10 +10,16 @@ pub table Ink | hex: Str {
   faint       | "#2f3b5c"
   star        | "#ffd166"
   home        | "#6fdc9b"
-  via         | "#c79bff"
   destination | "#f5f08a"
-  before      | "#5cc8ff"
-  after       | "#ffa24d"
+  via_1       | "#c79bff"
+  via_2       | "#d9b38c"
+  via_3       | "#7f93ff"
+  via_4       | "#b8f0f5"
+  leg_1       | "#5cc8ff"
+  leg_2       | "#ffa24d"
+  leg_3       | "#b5e048"
+  leg_4       | "#ff8fe0"
+  leg_5       | "#2fd6c3"
   engine      | "#ff5d73"
 }
 
@@ -190,8 +196,9 @@ pub fn trail(keys: [Key], ink: Ink, loop_seconds: Int) -> Html {
     """
 }
 
-// The probe, with its trail in one color up to the flyby and another after it.
-pub fn flight(before: [Key], after: [Key], loop_seconds: Int) -> Html {
+// The probe, with its trail in another color on each leg.
+pub fn flight(legs: [List<Key>], inks: [Ink], loop_seconds: Int) -> Html {
   probe = [disc(vec2(0.0, 0.0), 8.0, :bright, 0.25), disc(vec2(0.0, 0.0), 3.5, :bright)]
-  "{trail(before, :before, loop_seconds)}{trail(after, :after, loop_seconds)}{moving(probe, before + after, loop_seconds)}"
+  trails = List.filled_by(legs.size, at => trail(legs[at], inks[at], loop_seconds))
+  "{trails}{moving(probe, legs.flat_map(keys => keys), loop_seconds)}"
 }

@@ -12,14 +12,18 @@ const steps_per_leg = 120
 // `progress` is the share of the trip's time that has passed.
 pub data Point { progress: F64, position: Vector, speed: F64 }
 
-pub data Voyage { first: List<Point>, second: List<Point> }
+pub data Voyage { legs: List<List<Point>> }
 
 pub fn Voyage.new(mission: Mission, trip: Trip) -> Voyage {
   Voyage {
-    first: sample(mission, trip, mission.home, trip.legs[0]),
-    second: sample(mission, trip, trip.planets[1], trip.legs[1]),
+    legs: List.filled_by(
+      trip.legs.size,
+      at => sample(mission, trip, trip.planets[at], trip.legs[at]),
+    ),
   }
 }
+
+pub fn Voyage.points(self) -> List<Point> { @legs.flat_map(points => points) }
 
 fn sample(mission: Mission, trip: Trip, from: Planet, leg: Leg) -> List<Point> {
   coast = leg.coast(mission.star, from)

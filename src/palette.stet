@@ -1,0 +1,14 @@
+// Each leg and each planet of a trip has one color, in every panel.
+import ./solar { Planet }
+import ./svg { Ink }
+import ./trips { Trip }
+
+pub const leg_inks: [Ink; 5] = [:leg_1, :leg_2, :leg_3, :leg_4, :leg_5]
+const via_inks: [Ink; 4] = [:via_1, :via_2, :via_3, :via_4]
+
+pub fn planet_ink(trip: Trip, planet: Planet) -> Ink {
+  if planet.name == trip.planets[0].name { return :home }
+  if planet.name == trip.planets[trip.legs.size].name { return :destination }
+  first_visit = trip.route().find_where(via => via.name == planet.name) else return :muted
+  via_inks[first_visit]
+}
