@@ -3,6 +3,7 @@
 import markup
 import vectors { vec2 }
 import ./coasts { Coast, Sample }
+import ./palette { FlybyInks }
 import ./solar { Star, Vector }
 import ./svg { Box, Key, View }
 import ./trips { Encounter }
@@ -39,19 +40,19 @@ fn sample_pass(encounter: Encounter) -> List<Sample> {
   List.filled_by(2 * steps_each_way + 1, at => coast.after(F64(at - steps_each_way) * step_seconds))
 }
 
-pub fn from_planet(frame: Box, encounter: Encounter) -> Html {
+pub fn from_planet(frame: Box, encounter: Encounter, inks: FlybyInks) -> Html {
   speed = encounter.flyby.incoming.length()
   moral = "The path bends, but the speed is the same."
   heights =
     "Lowest {words.height(encounter.flyby.height)}; safe {words.height(encounter.via.safe_height)}"
   svg.panel(frame, "The flyby, seen from {encounter.via.name}", [
-    scene(frame, encounter, vec2(0.0, 0.0)),
+    scene(frame, encounter, inks, vec2(0.0, 0.0)),
     svg.label(vec2(16.0, 63.0), heights, :engine, size: 12.0, room: frame.size.x - 32.0),
-    captions(frame, speed, encounter.flyby.swung.length(), moral),
+    captions(frame, inks, speed, encounter.flyby.swung.length(), moral),
   ])
 }
 
-pub fn from_star(frame: Box, star: Star, encounter: Encounter) -> Html {
+pub fn from_star(frame: Box, star: Star, encounter: Encounter, inks: FlybyInks) -> Html {
   pull = if encounter.speed_after() < encounter.speed_before() {
     "holds it back"
   } else {
@@ -59,13 +60,19 @@ pub fn from_star(frame: Box, star: Star, encounter: Encounter) -> Html {
   }
 
   svg.panel(frame, "The same flyby, seen from {star.name}", [
-    scene(frame, encounter, encounter.via.velocity()),
-    captions(frame, encounter.speed_before(), encounter.speed_after(), "The moving planet {pull}."),
+    scene(frame, encounter, inks, encounter.via.velocity()),
+    captions(
+      frame,
+      inks,
+      encounter.speed_before(),
+      encounter.speed_after(),
+      "The moving planet {pull}.",
+    ),
   ])
 }
 
 // `drift` is the planet's velocity from this viewpoint.
-fn scene(frame: Box, encounter: Encounter, drift: Vector) -> Html {
+fn scene(frame: Box, encounter: Encounter, inks: FlybyInks, drift: Vector) -> Html {
   samples = sample_pass(encounter)
   probe_path = samples.map(sample => on_screen(sample.position + drift * sample.seconds))
   planet_path = samples.map(sample => on_screen(drift * sample.seconds))
@@ -78,7 +85,7 @@ fn scene(frame: Box, encounter: Encounter, drift: Vector) -> Html {
   planet = evenly_timed(planet_path, view)
 
   body = [
-    svg.disc(vec2(0.0, 0.0), max(encounter.via.radius * view.scale, 3.0), :via_1),
+    svg.disc(vec2(0.0, 0.0), max(encounter.via.radius * view.scale, 3.0), inks.via),
     svg.ring(vec2(0.0, 0.0), encounter.via.safe_radius() * view.scale, :engine, :dashed),
   ]
   tick = words.duration(samples[steps_per_tick].seconds - samples[0].seconds)
@@ -90,15 +97,17 @@ fn scene(frame: Box, encounter: Encounter, drift: Vector) -> Html {
       size: 12.0,
       room: frame.size.x - 32.0,
     ),
-    svg.line([planet[0].point, planet[planet.size - 1].point], :via_1, :thin),
+    svg.line([planet[0].point, planet[planet.size - 1].point], inks.via, :thin),
     svg.moving(body, planet, loop_seconds),
   ]
   for at in 0..probe.size by steps_per_tick {
-    shapes.push(svg.disc(probe[at].point, 2.5, if at < steps_each_way { :leg_1 } else { :leg_2 }))
+    shapes.push(
+      svg.disc(probe[at].point, 2.5, if at < steps_each_way { inks.before } else { inks.after })
+    )
   }
 
   halves: List<List<Key>> = [probe[..=steps_each_way], probe[steps_each_way..]]
-  shapes.push(svg.flight(halves, [:leg_1, :leg_2], loop_seconds))
+  shapes.push(svg.flight(halves, [inks.before, inks.after], loop_seconds))
   "{shapes}"
 }
 
@@ -109,21 +118,21 @@ fn evenly_timed(path: [Vector], view: View) -> List<Key> {
   })
 }
 
-fn captions(frame: Box, before: F64, after: F64, moral: Str) -> Html {
+fn captions(frame: Box, inks: FlybyInks, before: F64, after: F64, moral: Str) -> Html {
   right = frame.size.x - 16.0
   bottom = frame.size.y
   shapes = [
     svg.label(
       vec2(16.0, bottom - 40.0),
       "in at {words.speed(before)}",
-      :leg_1,
+      inks.before,
       size: 14.0,
       room: 125.0,
     ),
     svg.label(
       vec2(right, bottom - 40.0),
       "out at {words.speed(after)}",
-      :leg_2,
+      inks.after,
       size: 14.0,
       align: :right,
       room: 135.0,

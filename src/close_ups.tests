@@ -1,4 +1,4 @@
-import ./invented { AnyTrip }
+import ./invented { AnyFlyby }
 import ./picture
 import ./samples { TripSketch }
 import ./viewer { gap, rounding }
@@ -7,20 +7,22 @@ test "the drawn pass is closest at the reported height, and never below the safe
   sketch: TripSketch,
 ) {
   (_, trip) = sketch.plan() else return
-  distances = sample_pass(trip.encounters()[0]).map(sample => sample.position.length())
-  closest = trip.planets[1].radius + trip.flybys[0].height
+  encounter = trip.encounters()[0]
+  distances = sample_pass(encounter).map(sample => sample.position.length())
+  closest = encounter.via.radius + encounter.flyby.height
   expect distances[steps_each_way].is_near(closest, 1e-9 * closest)
-  expect distances.all(distance => distance >= trip.planets[1].safe_radius() * (1.0 - 1e-9))
+  expect distances.all(distance => distance >= encounter.via.safe_radius() * (1.0 - 1e-9))
   expect 3.0 * closest < distances[0] < 5.0 * closest
 }
 
 test "the drawn pass comes in and goes out as the flyby does" (sketch: TripSketch) {
   (_, trip) = sketch.plan() else return
-  coast = hyperbola(trip.encounters()[0])
-  speed = trip.flybys[0].incoming.length()
+  encounter = trip.encounters()[0]
+  coast = hyperbola(encounter)
+  speed = encounter.flyby.incoming.length()
   long = 1e6 * max(coast.position.length(), coast.gravity / (speed * speed)) / speed
-  expect (coast.after(-long).position / -long - trip.flybys[0].incoming).length() < 1e-3 * speed
-  expect (coast.after(long).position / long - trip.flybys[0].swung).length() < 1e-3 * speed
+  expect (coast.after(-long).position / -long - encounter.flyby.incoming).length() < 1e-3 * speed
+  expect (coast.after(long).position / long - encounter.flyby.swung).length() < 1e-3 * speed
 }
 
 table Viewpoint | title: Str {
@@ -29,75 +31,79 @@ table Viewpoint | title: Str {
 }
 
 // The planet's velocity on the screen, where its orbit runs to the right.
-fn Viewpoint.drift(self, trip: trips.Trip) -> Vector {
-  vec2(if self == :star { trip.planets[1].orbit_speed } else { 0.0 }, 0.0)
+fn Viewpoint.drift(self, encounter: Encounter) -> Vector {
+  vec2(if self == :star { encounter.via.orbit_speed } else { 0.0 }, 0.0)
 }
 
 // The star is up, so away from it is down the screen.
 fn upright(vector: Vector) -> Vector { vec2(0.0, 1.0) * vector.x + vec2(1.0, 0.0) * vector.y }
 
 test "both close-ups show one pass to scale, and only the star sees the planet move" (
-  sketch: AnyTrip,
+  sketch: AnyFlyby,
   viewpoint: Viewpoint,
 ) {
   set_time_limit(120s)
-  (mission, trip) = sketch.plan() else return
-  shown = viewer.panel(picture.draw(mission, trip, none), viewpoint.title)
-  drift = viewpoint.drift(trip)
-  coast = hyperbola(trip.encounters()[0])
-  whole = -2.0 * sample_pass(trip.encounters()[0])[0].seconds
+  (mission, trip, nth) = sketch.plan() else return
+  encounter = trip.encounters()[nth]
+  inks = FlybyInks(trip, nth)
+  shown = viewer.panel(picture.draw(mission, trip, none), viewpoint.title, nth)
+  drift = viewpoint.drift(encounter)
+  coast = hyperbola(encounter)
+  whole = -2.0 * sample_pass(encounter)[0].seconds
 
   // The scale is read from whichever starts farther from the encounter.
   opening = shown.at(0.0)
-  center = shown.at(0.5).center(:via_1)
+  center = shown.at(0.5).center(inks.via)
   planet_start = drift * (-whole / 2.0)
   probe_start = planet_start + upright(coast.after(-whole / 2.0).position)
-  scale = max(gap(opening.probe(), center), gap(opening.center(:via_1), center))
+  scale = max(gap(opening.probe(), center), gap(opening.center(inks.via), center))
     / max(probe_start.length(), planet_start.length())
 
-  dots = opening.all(:disc, :leg_1) + opening.all(:disc, :leg_2)
+  dots = opening.all(:disc, inks.before) + opening.all(:disc, inks.after)
   expect opening.says(
     "Dots are {words.duration(whole / F64(dots.size - 1))} apart. The star is up."
   )
   expect opening.first(:ring, :engine).radius
-    .is_near((trip.planets[1].radius + trip.planets[1].safe_height) * scale, rounding)
-  expect opening.first(:disc, :via_1).radius
-    .is_near(max(trip.planets[1].radius * scale, 3.0), rounding)
+    .is_near((encounter.via.radius + encounter.via.safe_height) * scale, rounding)
+  expect opening.first(:disc, inks.via).radius
+    .is_near(max(encounter.via.radius * scale, 3.0), rounding)
   for at, dot in dots {
     progress = F64(at) / F64(dots.size - 1)
     seconds = (progress - 0.5) * whole
     frame = shown.at(progress)
     planet = center + drift * (seconds * scale)
-    expect gap(frame.center(:via_1), planet) < rounding
+    expect gap(frame.center(inks.via), planet) < rounding
     expect gap(frame.probe(), planet + upright(coast.after(seconds).position) * scale) < rounding
     expect gap(frame.probe(), dot.start()) < rounding
   }
 }
 
 test "the probe is never seen inside the ring of the safe height" (
-  sketch: AnyTrip,
+  sketch: AnyFlyby,
   viewpoint: Viewpoint,
 ) {
   set_time_limit(120s)
-  (mission, trip) = sketch.plan() else return
-  shown = viewer.panel(picture.draw(mission, trip, none), viewpoint.title)
+  (mission, trip, nth) = sketch.plan() else return
+  inks = FlybyInks(trip, nth)
+  shown = viewer.panel(picture.draw(mission, trip, none), viewpoint.title, nth)
   for progress in [0.0, 0.3, 0.45, 0.498, 0.5, 0.504, 0.55, 0.7, 1.0] {
     frame = shown.at(progress)
     ring = frame.first(:ring, :engine)
-    expect ring.start() == frame.center(:via_1)
+    expect ring.start() == frame.center(inks.via)
     expect gap(frame.probe(), ring.start()) > ring.radius - rounding
   }
 }
 
 test "each close-up gives the speeds that are seen from there" (
-  sketch: AnyTrip,
+  sketch: AnyFlyby,
   viewpoint: Viewpoint,
 ) {
   set_time_limit(120s)
-  (mission, trip) = sketch.plan() else return
-  frame = viewer.panel(picture.draw(mission, trip, none), viewpoint.title).still()
-  before = (viewpoint.drift(trip) + upright(trip.legs[0].arriving)).length()
-  after = (viewpoint.drift(trip) + upright(trip.flybys[0].swung)).length()
+  (mission, trip, nth) = sketch.plan() else return
+  encounter = trip.encounters()[nth]
+  frame = viewer.panel(picture.draw(mission, trip, none), viewpoint.title, nth).still()
+  before = (viewpoint.drift(encounter) + upright(encounter.flyby.incoming)).length()
+  after = (viewpoint.drift(encounter) + upright(encounter.flyby.swung)).length()
   expect frame.says("in at {words.speed(before)}") and frame.says("out at {words.speed(after)}")
   expect frame.says("The moving planet holds it back.") == (viewpoint == :star and after < before)
   expect frame.says("The moving planet drags it along.") == (viewpoint == :star and after >= before)

@@ -2,6 +2,7 @@
 import markup
 import vectors { vec2 }
 import ./close_ups { loop_seconds, on_screen }
+import ./palette { FlybyInks }
 import ./report
 import ./solar { Star }
 import ./svg { Box, Ink, Stroke, View }
@@ -11,17 +12,20 @@ import ./words
 const line_height = 23.0
 const legend_height = 156.0
 
-pub fn draw(frame: Box, star: Star, encounter: Encounter) -> Html {
+pub fn draw(frame: Box, star: Star, encounter: Encounter, inks: FlybyInks) -> Html {
   area = svg.box(24.0, 44.0, frame.size.x - 48.0, frame.size.y - 52.0 - legend_height)
   svg.panel(frame, "Why the probe {report.speed_change(encounter)}", [
-    arrows(area, encounter),
-    svg.shifted(legend(frame.size.x, star, encounter), vec2(0.0, frame.size.y - legend_height)),
+    arrows(area, encounter, inks),
+    svg.shifted(
+      legend(frame.size.x, star, encounter, inks),
+      vec2(0.0, frame.size.y - legend_height),
+    ),
   ])
 }
 
 // The star sees the planet's velocity plus the probe's own. Gravity swings the second of those
 // around a circle, which changes the length of their sum.
-fn arrows(area: Box, encounter: Encounter) -> Html {
+fn arrows(area: Box, encounter: Encounter, inks: FlybyInks) -> Html {
   flyby = encounter.flyby
   planet = on_screen(encounter.via.velocity())
   speed = flyby.incoming.length()
@@ -35,11 +39,11 @@ fn arrows(area: Box, encounter: Encounter) -> Html {
   hand = svg.arrow(vec2(0.0, 0.0), before - hub, :bright, :thin)
   shapes: List<Html> = [
     svg.ring(hub, speed * view.scale, :muted, :dashed),
-    svg.arrow(view.origin, hub, :via_1, :bold),
-    svg.arrow(hub, before, :leg_1, :dashed),
-    svg.arrow(hub, after, :leg_2, :dashed),
-    svg.arrow(view.origin, before, :leg_1, :bold),
-    svg.arrow(view.origin, after, :leg_2, :bold),
+    svg.arrow(view.origin, hub, inks.via, :bold),
+    svg.arrow(hub, before, inks.before, :dashed),
+    svg.arrow(hub, after, inks.after, :dashed),
+    svg.arrow(view.origin, before, inks.before, :bold),
+    svg.arrow(view.origin, after, inks.after, :bold),
     svg.arrow(after, view.place(needed), :engine, :bold),
     svg.shifted([svg.turning([hand], 0.0, -flyby.turn.to_degrees(), loop_seconds)], hub),
     svg.disc(view.origin, 4.0, :star),
@@ -49,31 +53,31 @@ fn arrows(area: Box, encounter: Encounter) -> Html {
 
 data Entry { ink: Ink, stroke: Stroke, text: Text }
 
-fn legend(width: F64, star: Star, encounter: Encounter) -> List<Html> {
+fn legend(width: F64, star: Star, encounter: Encounter, inks: FlybyInks) -> List<Html> {
   planet = encounter.via.name
   entries = [
     Entry {
-      ink: :via_1,
+      ink: inks.via,
       stroke: :bold,
       text: "{planet} moves along its orbit at {words.speed(encounter.via.orbit_speed)}.",
     },
     Entry {
-      ink: :leg_1,
+      ink: inks.before,
       stroke: :dashed,
       text: "It sees the probe come in at {words.speed(encounter.flyby.incoming.length())}.",
     },
     Entry {
-      ink: :leg_2,
+      ink: inks.after,
       stroke: :dashed,
       text: "Its gravity turns that arrow by {words.angle(encounter.flyby.turn)}, and can't make it longer.",
     },
     Entry {
-      ink: :leg_1,
+      ink: inks.before,
       stroke: :bold,
       text: "{star.name} sees the two arrows added together: {words.speed(encounter.speed_before())} before the turn,",
     },
     Entry {
-      ink: :leg_2,
+      ink: inks.after,
       stroke: :bold,
       text: "and {words.speed(encounter.speed_after())} after it. {planet}'s orbit makes up the difference, too slightly to notice.",
     },

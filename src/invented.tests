@@ -106,3 +106,12 @@ pub fn AnyChain.plan(self) -> (Mission, Trip)? {
   asked = Mission { ..usual, max_days: dates[dates.size - 1] - dates[0] }
   (asked, try trips.plan(asked, route, dates))
 }
+
+// Any one flyby of a generated trip.
+pub data AnyFlyby { chain: AnyChain, choice: u8 }
+
+// Also returns the flyby's place among the trip's.
+pub fn AnyFlyby.plan(self) -> (Mission, Trip, Int)? {
+  (mission, trip) = try @chain.plan()
+  (mission, trip, Int(@choice) % trip.flybys.size)
+}

@@ -12,3 +12,14 @@ pub fn planet_ink(trip: Trip, planet: Planet) -> Ink {
   first_visit = trip.route().find_where(via => via.name == planet.name) else return :muted
   via_inks[first_visit]
 }
+
+// The inks of a flyby's planet, and of the legs on either side.
+pub data FlybyInks { via: Ink, before: Ink, after: Ink }
+
+pub fn FlybyInks.new(trip: Trip, at: Int) -> FlybyInks {
+  FlybyInks {
+    via: planet_ink(trip, trip.route()[at]),
+    before: leg_inks[at],
+    after: leg_inks[at + 1],
+  }
+}

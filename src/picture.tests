@@ -1,4 +1,4 @@
-import ./invented { AnyTrip }
+import ./invented { AnyChain, AnyFlyby }
 import ./samples { Sketch, TripSketch }
 import ./search
 import ./solar
@@ -11,7 +11,8 @@ fn lists(drawing: Str, name: Str) -> List<List<Text>> {
   parts[1..].map(part => part.split(';').map(item => "{item}"))
 }
 
-test "every animation is valid, and every number is finite" (sketch: TripSketch) {
+test "every animation is valid, and every number is finite" (sketch: AnyChain) {
+  set_time_limit(120s)
   (mission, trip) = sketch.plan() else return
   drawing = draw(mission, trip, none)
   expect not drawing.contains("NaN") and not drawing.contains("Infinity")
@@ -70,7 +71,7 @@ test "odd systems are drawn too" {
 
 const probe_panels: List<Text> = ["The voyage", "Speed", "The flyby", "The same flyby"]
 
-test "the graph keeps time with the map, and the inset with the close-ups" (sketch: AnyTrip) {
+test "the graph keeps time with the map, and the inset with the close-ups" (sketch: AnyChain) {
   set_time_limit(120s)
   (mission, trip) = sketch.plan() else return
   drawing = draw(mission, trip, none)
@@ -88,38 +89,68 @@ test "the graph keeps time with the map, and the inset with the close-ups" (sket
 // A trail's length is measured before its 121 points are rounded, and their errors add up.
 const trail_rounding = 0.25
 
-test "the probe's trail lights up just as far as the probe" (sketch: AnyTrip, share: u8) {
+// `joints` has the progress at which each leg starts, and at which the last one ends.
+fn check_trails(frame: viewer.Frame, progress: F64, joints: [F64]) {
+  trails = frame.marks.filter(mark => mark.kind == :trail)
+  expect trails.size == joints.size - 1
+
+  // At a flyby itself, whose time is rounded, the graph's probe is on one side of its step.
+  expect List.filled_by(trails.size, at => at).any(at => {
+    joints[at] - 1e-6 < progress < joints[at + 1] + 1e-6
+      and gap(trails[at].end(), frame.probe()) < trail_rounding
+      and trails[at + 1..].all(dark => gap(dark.start(), dark.end()) < trail_rounding)
+      and trails[..at].all(lit => {
+        gap(lit.end(), frame.first(:line(:dashed), lit.ink).end()) < trail_rounding
+      })
+  })
+}
+
+test "the probe's trail lights up just as far as the probe" (sketch: AnyFlyby, share: u8) {
   set_time_limit(120s)
-  (mission, trip) = sketch.plan() else return
+  (mission, trip, nth) = sketch.plan() else return
   drawing = draw(mission, trip, none)
   progress = F64(share) / 255.0
-  for title in probe_panels {
-    frame = viewer.panel(drawing, title).at(progress)
-    first = frame.first(:trail, :leg_1)
-    second = frame.first(:trail, :leg_2)
-    is_on_first = gap(first.end(), frame.probe()) < trail_rounding
-      and gap(second.start(), second.end()) < trail_rounding
-    is_on_second = gap(second.end(), frame.probe()) < trail_rounding
-      and gap(first.end(), frame.first(:line(:dashed), :leg_1).end()) < trail_rounding
+  joints = trip.dates().map(day => F64(day - trip.departure()) / F64(trip.days()))
+  for title in ["The voyage", "Speed"] {
+    check_trails(viewer.panel(drawing, title).at(progress), progress, joints)
+  }
 
-    // At the flyby itself, whose time is rounded, the graph's probe is on one side of its step.
-    flyby = if title.contains("flyby") { 0.5 } else { F64(trip.legs[0].days()) / F64(trip.days()) }
-    expect (is_on_first and progress < flyby + 1e-6) or (is_on_second and progress > flyby - 1e-6)
+  for title in ["The flyby", "The same flyby"] {
+    check_trails(viewer.panel(drawing, title, nth).at(progress), progress, [0.0, 0.5, 1.0])
   }
 }
 
 test "a viewer that doesn't animate shows the end, with no path or arrow cut off" (
-  sketch: AnyTrip,
+  sketch: AnyFlyby,
 ) {
   set_time_limit(120s)
-  (mission, trip) = sketch.plan() else return
+  (mission, trip, nth) = sketch.plan() else return
   drawing = draw(mission, trip, none)
-  for title in probe_panels + ["Why the probe"] {
-    shown = viewer.panel(drawing, title)
+  panels = ["The voyage", "Speed"].map(title => viewer.panel(drawing, title))
+    + ["The flyby", "The same flyby", "Why the probe"].map(
+      title => viewer.panel(drawing, title, nth)
+    )
+  for shown in panels {
     ending = shown.at(1.0)
     for at, mark in shown.still().marks {
       expect gap(mark.end(), ending.marks[at].end()) < rounding
       if mark.kind is :trail | :arrow(_) | :line(_) { expect shown.holds(mark) }
     }
+  }
+}
+
+test "each of several flybys is headed by its number, planet and date" (sketch: AnyChain) {
+  set_time_limit(120s)
+  (mission, trip) = sketch.plan() else return
+  count = trip.flybys.size
+  rows = draw(mission, trip, none).split_text(">Flyby ").map(row => "{row}")
+  expect rows.size - 1 == if count == 1 { 0 } else { count }
+  for at, row in rows[1..] {
+    name = trip.route()[at].name
+    expect row.starts_with("{at + 1} of {count}: {name}, on {words.date(trip.dates()[at + 1])}<")
+    expect row.contains(">The flyby, seen from {name}<") and row.contains(">The same flyby, ")
+    expect row.contains(">Lowest {words.height(trip.flybys[at].height)};")
+    expect row.contains(">Why the probe {report.speed_change(trip.encounters()[at])}<")
+    expect rows[0].contains(">{words.days(trip.legs[at].days())} to flyby {at + 1}<")
   }
 }

@@ -191,15 +191,16 @@ fn Element.paint(self, edit marks: List<Mark>, seconds: F64?) {
 
 pub type Panel { element: Element, pub moving_seconds: F64 }
 
-// The panel whose heading starts with `title`.
-pub fn panel(drawing: Str, title: Str) -> Panel {
+// The panel whose heading starts with `title`. If several do, `nth` picks one.
+pub fn panel(drawing: Str, title: Str, nth: Int = 0) -> Panel {
   document = parse(drawing)
-  element = document.children.first_where(child => {
+  titled = document.children.filter(child => {
     child.tag == "svg"
       and child.children.last() is some(heading)
       and heading.text.starts_with(title)
-  }) else panic("no panel is titled {title}")
+  })
 
+  element = titled.get(nth) else panic("too few panels are titled {title}")
   Panel { element, moving_seconds: element.moving_seconds() }
 }
 
