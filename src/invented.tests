@@ -80,7 +80,7 @@ pub fn AnyTrip.plan(self) -> (Mission, Trip)? {
       encounter = departure + (usual.max_days * first).ceil_div(200)
       arrival = encounter + (usual.max_days * second).ceil_div(200)
       asked = Mission { ..usual, max_days: arrival - departure }
-      (asked, try trips.plan(asked, [asked.waypoints[0]], [departure, encounter, arrival]))
+      (asked, try trips.plan(asked, [asked.waypoints()[0]], [departure, encounter, arrival]))
     }
   }
 }
@@ -96,7 +96,7 @@ pub fn AnyChain.plan(self) -> (Mission, Trip)? {
   (usual, trip) = try @start.plan()
   var route = copy trip.route(), dates = trip.dates()
   for at, detour in @detours {
-    var choices = usual.waypoints + [usual.home]
+    var choices = usual.waypoints() + [usual.home]
     if at < @detours.size - 1 { choices.push(usual.destination) }
     choices.retain(planet => planet.name != route[at].name)
     route.push(choices[Int(detour.choice) % choices.size])

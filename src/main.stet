@@ -18,7 +18,7 @@ data Options {
   earliest: time.Date,  // the first day to try leaving, such as 2401-01-01
   latest: time.Date,    // the last day to try leaving
   out: cli.File,        // where to save the animated SVG
-  via: Text?,           // swing past this planet, and don't try the others
+  via: List<Text>,      // swing past this planet; give it up to four times for a route
   max_days: TripDays?,  // the longest that the trip may take
   no_stop: Bool,        // fly past the destination without braking
 }

@@ -98,7 +98,7 @@ test "a request that makes no sense is refused" with scenarios {
     expect run_command("ember.json --from Rime --to rime {dates}")
       == refusal("--from and --to are both Rime")
     expect run_command("ember.json {to_rime} --via Haven")
-      == refusal("--via must differ from --from and --to")
+      == refusal("Haven comes twice running in the route that --via gives")
     expect run_command("ember.json {to_rime} --via Oz")
       == refusal("no planet is named Oz. The planets are: Cinder, Veil, Haven, Goliath, Rime")
     expect run_command(
@@ -135,5 +135,141 @@ test "--via is obeyed, even where another planet is cheaper" with scenarios {
   with_tool(() => {
     expect run_command("ember.json {to_cinder} --via goliath --max-days 303").stdout
       .starts_with("Haven to Cinder by way of Goliath: ")
+  })
+}
+
+test "--via names a route, which may swing past home" with scenarios {
+  set_time_limit(120s)
+  asked = "ember.json --from Haven --to Goliath --earliest 2407-03-25 --latest 2407-03-25"
+  with_tool(() => {
+    result = run_command("{asked} --via Veil --via Haven --max-days 1100 -o trip.svg")
+    expect result == CommandResult {
+      stdout: """
+        Haven to Goliath by way of Veil and Haven: 939 days and 4.965 km/s of fuel
+
+          2407-03-25  Leave Haven, burning 4.084 km/s
+                      coast for 91 days
+          2407-06-24  Swing past Veil, burning 0.028 km/s
+                      coast for 284 days
+          2408-04-03  Swing past Haven, burning 0.351 km/s
+                      coast for 564 days
+          2409-10-19  Stop at Goliath, burning 0.502 km/s
+
+        The probe passes 25,900 km above Veil, whose safe height is 400 km.
+        Gravity turns it by 37.7°, and it gains 2.13 km/s: from 39.42 km/s to 41.55 km/s, as seen from Ember.
+
+        The probe passes 300 km above Haven, whose safe height is 300 km.
+        Gravity turns it by 43.7°, and it gains 6.61 km/s: from 28.80 km/s to 35.41 km/s, as seen from Ember.
+
+        The flybys save 0.752 km/s: the best direct flight burns 5.717 km/s, leaving on 2407-03-25 and taking 609 days.
+        Searched departures from 2407-03-25 to 2407-03-25, and trips of up to 1,100 days.
+
+        """,
+    }
+  })
+}
+
+test "a route may swing past the destination, and sets its own limit on days" with scenarios {
+  set_time_limit(120s)
+  asked = "ember.json --from Haven --to Cinder --earliest 2408-08-06 --latest 2408-08-06"
+  with_tool(() => {
+    result = run_command("{asked} --via Cinder --via Veil -o trip.svg")
+    expect result == CommandResult {
+      stdout: """
+        Haven to Cinder by way of Cinder and Veil: 273 days and 11.550 km/s of fuel
+
+          2408-08-06  Leave Haven, burning 5.881 km/s
+                      coast for 106 days
+          2408-11-20  Swing past Cinder, burning 0.952 km/s
+                      coast for 44 days
+          2409-01-03  Swing past Veil, burning 0.100 km/s
+                      coast for 123 days
+          2409-05-06  Stop at Cinder, burning 4.617 km/s
+
+        The probe passes 100 km above Cinder, whose safe height is 100 km.
+        Gravity turns it by 10.3°, and it sheds 1.04 km/s: from 57.73 km/s to 56.69 km/s, as seen from Ember.
+
+        The probe passes 188,400 km above Veil, whose safe height is 400 km.
+        Gravity turns it by 1.9°, and it gains 0.43 km/s: from 33.46 km/s to 33.89 km/s, as seen from Ember.
+
+        The flybys save 0.415 km/s: the best direct flight burns 11.965 km/s, leaving on 2408-08-06 and taking 110 days.
+        Searched departures from 2408-08-06 to 2408-08-06, and trips of up to 347 days.
+
+        """,
+    }
+  })
+}
+
+test "a planet may come again in a route" with scenarios {
+  set_time_limit(120s)
+  asked = "ember.json --from Haven --to Cinder --earliest 2407-03-05 --latest 2407-03-05"
+  with_tool(() => {
+    result =
+      run_command("{asked} --via Veil --via Haven --via Veil --max-days 500 --no-stop -o trip.svg")
+    expect result == CommandResult {
+      stdout: """
+        Haven to Cinder by way of Veil, Haven and Veil: 476 days and 17.030 km/s of fuel
+
+          2407-03-05  Leave Haven, burning 3.795 km/s
+                      coast for 108 days
+          2407-06-21  Swing past Veil, burning 0.020 km/s
+                      coast for 285 days
+          2408-04-01  Swing past Haven, burning 13.063 km/s
+                      coast for 53 days
+          2408-05-24  Swing past Veil, burning 0.152 km/s
+                      coast for 30 days
+          2408-06-23  Fly past Cinder, burning 0.000 km/s
+
+        The probe passes 26,391 km above Veil, whose safe height is 400 km.
+        Gravity turns it by 35.3°, and it gains 2.32 km/s: from 39.20 km/s to 41.52 km/s, as seen from Ember.
+
+        The probe passes 300 km above Haven, whose safe height is 300 km.
+        Gravity turns it by 43.4°, and it sheds 7.20 km/s: from 28.78 km/s to 21.58 km/s, as seen from Ember.
+
+        The probe passes 504 km above Veil, whose safe height is 400 km.
+        Gravity turns it by 7.0°, and it sheds 3.83 km/s: from 31.75 km/s to 27.92 km/s, as seen from Ember.
+
+        A direct flight is cheaper by 11.021 km/s: it burns 6.009 km/s, leaving on 2407-03-05 and taking 116 days.
+        Searched departures from 2407-03-05 to 2407-03-05, and trips of up to 500 days.
+
+        """,
+    }
+  })
+}
+
+test "a route needs a day for each leg" with scenarios {
+  set_time_limit(120s)
+  asked = "ember.json --from Haven --to Cinder --earliest 2407-03-05 --latest 2407-03-05"
+  with_tool(() => {
+    result = run_command("{asked} --via Veil --via Haven --max-days 2 -o trip.svg")
+    expect result == CommandResult {
+      exit_code: 1,
+      stderr: "flyby: there's no trip to draw\n",
+      stdout: """
+        No trip with a flyby was found.
+
+        A direct flight burns 1139.079 km/s, leaving on 2407-03-05 and taking 2 days.
+        Searched departures from 2407-03-05 to 2407-03-05, and trips of up to 2 days.
+
+        """,
+    }
+  })
+}
+
+test "a route that makes no sense is refused, with nothing saved" with scenarios {
+  (route, message) = each(
+    (
+      "--via Veil --via veil --via Cinder",
+      "Veil comes twice running in the route that --via gives",
+    ),
+    ("--via Veil --via Rime", "Rime comes twice running in the route that --via gives"),
+    (
+      "--via Veil --via Haven --via Veil --via Haven --via Veil",
+      "--via can be given at most 4 times",
+    ),
+  )
+  with_tool(() => {
+    expect run_command("ember.json {to_rime} {route}") == refusal(message)
+    expect read_file("trip.svg") is none
   })
 }

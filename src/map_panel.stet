@@ -22,7 +22,7 @@ pub fn draw(frame: Box, mission: Mission, trip: Trip, voyage: Voyage) -> Html {
     svg.disc(view.origin, star_size + 6.0, :star, 0.18),
     svg.disc(view.origin, star_size, :star),
   ]
-  for planet in mission.waypoints {
+  for planet in mission.waypoints() {
     // An orbit that's far out of view would only strain the viewer.
     is_near = planet.orbit_radius * view.scale < frame.size.length()
     if is_near and not trip.planets.any(visited => visited.name == planet.name) {

@@ -55,7 +55,7 @@ test "on any day, the planets are on their orbits and the probe is where Newton'
   }
 
   for bystander in frame.all(:disc, :muted) {
-    expect mission.waypoints.any(planet => {
+    expect mission.waypoints().any(planet => {
       gap(bystander.start(), place(frame, trip, planet.position_on(day))) < rounding
     })
   }

@@ -9,12 +9,15 @@ pub const most_vias = 4
 
 pub type TripDays = Int where 1 <= it <= 3_652_424  // the whole calendar
 
+// The planets that a trip swings past, in order.
+pub type Route = List<Planet>
+
 pub data Request {
   from: Text,
   to: Text,
   earliest: time.Date,
   latest: time.Date,
-  via: Text? = none,
+  via: List<Text> = [],
   max_days: TripDays? = none,
   stops: Bool = true,
 }
@@ -23,8 +26,8 @@ pub data Mission {
   star: Star,
   home: Planet,
   destination: Planet,
-  // The planets to try swinging past.
-  waypoints: List<Planet>,
+  // The routes to try.
+  routes: List<Route>,
   // The first and last days on which the probe may leave.
   earliest: Day,
   latest: Day,
@@ -49,31 +52,67 @@ pub fn Mission.new(system: System, request: Request) -> Mission {
 
   if request.latest < request.earliest { fail Mistake { message: "--latest is before --earliest" } }
 
-  var waypoints = system.planets.filter(p => p.name != home.name and p.name != destination.name)
+  if request.via.size > most_vias {
+    fail Mistake { message: "--via can be given at most {most_vias} times" }
+  }
+
+  via = request.via.map(name => system.planet(name))
   var ample_days = 3.0 * legs.hohmann_days(system.star, home, destination)
-  if request.via is some(name) {
-    via = system.planet(name)
-    waypoints.retain(planet => planet.name == via.name)
-    if waypoints.is_empty() {
-      fail Mistake { message: "--via must differ from --from and --to" }
+  if not via.is_empty() {
+    planets = [home] + via + [destination]
+    if repeated(planets) is some(name) {
+      fail Mistake { message: "{name} comes twice running in the route that --via gives" }
     }
 
-    detour_days =
-      legs.hohmann_days(system.star, home, via) + legs.hohmann_days(system.star, via, destination)
-    ample_days = max(ample_days, 1.5 * detour_days)
+    ample_days = max(ample_days, 1.5 * transfer_days(system.star, planets))
+  }
+
+  routes: List<Route> = if via.is_empty() {
+    routes_between(system, home, destination)
+  } else {
+    [via]
   }
 
   Mission {
     star: system.star,
     home,
     destination,
-    waypoints,
+    routes,
     earliest: request.earliest.day_number(),
     latest: request.latest.day_number(),
-    // A trip with a flyby takes at least two days, and none can outlast the calendar.
-    max_days: request.max_days else ample_days.ceil().to_int_clamped(2, 3_652_424),
+    // Each leg takes at least a day, and no trip can outlast the calendar.
+    max_days: request.max_days
+      else ample_days.ceil().to_int_clamped(max(via.size + 1, 2), 3_652_424),
     stops: request.stops,
   }
+}
+
+// The name of a planet that comes twice running.
+fn repeated(planets: [Planet]) -> Text? {
+  for at in 1..planets.size {
+    if planets[at].name == planets[at - 1].name { return planets[at].name }
+  }
+
+  none
+}
+
+fn transfer_days(star: Star, planets: [Planet]) -> F64 {
+  var days = 0.0
+  for at in 1..planets.size {
+    days += legs.hohmann_days(star, planets[at - 1], planets[at])
+  }
+
+  days
+}
+
+fn routes_between(system: System, home: Planet, destination: Planet) -> List<Route> {
+  routes: List<Route> = system.planets.map(via => [via])
+  routes.filter(route => repeated([home] + route + [destination]) is none)
+}
+
+// The planets on any of the routes, apart from home and the destination.
+pub fn Mission.waypoints(self) -> List<Planet> {
+  solar.distinct_planets([@home, @destination] + @routes.flat_map(route => route))[2..]
 }
 
 // Every planet of a trip that swings past those of `route`, in order.

@@ -63,7 +63,7 @@ test "odd systems are drawn too" {
   expect samples.ember_json.contains(original)
   system = solar.parse(samples.ember_json.replace(original, changed))
   asked = samples.request("Haven", "Cinder", "2400-01-01", "2400-01-03")
-  mission = samples.mission(system, missions.Request { ..asked, via: "Veil" })
+  mission = samples.mission(system, missions.Request { ..asked, via: ["Veil"] })
   trip = search.cheapest(mission) else panic("there should be a trip")
   drawing = draw(mission, trip, direct.cheapest(mission))
   expect not drawing.contains("NaN") and not drawing.contains("Infinity")

@@ -19,7 +19,7 @@ test "the note on the direct flight says which is cheaper, down to 1 m/s" {
 test "a system with two planets has no flyby" {
   plan = Mission {
     ..mission(sol(), request("Earth", "Mars", "2000-01-01", "2000-01-02")),
-    waypoints: [],
+    routes: [],
   }
 
   expect lines(plan, none, none) == [

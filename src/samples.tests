@@ -79,7 +79,7 @@ pub fn TripSketch.plan(self) -> (Mission, Trip)? {
   asked = Mission { ..@sketch.mission(), max_days: @first + @second }
   departure = asked.earliest
   dates: List<Day> = [departure, departure + @first, departure + @first + @second]
-  (asked, try trips.plan(asked, [asked.waypoints[@via]], dates))
+  (asked, try trips.plan(asked, [asked.waypoints()[@via]], dates))
 }
 
 // The trip in Ember's system that's at each of these planets on its date.

@@ -1,7 +1,9 @@
 // The search for the cheapest trip with a flyby. It tries a grid of dates, and then refines the
 // most promising ones to the day.
 import parallel
+import ./chains
 import ./flybys { Flyby }
+import ./grids { Rank }
 import ./legs
 import ./missions { Mission }
 import ./solar { Day, Planet, Vector }
@@ -26,9 +28,7 @@ fn Dates.plan(self, mission: Mission, via: Planet) -> Trip? {
 data Candidate { dates: Dates, fuel: Int }
 
 // Of two that cost the same, the shorter wins, and then the earlier.
-fn Candidate.rank(self) -> (Int, Int, Int) {
-  (@fuel, @dates.arrival - @dates.departure, @dates.departure)
-}
+fn Candidate.rank(self) -> Rank { (@fuel, @dates.arrival - @dates.departure, @dates.departure) }
 
 fn is_better(challenger: Candidate?, holder: Candidate?) -> Bool {
   a = challenger else return false
@@ -41,11 +41,22 @@ pub fn cheapest(mission: Mission) -> Trip? {
 
   // So the safe height that a trip keeps is the one that the writer gave.
   claim if result is some(trip) {
-    any via in mission.waypoints { trip.follows([via]) }
+    any route in mission.routes { trip.follows(route) }
   }
 
-  found = mission.waypoints.filter_map(via => cheapest_via(mission, via))
+  found = mission.routes.filter_map(route => cheapest_along(mission, route, none))
   try found.min_by(trip => (trip.fuel(), trip.days()))
+}
+
+// It may pass over trips that cost more than `rival_fuel`.
+fn cheapest_along(mission: Mission, route: [Planet], rival_fuel: Int?) -> Trip? {
+  claim if result is some(trip) {
+    trip.keeps_to(mission) and trip.flies(mission) and trip.follows(route)
+  }
+
+  if route is [via] { return cheapest_via(mission, via) }
+  best = try chains.cheapest(mission, route, rival_fuel)
+  trips.plan(mission, route, best.dates) else panic("the search only keeps dates that can be flown")
 }
 
 fn cheapest_via(mission: Mission, via: Planet) -> Trip? {
@@ -59,7 +70,8 @@ fn cheapest_via(mission: Mission, via: Planet) -> Trip? {
     best_on(mission, via, departures, encounter, grid.arrivals(mission, encounter))
   })
 
-  refined = parallel.map(deepest_dips(samples), dip => refine_safely(mission, via, grid, dip))
+  dips = grids.deepest_dips(samples, dips_to_refine, candidate => candidate.rank())
+  refined = parallel.map(dips, dip => refine_safely(mission, via, grid, dip))
   best = try refined.filter_map(found => found).min_by(candidate => candidate.rank())
   best.dates.plan(mission, via) else panic("the search only keeps dates that can be flown")
 }
@@ -173,20 +185,6 @@ fn best_on(
   best
 }
 
-// The cheapest of the samples that neither neighbor beats.
-fn deepest_dips(samples: [Candidate?]) -> List<Candidate> {
-  var dips = List<Candidate>()
-  for at, sample in samples {
-    candidate = sample else continue
-    neighborhood = samples[max(at - 1, 0)..min(at + 2, samples.size)]
-    if not neighborhood.any(other => is_better(other, candidate)) { dips.push(candidate) }
-  }
-
-  dips.sort_by(dip => dip.rank())
-  dips.truncate(dips_to_refine)
-  dips
-}
-
 // Checking that a leg keeps clear of the planets takes far longer than solving it, and it nearly
 // always does. So every leg is checked only around a trip that turns out to come too close.
 fn refine_safely(mission: Mission, via: Planet, grid: Grid, dip: Candidate) -> Candidate? {
@@ -215,9 +213,9 @@ fn refine(
 
   loop {
     center = best?.dates else start
-    departures = days_around(center.departure, steps.departure)
-    arrivals = days_around(center.arrival, steps.arrival)
-    for encounter in days_around(center.encounter, steps.encounter) {
+    departures = grids.days_around(center.departure, steps.departure, refining_reach)
+    arrivals = grids.days_around(center.arrival, steps.arrival, refining_reach)
+    for encounter in grids.days_around(center.encounter, steps.encounter, refining_reach) {
       found = best_on(mission, via, departures, encounter, arrivals, checks_clearance)
       if is_better(found, best) { best = found }
     }
@@ -234,13 +232,4 @@ fn Grid.halved(self) -> Grid {
     encounter: @encounter.ceil_div(2),
     arrival: @arrival.ceil_div(2),
   }
-}
-
-fn days_around(center: Day, step: Int) -> List<Day> {
-  var days = List<Day>()
-  for offset in -refining_reach..=refining_reach {
-    if Day.of(center + offset * step) is some(day) { days.push(day) }
-  }
-
-  days
 }

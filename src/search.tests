@@ -4,7 +4,7 @@ import ./samples { Sketch, date, mission, request, sol }
 // Plans every trip that the mission allows.
 fn least_fuel_of_all(plan: Mission) -> Int? {
   var costs = List<Int>()
-  for via in plan.waypoints {
+  for via in plan.waypoints() {
     for departure in plan.earliest..=plan.latest {
       for arrival in departure + 2..=departure + plan.max_days {
         for encounter in departure + 1..arrival {
@@ -50,7 +50,7 @@ test "a trip keeps to the dates and the safe height, and its days add up" (sketc
 test "the probe doesn't pass below the safe height before or after the flyby" {
   system = solar.parse(samples.ember_json.replace("200000", "20000000"))
   asked = request("Rime", "Veil", "2410-02-03", "2410-02-03")
-  plan = mission(system, missions.Request { ..asked, via: "Goliath" })
+  plan = mission(system, missions.Request { ..asked, via: ["Goliath"] })
   trip = cheapest(plan) else panic("there should be a trip")
   (from, leg) = each((plan.home, trip.legs[0]), (trip.planets[1], trip.legs[1]))
   expect newton.nearest_pass(plan.star, from, leg, trip.planets[1]) > 20_000_000.0
@@ -65,13 +65,13 @@ test "on long trips, refining a coarse grid finds what a grid of every day does"
   set_time_limit(120s)
   (from, via, to) = each(("Haven", "Goliath", "Rime"), ("Goliath", "Veil", "Cinder"))
   asked = request(from, to, "2403-02-01", "2403-03-15")
-  plan = mission(samples.ember(), missions.Request { ..asked, via: via, max_days: 1200 })
+  plan = mission(samples.ember(), missions.Request { ..asked, via: [via], max_days: 1200 })
 
   last = plan.latest + plan.max_days
   departures = days_between(plan.earliest, plan.latest, _ => 1)
   costs = days_between(plan.earliest, last, _ => 1).filter_map(encounter => {
     arrivals = days_between(encounter, last, _ => 1)
-    best_on(plan, plan.waypoints[0], departures, encounter, arrivals)?.fuel
+    best_on(plan, plan.waypoints()[0], departures, encounter, arrivals)?.fuel
   })
 
   expect cheapest(plan)?.fuel() == costs.min()

@@ -3,6 +3,7 @@
 // goes a planet at a time, and keeps only the best ways onto each leg.
 import parallel
 import ./flybys { Approach, Flyby }
+import ./grids { Rank }
 import ./legs { Leg }
 import ./missions { Mission, most_vias }
 import ./solar { Day, Planet }
@@ -12,8 +13,11 @@ import ./trips
 pub data Schedule { dates: List<Day>, fuel: Int }
 
 // Of two that cost the same, the shorter wins, and then the earlier.
-pub fn Schedule.rank(self) -> (Int, Int, Int) {
-  (@fuel, @dates[@dates.size - 1] - @dates[0], @dates[0])
+pub fn Schedule.rank(self) -> Rank { (@fuel, @dates[@dates.size - 1] - @dates[0], @dates[0]) }
+
+pub fn Schedule.beats(self, holder: Schedule?) -> Bool {
+  leader = holder else return true
+  @rank() < leader.rank()
 }
 
 pub data Sweep {
@@ -90,8 +94,7 @@ fn Sweep.finish(self, here: Gathering, stop: Int, ends: [Day]) -> Schedule? {
     braking = @mission.arrival_fuel(leg)
     for way in @ways_onto(here, stop, leg, (best?.fuel else @ceiling) - braking) {
       found = Schedule { dates: way.dates[..@planets.size], fuel: way.fuel + braking }
-      if best is some(leader) and leader.rank() <= found.rank() { continue }
-      best = found
+      if found.beats(best) { best = found }
     }
   }
 

@@ -7,7 +7,7 @@ fn ranks_of_all(
   route: [Planet],
   choices: [List<Day>],
   dates: [Day],
-) -> List<(Int, Int, Int)> {
+) -> List<Rank> {
   if dates.size < choices.size {
     return choices[dates.size].flat_map(day => ranks_of_all(mission, route, choices, dates + [day]))
   }
@@ -16,7 +16,7 @@ fn ranks_of_all(
   [(trip.fuel(), trip.days(), trip.departure())]
 }
 
-fn best_rank(sweep: Sweep, choices: [List<Day>]) -> (Int, Int, Int)? {
+fn best_rank(sweep: Sweep, choices: [List<Day>]) -> Rank? {
   sweep.run(choices[0], (stop, _) => choices[stop + 1]).filter_map(found => found?.rank()).min()
 }
 
