@@ -4,13 +4,13 @@ import io
 import system
 import time
 import ./direct
-import ./missions { Mission, Request, TripDays }
+import ./missions { FlybyCount, Mission, Request, TripDays }
 import ./picture
 import ./report
 import ./search
 import ./solar { Mistake }
 
-// Finds the cheapest trip between two planets that swings past a third, and draws it.
+// Finds the cheapest trip between two planets that swings past others on the way, and draws it.
 data Options {
   system: cli.File,     // a JSON file that describes the star and its planets
   from: Text,           // the planet to leave
@@ -19,6 +19,7 @@ data Options {
   latest: time.Date,    // the last day to try leaving
   out: cli.File,        // where to save the animated SVG
   via: List<Text>,      // swing past this planet; give it up to four times for a route
+  flybys: FlybyCount?,  // try every route with up to this many flybys, and not just one
   max_days: TripDays?,  // the longest that the trip may take
   no_stop: Bool,        // fly past the destination without braking
 }
@@ -55,6 +56,7 @@ fn read_mission(options: Options) -> Mission {
     earliest: options.earliest,
     latest: options.latest,
     via: options.via,
+    flybys: options.flybys,
     max_days: options.max_days,
     stops: not options.no_stop,
   })

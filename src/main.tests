@@ -262,6 +262,8 @@ test "a route that makes no sense is refused, with nothing saved" with scenarios
       "--via Veil --via veil --via Cinder",
       "Veil comes twice running in the route that --via gives",
     ),
+    ("--via Veil --flybys {each(1, 2)}", "--flybys can't be given together with --via"),
+    ("--flybys {each(0, 4)}", "--flybys must be 1 to 3 (see --help)"),
     ("--via Veil --via Rime", "Rime comes twice running in the route that --via gives"),
     (
       "--via Veil --via Haven --via Veil --via Haven --via Veil",
@@ -271,5 +273,62 @@ test "a route that makes no sense is refused, with nothing saved" with scenarios
   with_tool(() => {
     expect run_command("ember.json {to_rime} {route}") == refusal(message)
     expect read_file("trip.svg") is none
+  })
+}
+
+test "--flybys finds a route" with scenarios {
+  set_time_limit(120s)
+  asked = "ember.json --from Haven --to Goliath --earliest 2409-04-03 --latest 2409-04-03"
+  with_tool(() => {
+    result = run_command("{asked} --flybys 2 --max-days 1100 -o trip.svg")
+    expect result == CommandResult {
+      stdout: """
+        Haven to Goliath by way of Veil and Haven: 1,063 days and 4.803 km/s of fuel
+
+          2409-04-03  Leave Haven, burning 4.278 km/s
+                      coast for 183 days
+          2409-10-03  Swing past Veil, burning 0.001 km/s
+                      coast for 306 days
+          2410-08-05  Swing past Haven, burning 0.005 km/s
+                      coast for 574 days
+          2412-03-01  Stop at Goliath, burning 0.519 km/s
+
+        The probe passes 14,272 km above Veil, whose safe height is 400 km.
+        Gravity turns it by 48.1°, and it gains 2.47 km/s: from 39.51 km/s to 41.98 km/s, as seen from Ember.
+
+        The probe passes 400 km above Haven, whose safe height is 300 km.
+        Gravity turns it by 38.2°, and it gains 6.28 km/s: from 29.46 km/s to 35.74 km/s, as seen from Ember.
+
+        The flybys save 10.038 km/s: the best direct flight burns 14.841 km/s, leaving on 2409-04-03 and taking 464 days.
+        Searched departures from 2409-04-03 to 2409-04-03, and trips of up to 1,100 days.
+
+        """,
+    }
+  })
+}
+
+test "--flybys still reports one flyby where that is cheapest" with scenarios {
+  set_time_limit(120s)
+  asked = "ember.json --from Haven --to Cinder --earliest 2407-03-05 --latest 2407-03-07"
+  with_tool(() => {
+    result = run_command("{asked} --flybys 3 --max-days 150 -o trip.svg")
+    expect result == CommandResult {
+      stdout: """
+        Haven to Cinder by way of Veil: 121 days and 9.801 km/s of fuel
+
+          2407-03-06  Leave Haven, burning 4.839 km/s
+                      coast for 83 days
+          2407-05-28  Swing past Veil, burning 0.012 km/s
+                      coast for 38 days
+          2407-07-05  Stop at Cinder, burning 4.950 km/s
+
+        The probe passes 14,492 km above Veil, whose safe height is 400 km.
+        Gravity turns it by 13.7°, and it sheds 3.24 km/s: from 37.67 km/s to 34.43 km/s, as seen from Ember.
+
+        The flyby saves 2.345 km/s: the best direct flight burns 12.146 km/s, leaving on 2407-03-07 and taking 114 days.
+        Searched departures from 2407-03-05 to 2407-03-07, and trips of up to 150 days.
+
+        """,
+    }
   })
 }

@@ -7,6 +7,7 @@ const last_calendar_day = 2_932_896  // 9999-12-31
 
 pub const most_vias = 4
 
+pub type FlybyCount = Int where 1 <= it <= 3
 pub type TripDays = Int where 1 <= it <= 3_652_424  // the whole calendar
 
 // The planets that a trip swings past, in order.
@@ -18,6 +19,7 @@ pub data Request {
   earliest: time.Date,
   latest: time.Date,
   via: List<Text> = [],
+  flybys: FlybyCount? = none,
   max_days: TripDays? = none,
   stops: Bool = true,
 }
@@ -52,6 +54,10 @@ pub fn Mission.new(system: System, request: Request) -> Mission {
 
   if request.latest < request.earliest { fail Mistake { message: "--latest is before --earliest" } }
 
+  if request.flybys is not none and not request.via.is_empty() {
+    fail Mistake { message: "--flybys can't be given together with --via" }
+  }
+
   if request.via.size > most_vias {
     fail Mistake { message: "--via can be given at most {most_vias} times" }
   }
@@ -68,7 +74,7 @@ pub fn Mission.new(system: System, request: Request) -> Mission {
   }
 
   routes: List<Route> = if via.is_empty() {
-    routes_between(system, home, destination)
+    routes_between(system, home, destination, request.flybys else 1)
   } else {
     [via]
   }
@@ -105,9 +111,20 @@ fn transfer_days(star: Star, planets: [Planet]) -> F64 {
   days
 }
 
-fn routes_between(system: System, home: Planet, destination: Planet) -> List<Route> {
-  routes: List<Route> = system.planets.map(via => [via])
-  routes.filter(route => repeated([home] + route + [destination]) is none)
+// Every route with from one to `most_flybys` flybys.
+fn routes_between(
+  system: System,
+  home: Planet,
+  destination: Planet,
+  most_flybys: FlybyCount,
+) -> List<Route> {
+  var routes = List<Route>(), openings: List<Route> = [[]]
+  for _ in 0..most_flybys {
+    openings = openings.flat_map(opening => system.planets.map(via => opening + [via]))
+    routes += openings.filter(route => repeated([home] + route + [destination]) is none)
+  }
+
+  routes
 }
 
 // The planets on any of the routes, apart from home and the destination.

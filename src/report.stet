@@ -77,7 +77,7 @@ fn speed_note(mission: Mission, encounter: Encounter) -> Text {
 }
 
 fn no_trip(mission: Mission) -> Text {
-  if mission.waypoints().is_empty() {
+  if mission.routes.is_empty() {
     "There's no third planet to swing past."
   } else {
     "No trip with a flyby was found."

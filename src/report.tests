@@ -30,6 +30,12 @@ test "a system with two planets has no flyby" {
   ]
 }
 
+test "a route between just two planets doesn't need a third" {
+  asked = request("Earth", "Mars", "2000-01-01", "2000-01-02")
+  plan = mission(sol(), missions.Request { ..asked, via: ["Mars", "Earth"] })
+  expect lines(plan, none, none)[0] == "No trip with a flyby was found."
+}
+
 // The number that follows `opening`, in units of its last digit.
 fn figure(line: Str, opening: Str) -> Int {
   rest = line.cut_text(opening).1 else panic("{line} doesn't say {opening}")

@@ -56,7 +56,7 @@ pub data Sketch {
   stops: Bool,
 }
 
-pub fn Sketch.mission(self) -> Mission {
+pub fn Sketch.mission(self, flybys: missions.FlybyCount? = none) -> Mission {
   system = ember()
   other = if @destination == @home { (@home + 1) % 5 } else { @destination }
   first = date("2400-01-01").day_number() + Int(@start)
@@ -65,6 +65,7 @@ pub fn Sketch.mission(self) -> Mission {
     to: system.planets[other].name,
     earliest: time.Date.from_day_number(first),
     latest: time.Date.from_day_number(first + @window),
+    flybys,
     max_days: @max_days,
     stops: @stops,
   })

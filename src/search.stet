@@ -44,8 +44,22 @@ pub fn cheapest(mission: Mission) -> Trip? {
     any route in mission.routes { trip.follows(route) }
   }
 
-  found = mission.routes.filter_map(route => cheapest_along(mission, route, none))
-  try found.min_by(trip => (trip.fuel(), trip.days()))
+  var best: Trip? = none
+  for route in mission.routes {
+    best = better(best, cheapest_along(mission, route, best?.fuel()))
+  }
+
+  best
+}
+
+// Of two that cost the same, the shorter wins, and then the one with fewer flybys.
+fn better(take holder: Trip?, take challenger: Trip?) -> Trip? {
+  if holder is some(a) and challenger is some(b) {
+    is_beaten = (b.fuel(), b.days(), b.flybys.size) < (a.fuel(), a.days(), a.flybys.size)
+    if is_beaten { return challenger }
+  }
+
+  holder else challenger
 }
 
 // It may pass over trips that cost more than `rival_fuel`.

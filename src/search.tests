@@ -82,3 +82,47 @@ test "there's no trip if every arc that's quick enough would go through the star
     Sketch { home: 3, destination: 0, start: 0, window: 0, max_days: 10, stops: false }.mission()
   expect cheapest(plan) is none and least_fuel_of_all(plan) is none
 }
+
+test "allowing more flybys never gives a dearer trip, or none where there was one" (
+  sketch: Sketch,
+) {
+  set_time_limit(120s)
+  small = Sketch { ..sketch, window: sketch.window % 3, max_days: 1 + sketch.max_days % 12 }
+  costs = [1, 2, 3].map(most => cheapest(small.mission(flybys: most))?.fuel() else Int.max_value())
+  expect costs[0] >= costs[1] >= costs[2]
+}
+
+test "finding a route gives the cheapest trip that naming each one does" {
+  set_time_limit(120s)
+  asked = request("Haven", "Cinder", "2408-08-06", "2408-08-06")
+  plan = mission(samples.ember(), missions.Request { ..asked, flybys: 2, max_days: 280 })
+  named = plan.routes.filter_map(route => cheapest(Mission { ..plan, routes: [route] })?.fuel())
+  trip = cheapest(plan) else panic("there should be a trip")
+  expect trip.fuel() == named.min() and trip.flybys.size == 2
+}
+
+// Trips from Haven to Goliath by their fuel, which take `days` and leave on each of many dates.
+fn trips_by_fuel(via: [Str], days: Int) -> Map<Int, Trip> {
+  asked = request("Haven", "Goliath", "2400-01-01", "2404-12-31")
+  plan = mission(samples.ember(), missions.Request { ..asked, via: via.map(name => copy name) })
+  var found = Map<Int, Trip>()
+  for departure in plan.earliest..=plan.latest {
+    dates = days_between(departure, departure + 150 * via.size, _ => 150) + [Day(departure + days)]
+    trip = trips.plan(plan, plan.routes[0], dates) else continue
+    found[trip.fuel()] = trip
+  }
+
+  found
+}
+
+test "of trips that cost the same, the shorter wins, and then the one with fewer flybys" {
+  (winners, losers) = if each(true, false) {
+    (trips_by_fuel(["Veil", "Haven"], 899), trips_by_fuel(["Veil"], 900))
+  } else {
+    (trips_by_fuel(["Veil"], 900), trips_by_fuel(["Veil", "Haven"], 900))
+  }
+
+  fuel = winners.keys().first_where(cost => losers.has(cost)) else panic("some should tie")
+  (winner, loser) = (copy winners.get(fuel), copy losers.get(fuel))
+  expect better(winner, loser) == winner and better(loser, winner) == winner
+}

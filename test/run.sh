@@ -15,6 +15,18 @@ expect_text out 'Haven to Rime by way of Goliath: 2,895 days and 5.365 km/s of f
 expect_text out 'the best direct flight burns 7.631 km/s'
 expect_text trip.svg 'Why the probe gains 8.25 km/s'
 
+# Ten years of departures, along every route with one or two flybys.
+"$PROGRAM" ember.json --from Haven --to Goliath --earliest 2400-01-01 --latest 2409-12-31 \
+  --flybys 2 -o found.svg > out
+expect_text out 'Haven to Goliath by way of Veil and Haven: 953 days and 4.680 km/s of fuel'
+expect_text found.svg '4.680 km/s of fuel'
+
+# And along a route with the most flybys that can be named.
+"$PROGRAM" ember.json --from Haven --to Rime --earliest 2400-01-01 --latest 2409-12-31 \
+  --via Veil --via Haven --via Veil --via Goliath -o named.svg > out
+expect_text out 'and 4.411 km/s of fuel'
+expect_text named.svg 'by way of Veil, Haven, Veil and Goliath'
+
 # Five centuries of departures.
 "$PROGRAM" ember.json --from Haven --to Rime --via Goliath --earliest 2400-01-01 \
   --latest 2899-12-31 -o long.svg > out
