@@ -47,7 +47,7 @@ pub fn from_planet(frame: Box, encounter: Encounter, inks: FlybyInks) -> Html {
     "Lowest {words.height(encounter.flyby.height)}; safe {words.height(encounter.via.safe_height)}"
   svg.panel(frame, "The flyby, seen from {encounter.via.name}", [
     scene(frame, encounter, inks, vec2(0.0, 0.0)),
-    svg.label(vec2(16.0, 63.0), heights, :engine, size: 12.0, room: frame.size.x - 32.0),
+    svg.label(vec2(16.0, 63.0), heights, :bright, size: 12.0, room: frame.size.x - 32.0),
     captions(frame, inks, speed, encounter.flyby.swung.length(), moral),
   ])
 }

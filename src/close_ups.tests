@@ -108,3 +108,11 @@ test "each close-up gives the speeds that are seen from there" (
   expect frame.says("The moving planet holds it back.") == (viewpoint == :star and after < before)
   expect frame.says("The moving planet drags it along.") == (viewpoint == :star and after >= before)
 }
+
+test "a safe pass isn't written in red" (sketch: TripSketch) {
+  set_time_limit(120s)
+  (mission, trip) = sketch.plan() else return
+  frame = viewer.panel(picture.draw(mission, trip, none), Viewpoint.planet.title).still()
+  expect frame.all(:label, :bright).any(label => label.text.starts_with("Lowest "))
+  expect frame.all(:label, :engine).is_empty()
+}
