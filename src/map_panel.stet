@@ -1,5 +1,6 @@
 // The whole trip, seen from above the star.
 import markup
+import math { tau }
 import vectors { vec2 }
 import ./missions { Mission }
 import ./palette { leg_inks, planet_ink }
@@ -9,10 +10,22 @@ import ./svg { Box, Ink, Key, View }
 import ./trips { Trip }
 import ./voyages { Voyage, loop_seconds }
 
+const heading_height = 38.0
 const itinerary_height = 76.0
 
+// At the edge of the sky, this leaves room for a planet's name.
+const margin = vec2(56.0, 34.0)
+
 pub fn draw(frame: Box, mission: Mission, trip: Trip, voyage: Voyage) -> Html {
-  view = choose_view(frame, trip, voyage)
+  window =
+    svg.box(0.0, heading_height, frame.size.x, frame.size.y - heading_height - itinerary_height)
+  svg.panel(frame, "The voyage, seen from above {mission.star.name}", [
+    sky(window, choose_view(window, trip, voyage), mission, trip, voyage),
+    itinerary(frame, mission, trip),
+  ])
+}
+
+fn sky(window: Box, view: View, mission: Mission, trip: Trip, voyage: Voyage) -> Html {
   paths = voyage.legs.map(points => {
     points.map(p => Key { progress: p.progress, point: view.place(north_up(p.position)) })
   })
@@ -24,7 +37,7 @@ pub fn draw(frame: Box, mission: Mission, trip: Trip, voyage: Voyage) -> Html {
   ]
   for planet in mission.waypoints() {
     // An orbit that's far out of view would only strain the viewer.
-    is_near = planet.orbit_radius * view.scale < frame.size.length()
+    is_near = planet.orbit_radius * view.scale < window.size.length()
     if is_near and not trip.planets.any(visited => visited.name == planet.name) {
       shapes.push(orbiting(planet, :muted, 2.5, view, trip))
     }
@@ -36,22 +49,37 @@ pub fn draw(frame: Box, mission: Mission, trip: Trip, voyage: Voyage) -> Html {
 
   shapes += event_rings(trip, view)
   shapes.push(svg.flight(paths, leg_inks, loop_seconds))
-  shapes.push(itinerary(frame, mission, trip))
-  svg.panel(frame, "The voyage, seen from above {mission.star.name}", shapes)
+  svg.clipped(shapes, window)
 }
 
 // A screen's y points down.
 fn north_up(position: Vector) -> Vector { vec2(position.x, -position.y) }
 
-// Shows the whole path and the smaller orbits. All of the largest would leave the rest tiny.
-fn choose_view(frame: Box, trip: Trip, voyage: Voyage) -> View {
-  radii = solar.distinct_planets(trip.planets).map(planet => planet.orbit_radius)
-  middle = radii.sorted_by(radius => radius)[radii.size - 2]
-  path = voyage.points().map(point => north_up(point.position))
-  View.fitting(
-    path + [vec2(middle, middle), vec2(-middle, -middle)],
-    svg.box(50.0, 64.0, frame.size.x - 100.0, frame.size.y - 88.0 - itinerary_height),
-  )
+// Shows the whole path, the smaller orbits, and as much of the largest as its planet covers. All of
+// that one would leave the rest tiny.
+fn choose_view(window: Box, trip: Trip, voyage: Voyage) -> View {
+  planets = solar.distinct_planets(trip.planets).sorted_by(planet => -planet.orbit_radius)
+  inner = vec2(1.0, 1.0) * planets[1].orbit_radius
+  places = voyage.points().map(point => point.position) + extremes(planets[0], trip)
+  View.fitting(places.map(north_up) + [inner, -inner], window.shrunk(margin))
+}
+
+// Where the planet starts and ends the trip, and where it crosses the map's axes in between.
+fn extremes(planet: Planet, trip: Trip) -> List<Vector> {
+  quarter = tau / 4.0
+  first = (planet.angle_on(trip.departure()) / quarter).ceil()
+  var places: List<Vector> = [
+    planet.position_on(trip.departure()),
+    planet.position_on(trip.arrival()),
+  ]
+  for later in 0..4 {
+    angle = (first + F64(later)) * quarter
+    if angle < planet.angle_on(trip.arrival()) {
+      places.push(vec2(angle.cos(), angle.sin()) * planet.orbit_radius)
+    }
+  }
+
+  places
 }
 
 fn orbiting(planet: Planet, ink: Ink, size: F64, view: View, trip: Trip) -> Html {

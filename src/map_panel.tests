@@ -1,6 +1,7 @@
 import ./invented { AnyChain }
 import ./newton
 import ./picture
+import ./samples
 import ./solar { Day }
 import ./viewer { Frame, Panel, gap, rounding }
 
@@ -79,5 +80,43 @@ test "the map lists every event with its date and burn, and numbers the flybys i
     ring = place(frame, trip, trip.planets[at].position_on(trip.dates()[at]))
     expect labels.any(label => label.text == "{at}" and gap(label.start(), ring) < 25.0)
       == (event.action.starts_with("Swing") and trip.legs.size > 2)
+  }
+}
+
+test "the probe and every planet on the route stay in view" (sketch: AnyChain, share: u8) {
+  set_time_limit(120s)
+  (mission, trip) = sketch.plan() else return
+  map = map_of(mission, trip)
+  for progress in [0.0, F64(share) / 255.0] {
+    frame = map.at(progress)
+    for ink in trip.planets.map(planet => planet_ink(trip, planet)) + [Ink.bright] {
+      expect frame.first(:disc, ink).is_in_window(vec2(10.0, 10.0))
+    }
+  }
+}
+
+fn readme_example() -> (Mission, Trip) {
+  samples.voyage([("Haven", "2408-05-16"), ("Goliath", "2409-11-07"), ("Rime", "2416-04-19")])
+}
+
+test "Rime stays in view as it rounds the top of the map" {
+  (mission, trip) = readme_example()
+  map = map_of(mission, trip)
+  for step in 0..=20 {
+    expect map.at(F64(step) / 20.0).first(:disc, :destination).is_in_window(vec2(10.0, 10.0))
+  }
+}
+
+test "orbits stop short of the heading and the list of events" (sketch: AnyChain) {
+  set_time_limit(120s)
+  (mission, trip) = sketch.plan() else return
+  frame = map_of(mission, trip).still()
+  marks = frame.marks
+  heading = marks.first_where(mark => mark.text.starts_with("The voyage")) else panic("no heading")
+  event = marks.first_where(mark => mark.text.starts_with("Leave ")) else panic("no events")
+  for orbit in marks.filter(mark => mark.kind == :ring and mark.start() == frame.center(:star)) {
+    window = orbit.window else panic("an orbit isn't confined")
+    expect heading.start().y + 5.0 < window.corner.y
+    expect window.corner.y + window.size.y < event.start().y - 14.0
   }
 }

@@ -35,6 +35,10 @@ pub fn box(x: F64, y: F64, width: F64, height: F64) -> Box {
   Box { corner: vec2(x, y), size: vec2(width, height) }
 }
 
+pub fn Box.shrunk(self, margin: Vector) -> Box {
+  Box { corner: @corner + margin, size: @size - margin * 2.0 }
+}
+
 // Places a scene in a box, with one scale for both directions.
 pub data View { origin: Vector, scale: F64 }
 
@@ -66,6 +70,15 @@ pub fn panel(frame: Box, title: Str, contents: [Html]) -> Html {
     <svg x="{frame.corner.x}" y="{frame.corner.y}" width="{width}" height="{height}">
     <rect width="{width}" height="{height}" rx="10" fill="#121a30"/>
     {contents}{heading}</svg>
+
+    """
+}
+
+// Shows only what's inside the window. The shapes stay where they are.
+pub fn clipped(shapes: [Html], window: Box) -> Html {
+  Box { corner, size } = window
+  """
+    <svg x="{corner.x}" y="{corner.y}" width="{size.x}" height="{size.y}">{shifted(shapes, -corner)}</svg>
 
     """
 }

@@ -2,13 +2,29 @@
 // so that a test can ask where a shape appears at any moment.
 import vectors { vec2 }
 import ./solar { Vector }
-import ./svg { Ink, Stroke }
+import ./svg { Box, Ink, Stroke }
 
 // A trail is a line that's revealed as time passes.
 pub type Kind = disc | ring | line(Stroke) | arrow(Stroke) | trail | label
 
 // A shape as it appears, in pixels from its panel's corner. A trail has only the part that shows.
-pub data Mark { kind: Kind, ink: Ink, points: List<Vector>, radius: F64 = 0.0, text: Text = "" }
+pub data Mark {
+  kind: Kind,
+  ink: Ink,
+  points: List<Vector>,
+  radius: F64 = 0.0,
+  text: Text = "",
+  // The part of the panel that it's confined to.
+  window: Box? = none,
+}
+
+// Whether it has a window, and all its points are inside by at least `margin`.
+pub fn Mark.is_in_window(self, margin: Vector) -> Bool {
+  window = @window else return false
+  low = window.corner + margin
+  high = window.corner + window.size - margin
+  @points.all(p => low.x <= p.x <= high.x and low.y <= p.y <= high.y)
+}
 
 pub fn Mark.start(self) -> Vector { @points[0] }
 pub fn Mark.end(self) -> Vector { @points[@points.size - 1] }
@@ -157,6 +173,15 @@ fn Element.paint(self, edit marks: List<Mark>, seconds: F64?) {
       first = marks.size
       for child in @children { child.paint(edit marks, seconds) }
       @transform(edit marks[first..], seconds)
+    }
+    "svg" => {
+      first = marks.size
+      for child in @children { child.paint(edit marks, seconds) }
+      window = svg.box(@number("x"), @number("y"), @number("width"), @number("height"))
+      for edit mark in marks[first..] {
+        mark.points = mark.points.map(p => p + window.corner)
+        mark.window = window
+      }
     }
     "circle" => {
       is_ring = @get("fill") == "none"
