@@ -6,7 +6,7 @@ import ./missions { Mission }
 import ./palette { leg_inks, planet_ink }
 import ./report
 import ./solar { Planet, Vector }
-import ./svg { Box, Ink, Key, View }
+import ./svg { Align, Box, Ink, Key, View }
 import ./trips { Trip }
 import ./voyages { Voyage, loop_seconds }
 
@@ -15,6 +15,10 @@ const itinerary_height = 76.0
 
 // At the edge of the sky, this leaves room for a planet's name.
 const margin = vec2(56.0, 34.0)
+const name_room = 100.0
+
+// On an orbit of no more pixels than this, a name would whirl over its neighbors.
+const small_orbit = 60.0
 
 pub fn draw(frame: Box, mission: Mission, trip: Trip, voyage: Voyage) -> Html {
   window =
@@ -47,7 +51,9 @@ fn sky(window: Box, view: View, mission: Mission, trip: Trip, voyage: Voyage) ->
     shapes.push(orbiting(planet, planet_ink(trip, planet), 6.0, view, trip))
   }
 
-  shapes += event_rings(trip, view)
+  var taken = paths.flat_map(keys => keys.map(key => key.point)) + [view.origin]
+  shapes += event_rings(trip, view, edit taken)
+  shapes += still_names(window, trip, view, edit taken)
   shapes.push(svg.flight(paths, leg_inks, loop_seconds))
   svg.clipped(shapes, window)
 }
@@ -82,6 +88,8 @@ fn extremes(planet: Planet, trip: Trip) -> List<Vector> {
   places
 }
 
+fn is_small(planet: Planet, view: View) -> Bool { planet.orbit_radius * view.scale <= small_orbit }
+
 fn orbiting(planet: Planet, ink: Ink, size: F64, view: View, trip: Trip) -> Html {
   radius = planet.orbit_radius * view.scale
   start = planet.angle_on(trip.departure()).to_degrees()
@@ -90,14 +98,50 @@ fn orbiting(planet: Planet, ink: Ink, size: F64, view: View, trip: Trip) -> Html
 
   var body: List<Html> = [svg.disc(vec2(0.0, 0.0), size, ink)]
 
-  // On a small orbit, a name would whirl over its neighbors. Turning it back keeps it upright.
-  if radius > 60.0 {
-    name = svg.label(vec2(0.0, -15.0), planet.name, ink, align: :center, room: 100.0)
-    body.push(svg.turning([name], from, to, loop_seconds))
+  // Turning the name back keeps it upright.
+  if not is_small(planet, view) {
+    name = svg.label(vec2(0.0, -15.0), planet.name, ink, align: :center, room: name_room)
+    body.push(svg.turning([svg.rimmed(name)], from, to, loop_seconds))
   }
 
   lap = svg.turning([svg.shifted(body, vec2(radius, 0.0))], -from, -to, loop_seconds)
   svg.shifted([svg.ring(vec2(0.0, 0.0), radius, ink, :thin), lap], view.origin)
+}
+
+// The route's planets on small orbits have their names outside them all, with a line to the orbit.
+fn still_names(window: Box, trip: Trip, view: View, edit taken: List<Vector>) -> List<Html> {
+  var spots = name_spots(window, view), shapes = List<Html>()
+  for planet in solar.distinct_planets(trip.planets).filter(other => is_small(other, view)) {
+    roomiest = spots.find_max_by(spot => room_at(spot, taken))
+      else panic("even a star in the corner has a spot for each planet")
+    spot = spots.remove(roomiest)
+    outward = (spot - view.origin) / (spot - view.origin).length()
+    ink = planet_ink(trip, planet)
+    align: Align = if outward.x > 0.0 { :left } else { :right }
+    start = spot + vec2(4.0.copysign(outward.x), 4.5)
+    shapes.push(svg.line([view.place(outward * planet.orbit_radius), spot], ink, :thin))
+    shapes.push(svg.rimmed(svg.label(start, planet.name, ink, align: align, room: name_room)))
+    taken.push(spot)
+  }
+
+  shapes
+}
+
+// Places around the small orbits, a line of type apart, from which a name can run outward.
+fn name_spots(window: Box, view: View) -> List<Vector> {
+  radius = small_orbit + 24.0
+  var spots = List<Vector>()
+  for row in -4..=4 {
+    y = 18.0 * F64(row)
+    for side in [1.0, -1.0] {
+      spot = view.origin + vec2(side * (radius * radius - y * y).sqrt(), y)
+      if window.shrunk(vec2(8.0, 8.0)).holds(spot + vec2(side * name_room, 0.0)) {
+        spots.push(spot)
+      }
+    }
+  }
+
+  spots
 }
 
 // Where there are several flybys, each goes by its number. That's also its place among the events.
@@ -110,12 +154,10 @@ fn number(center: Vector, event: Int, ink: Ink) -> Html {
 }
 
 // A flyby's number goes on whichever side of its ring has the most room.
-fn event_rings(trip: Trip, view: View) -> List<Html> {
-  dates = trip.dates()
-  centers =
-    List.filled_by(dates.size, at => view.place(north_up(trip.planets[at].position_on(dates[at]))))
-  var shapes = List<Html>(), taken = centers + [view.origin]
-  for at, center in centers {
+fn event_rings(trip: Trip, view: View, edit taken: List<Vector>) -> List<Html> {
+  var shapes = List<Html>()
+  for at, day in trip.dates() {
+    center = view.place(north_up(trip.planets[at].position_on(day)))
     ink = planet_ink(trip, trip.planets[at])
     shapes.push(svg.ring(center, 10.0, ink, :bold))
     if not is_numbered(trip, at) { continue }

@@ -120,3 +120,37 @@ test "orbits stop short of the heading and the list of events" (sketch: AnyChain
     expect window.corner.y + window.size.y < event.start().y - 14.0
   }
 }
+
+test "every planet on the route is named in view, beside it or by a line to its orbit" (
+  sketch: AnyChain,
+  share: u8,
+) {
+  set_time_limit(120s)
+  (mission, trip) = sketch.plan() else return
+  frame = map_of(mission, trip).at(F64(share) / 255.0)
+  for planet in trip.planets {
+    ink = planet_ink(trip, planet)
+    [name] = frame.all(:label, ink).filter(label => label.text == planet.name)
+      else panic("{planet.name} should be named once")
+    expect name.is_in_window(vec2(50.0, 12.0))
+    if gap(name.start(), frame.center(ink)) < 16.0 { continue }
+    pointer = frame.first(:line(:thin), ink)
+    orbit = frame.first(:ring, ink)
+    expect gap(pointer.start(), orbit.start()).is_near(orbit.radius, rounding)
+    expect gap(pointer.end(), name.start()) < 7.0
+  }
+}
+
+test "Haven's name keeps still, since its orbit is small" {
+  (mission, trip) = readme_example()
+  map = map_of(mission, trip)
+  name = map.at(0.0).first(:label, :home)
+  expect name.text == "Haven" and map.at(0.3).first(:label, :home) == name
+}
+
+test "a star in any corner has room for the names of the longest route" {
+  window = svg.box(0.0, 0.0, 600.0, 400.0)
+  inside = window.shrunk(margin)
+  origin = inside.corner + inside.size * vec2(each(0.0, 1.0), each(0.0, 1.0))
+  expect name_spots(window, View { origin, scale: 1.0 }).size >= missions.most_vias + 2
+}

@@ -39,6 +39,11 @@ pub fn Box.shrunk(self, margin: Vector) -> Box {
   Box { corner: @corner + margin, size: @size - margin * 2.0 }
 }
 
+pub fn Box.holds(self, point: Vector) -> Bool {
+  offset = point - @corner
+  0.0 <= offset.x <= @size.x and 0.0 <= offset.y <= @size.y
+}
+
 // Places a scene in a box, with one scale for both directions.
 pub data View { origin: Vector, scale: F64 }
 
@@ -61,6 +66,8 @@ pub fn px(value: F64) -> F64 { value.round_to(2) }
 
 fn pair(point: Vector) -> Text { "{px(point.x)},{px(point.y)}" }
 
+const panel_hex = "#121a30"
+
 // A titled card, whose contents are measured from its corner and cut off at its edge.
 pub fn panel(frame: Box, title: Str, contents: [Html]) -> Html {
   width = frame.size.x
@@ -68,7 +75,7 @@ pub fn panel(frame: Box, title: Str, contents: [Html]) -> Html {
   heading = label(vec2(16.0, 26.0), title, :bright, size: 15.0, room: width - 32.0)
   """
     <svg x="{frame.corner.x}" y="{frame.corner.y}" width="{width}" height="{height}">
-    <rect width="{width}" height="{height}" rx="10" fill="#121a30"/>
+    <rect width="{width}" height="{height}" rx="10" fill="{panel_hex}"/>
     {contents}{heading}</svg>
 
     """
@@ -106,6 +113,11 @@ pub fn label(
     <text x="{px(at.x)}" y="{px(at.y)}" font-size="{px(fitted)}" fill="{ink.hex}" text-anchor="{align.anchor}">{text}</text>
 
     """
+}
+
+// Rims a label with the panel's color, so that lines behind it don't spoil it.
+pub fn rimmed(text: Html) -> Html {
+  "<g stroke=\"{panel_hex}\" stroke-width=\"5\" stroke-linejoin=\"round\" paint-order=\"stroke\">{text}</g>\n"
 }
 
 pub fn disc(center: Vector, radius: F64, ink: Ink, opacity: F64 = 1.0) -> Html {

@@ -79,6 +79,8 @@ fn parse(drawing: Str) -> Element {
   panic("the drawing has no end")
 }
 
+fn Element.has(self, name: Str) -> Bool { @attributes.contains(" {name}=") }
+
 fn Element.get(self, name: Str) -> Text {
   rest = @attributes.cut_text(" {name}=\"").1 else panic("a {@tag} has no {name}")
   rest.cut('"').0
@@ -172,7 +174,7 @@ fn Element.paint(self, edit marks: List<Mark>, seconds: F64?) {
     "g" => {
       first = marks.size
       for child in @children { child.paint(edit marks, seconds) }
-      @transform(edit marks[first..], seconds)
+      if @has("transform") { @transform(edit marks[first..], seconds) }
     }
     "svg" => {
       first = marks.size
