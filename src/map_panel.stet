@@ -2,6 +2,7 @@
 import markup
 import math { tau }
 import vectors { vec2 }
+import ./calendar
 import ./missions { Mission }
 import ./palette { leg_inks, planet_ink }
 import ./report
@@ -11,6 +12,7 @@ import ./trips { Trip }
 import ./voyages { Voyage, loop_seconds }
 
 const heading_height = 38.0
+const date_width = 124.0
 const itinerary_height = 76.0
 
 // At the edge of the sky, this leaves room for a planet's name.
@@ -23,10 +25,12 @@ const small_orbit = 60.0
 pub fn draw(frame: Box, mission: Mission, trip: Trip, voyage: Voyage) -> Html {
   window =
     svg.box(0.0, heading_height, frame.size.x, frame.size.y - heading_height - itinerary_height)
-  svg.panel(frame, "The voyage, seen from above {mission.star.name}", [
+  shapes = [
     sky(window, choose_view(window, trip, voyage), mission, trip, voyage),
     itinerary(frame, mission, trip),
-  ])
+    calendar.draw(vec2(frame.size.x - date_width, 27.0), trip.departure(), trip.arrival()),
+  ]
+  svg.panel(frame, "The voyage, seen from above {mission.star.name}", shapes, spare: date_width)
 }
 
 fn sky(window: Box, view: View, mission: Mission, trip: Trip, voyage: Voyage) -> Html {

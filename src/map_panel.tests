@@ -4,6 +4,7 @@ import ./picture
 import ./samples
 import ./solar { Day }
 import ./viewer { Frame, Panel, gap, rounding }
+import ./words
 
 fn map_of(mission: Mission, trip: Trip) -> Panel {
   viewer.panel(picture.draw(mission, trip, none), "The voyage")
@@ -153,4 +154,21 @@ test "a star in any corner has room for the names of the longest route" {
   inside = window.shrunk(margin)
   origin = inside.corner + inside.size * vec2(each(0.0, 1.0), each(0.0, 1.0))
   expect name_spots(window, View { origin, scale: 1.0 }).size >= missions.most_vias + 2
+}
+
+test "beside the heading is the date that the probe has reached, at least to the month" (
+  sketch: AnyChain,
+  share: u8,
+) {
+  set_time_limit(120s)
+  (mission, trip) = sketch.plan() else return
+  elapsed = trip.days() * Int(share) / 256
+  noon = map_of(mission, trip).at((F64(elapsed) + 0.5) / F64(trip.days()))
+  [shown, _] = noon.all(:label, :bright).filter(label => label.start().y < 30.0)
+    else panic("there should be one date, and the heading")
+
+  // Beyond two centuries, months pass faster than a screen's frames, and it may lag by one.
+  lag = if trip.days() < 199 * 365 { 0 } else { trip.days() / 1000 }
+  day = trip.departure() + elapsed
+  expect words.date(max(day - lag, trip.departure()))[..7] <= shown.text <= words.date(day)
 }

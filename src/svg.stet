@@ -68,11 +68,12 @@ fn pair(point: Vector) -> Text { "{px(point.x)},{px(point.y)}" }
 
 const panel_hex = "#121a30"
 
-// A titled card, whose contents are measured from its corner and cut off at its edge.
-pub fn panel(frame: Box, title: Str, contents: [Html]) -> Html {
+// A titled card, whose contents are measured from its corner and cut off at its edge. The title
+// leaves `spare` pixels free on its right.
+pub fn panel(frame: Box, title: Str, contents: [Html], spare: F64 = 0.0) -> Html {
   width = frame.size.x
   height = frame.size.y
-  heading = label(vec2(16.0, 26.0), title, :bright, size: 15.0, room: width - 32.0)
+  heading = label(vec2(16.0, 26.0), title, :bright, size: 15.0, room: width - 32.0 - spare)
   """
     <svg x="{frame.corner.x}" y="{frame.corner.y}" width="{width}" height="{height}">
     <rect width="{width}" height="{height}" rx="10" fill="{panel_hex}"/>
@@ -171,13 +172,20 @@ table Track | opening: Str {
   position  | `animateTransform attributeName="transform" type="translate"`
   angle     | `animateTransform attributeName="transform" type="rotate"`
   dashes    | `animate attributeName="stroke-dashoffset"`
+  showing   | `animate attributeName="visibility" calcMode="discrete"`
 }
 
-// Each stop is a progress and the numbers of the value there. Html templates take no data in an
-// animation, so this skips their escaping, which is safe as long as it's only given numbers.
+// Each stop is a progress and the numbers of the value there.
 fn animation(track: Track, stops: [(F64, List<F64>)], loop_seconds: Int) -> Html {
+  written = stops.map(stop => (stop.0, stop.1.map(number => "{number.round_to(3)}").join(",")))
+  raw_animation(track, written, loop_seconds)
+}
+
+// Html templates take no data in an animation, so this skips their escaping, which is safe as long
+// as its values are only numbers and this module's own words.
+fn raw_animation(track: Track, stops: [(F64, Text)], loop_seconds: Int) -> Html {
   times = stops.map(stop => (stop.0 * moving_share).round_to(6).without_exponent())
-  values = stops.map(stop => stop.1.map(number => "{number.round_to(3)}").join(","))
+  values = stops.map(stop => stop.1)
 
   // The first value holds until its stop, and the last from its stop on.
   markup.any_html("""
@@ -197,6 +205,15 @@ pub fn moving(shape: [Html], keys: [Key], loop_seconds: Int) -> Html {
 pub fn turning(shape: [Html], from_degrees: F64, to_degrees: F64, loop_seconds: Int) -> Html {
   motion = animation(:angle, [(0.0, [from_degrees]), (1.0, [to_degrees])], loop_seconds)
   "<g transform=\"rotate({to_degrees.round_to(3)})\">{shape}{motion}</g>\n"
+}
+
+// Shows `shape` from one progress until another. With no `until`, it stays, and shows when still.
+pub fn showing(shape: Html, from: F64, until: F64?, loop_seconds: Int) -> Html {
+  var stops: List<(F64, Text)> = [(from, "visible")]
+  if from > 0.0 { stops.insert(0, (0.0, "hidden")) }
+  if until is some(end) { stops.push((end, "hidden")) }
+  change = raw_animation(:showing, stops, loop_seconds)
+  "<g visibility=\"{stops[stops.size - 1].1}\">{shape}{change}</g>\n"
 }
 
 pub fn shifted(shape: [Html], offset: Vector) -> Html {

@@ -105,8 +105,11 @@ fn Element.key_seconds(self) -> List<F64> {
   numbers(@get("keyTimes"), ';').map(share => share * duration)
 }
 
-// The value of an attribute, if the picture is playing and the attribute is animated.
-fn Element.animated(self, name: Str, seconds: F64?) -> List<F64>? {
+// The values that an attribute is between, and how far it has gone from one to the other.
+data Blend { from: Text, to: Text, share: F64 }
+
+// Returns none unless the picture is playing and the attribute is animated.
+fn Element.blend(self, name: Str, seconds: F64?) -> Blend? {
   now = try seconds
   animation =
     try @children.first_where(child => child.is_animation() and child.get("attributeName") == name)
@@ -114,9 +117,18 @@ fn Element.animated(self, name: Str, seconds: F64?) -> List<F64>? {
   values = animation.get("values").split(';').map(value => "{value}")
   next = times.find_where(time => time > now) else panic("an animation has already started over")
   share = (now - times[next - 1]) / (times[next] - times[next - 1])
-  from = numbers(values[next - 1], ',')
-  to = numbers(values[next], ',')
-  List.filled_by(from.size, at => from[at] + (to[at] - from[at]) * share)
+  Blend { from: values[next - 1], to: values[next], share }
+}
+
+fn Element.animated(self, name: Str, seconds: F64?) -> List<F64>? {
+  blend = try @blend(name, seconds)
+  from = numbers(blend.from, ',')
+  to = numbers(blend.to, ',')
+  List.filled_by(from.size, at => from[at] + (to[at] - from[at]) * blend.share)
+}
+
+fn Element.is_hidden(self, seconds: F64?) -> Bool {
+  @has("visibility") and (@blend("visibility", seconds)?.from else @get("visibility")) == "hidden"
 }
 
 // When the last thing stops moving. After that, the picture rests until it starts over.
@@ -172,6 +184,7 @@ fn Element.polyline(self, seconds: F64?) -> Mark {
 fn Element.paint(self, edit marks: List<Mark>, seconds: F64?) {
   match @tag {
     "g" => {
+      if @is_hidden(seconds) { return }
       first = marks.size
       for child in @children { child.paint(edit marks, seconds) }
       if @has("transform") { @transform(edit marks[first..], seconds) }
@@ -211,7 +224,7 @@ fn Element.paint(self, edit marks: List<Mark>, seconds: F64?) {
         text: @text.replace("&#39;", "'"),
       })
     }
-    "rect" | "animateTransform" => {}
+    "rect" | "animate" | "animateTransform" => {}
     else => panic("the viewer can't paint a {@tag}")
   }
 }
