@@ -32,6 +32,7 @@ None.
 - The best direct flight is mentioned even when it costs more, or there's no flyby. The picture is of the cheapest trip with flybys, even when flying direct is cheaper. With no such trip, no picture is saved.
 - "There's no third planet to swing past." is said only when there's no route to try.
 - The map shows the date as the probe moves, at least to the month: each day on a trip of up to two years, and beyond 200 years only 2,400 of its months. It names every planet on the route and keeps them in view, and no orbit crosses its heading.
+- Where a trip has several flybys and one is on an orbit that's small on the map, the inner orbits are shown again beside it, enlarged.
 - Each flyby has its own step on the speed graph, both close-ups and an inset. A safe pass isn't written in red.
 - Planets' names match in any case. A system is refused if two share a name, a planet is as heavy as its star or reaches into it, a body would be a black hole, or a mass, radius or orbit is outside 1e-12 to 1e12.
 - The picture replaces any file of that name, except the system's own.

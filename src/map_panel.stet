@@ -22,15 +22,46 @@ const name_room = 100.0
 // On an orbit of no more pixels than this, a name would whirl over its neighbors.
 const small_orbit = 60.0
 
+// Paths that were enlarged any more would strain the viewer.
+const most_zoom = 40.0
+
 pub fn draw(frame: Box, mission: Mission, trip: Trip, voyage: Voyage) -> Html {
-  window =
+  var window =
     svg.box(0.0, heading_height, frame.size.x, frame.size.y - heading_height - itinerary_height)
+  crowded = crowded_orbit(trip, choose_view(window, trip, voyage))
+  if crowded is not none { window.size.x /= 2.0 }
+
+  view = choose_view(window, trip, voyage)
   shapes = [
-    sky(window, choose_view(window, trip, voyage), mission, trip, voyage),
+    sky(window, view, mission, trip, voyage),
     itinerary(frame, mission, trip),
     calendar.draw(vec2(frame.size.x - date_width, 27.0), trip.departure(), trip.arrival()),
   ]
-  svg.panel(frame, "The voyage, seen from above {mission.star.name}", shapes, spare: date_width)
+  title = "The voyage, seen from above {mission.star.name}"
+  whole = svg.panel(frame, title, shapes, spare: date_width)
+  radius = crowded else return whole
+
+  beside = Box { ..window, corner: frame.corner + vec2(window.size.x, heading_height) }
+  scale = min(0.3 * window.size.y / radius, most_zoom * view.scale)
+  "{whole}{enlargement(beside, scale, mission, trip, voyage)}"
+}
+
+// Several flybys can't be told apart on small orbits. If any is on one, this is the radius of the
+// route's largest small orbit.
+fn crowded_orbit(trip: Trip, view: View) -> F64? {
+  if trip.flybys.size == 1 or not trip.route().any(via => is_small(via, view)) { return none }
+  small = trip.planets.filter(planet => is_small(planet, view))
+  small.max_by(planet => planet.orbit_radius)?.orbit_radius
+}
+
+// The middle of the map again, at a larger scale.
+fn enlargement(frame: Box, scale: F64, mission: Mission, trip: Trip, voyage: Voyage) -> Html {
+  window = svg.box(0.0, heading_height, frame.size.x, frame.size.y - heading_height)
+  view = View { origin: window.corner + window.size / 2.0, scale }
+  svg.panel(frame, "The inner orbits, enlarged", [
+    sky(window, view, mission, trip, voyage),
+    svg.line([vec2(0.0, 0.0), vec2(0.0, frame.size.y)], :faint, :bold),
+  ])
 }
 
 fn sky(window: Box, view: View, mission: Mission, trip: Trip, voyage: Voyage) -> Html {

@@ -172,3 +172,38 @@ test "beside the heading is the date that the probe has reached, at least to the
   day = trip.departure() + elapsed
   expect words.date(max(day - lag, trip.departure()))[..7] <= shown.text <= words.date(day)
 }
+
+test "flybys on small orbits are shown again, far enough apart to follow" {
+  (mission, trip) = samples.voyage([
+    ("Haven", "2400-09-11"),
+    ("Veil", "2401-02-04"),
+    ("Haven", "2401-12-19"),
+    ("Veil", "2402-03-22"),
+    ("Goliath", "2403-06-08"),
+    ("Rime", "2414-05-30"),
+  ])
+  closer = viewer.panel(picture.draw(mission, trip, none), "The inner orbits")
+  expect closer.moving_seconds == map_of(mission, trip).moving_seconds
+  var places = List<Vector>()
+  for at, day in trip.dates()[..4] {
+    frame = on_day(closer, trip, day)
+    planet = frame.first(:disc, planet_ink(trip, trip.planets[at]))
+    expect gap(frame.probe(), planet.start()) < probe_rounding(trip)
+    expect planet.is_in_window(margin) and frame.says(trip.planets[at].name)
+    expect places.all(other => gap(other, planet.start()) > 100.0)
+    places.push(planet.start())
+  }
+}
+
+test "a map with room for its flybys isn't enlarged" {
+  (mission, trip) = each(
+    readme_example(),
+    samples.voyage([
+      ("Haven", "2408-08-06"),
+      ("Cinder", "2408-11-20"),
+      ("Veil", "2409-01-03"),
+      ("Cinder", "2409-05-06"),
+    ]),
+  )
+  expect not picture.draw(mission, trip, none).contains("The inner orbits")
+}
