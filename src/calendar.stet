@@ -3,7 +3,6 @@ import markup
 import time
 import ./solar { Day, Vector }
 import ./svg
-import ./voyages { loop_seconds }
 import ./words
 
 // On a longer trip the days would be a blur, so it shows only the month.
@@ -16,7 +15,7 @@ const most_months = 2400
 data Leaf { day: Day, text: Text }
 
 // `at` is the date's left end.
-pub fn draw(at: Vector, departure: Day, arrival: Day) -> Html {
+pub fn draw(at: Vector, departure: Day, arrival: Day, loop_seconds: Int) -> Html {
   all = leaves(departure, arrival) + [Leaf { day: arrival, text: words.date(arrival) }]
   starts = all.map(leaf => F64(leaf.day - departure) / F64(arrival - departure))
   shapes = List.filled_by(all.size, nth => {

@@ -3,8 +3,9 @@ import ./samples { date }
 import ./viewer { Frame, Panel }
 
 fn running(departure: Day, arrival: Day) -> Panel {
-  card =
-    svg.panel(svg.box(0.0, 0.0, 300.0, 50.0), "When", [draw(vec2(150.0, 26.0), departure, arrival)])
+  card = svg.panel(svg.box(0.0, 0.0, 300.0, 50.0), "When", [
+    draw(vec2(150.0, 26.0), departure, arrival, 16),
+  ])
   viewer.panel("<svg>{card.xml()}</svg>", "When")
 }
 

@@ -32,10 +32,11 @@ pub fn draw(frame: Box, mission: Mission, trip: Trip, voyage: Voyage) -> Html {
   if crowded is not none { window.size.x /= 2.0 }
 
   view = choose_view(window, trip, voyage)
+  date_spot = vec2(frame.size.x - date_width, 27.0)
   shapes = [
     sky(window, view, mission, trip, voyage),
     itinerary(frame, mission, trip),
-    calendar.draw(vec2(frame.size.x - date_width, 27.0), trip.departure(), trip.arrival()),
+    calendar.draw(date_spot, trip.departure(), trip.arrival(), loop_seconds(trip)),
   ]
   title = "The voyage, seen from above {mission.star.name}"
   whole = svg.panel(frame, title, shapes, spare: date_width)
@@ -89,7 +90,7 @@ fn sky(window: Box, view: View, mission: Mission, trip: Trip, voyage: Voyage) ->
   var taken = paths.flat_map(keys => keys.map(key => key.point)) + [view.origin]
   shapes += event_rings(trip, view, edit taken)
   shapes += still_names(window, trip, view, edit taken)
-  shapes.push(svg.flight(paths, leg_inks, loop_seconds))
+  shapes.push(svg.flight(paths, leg_inks, loop_seconds(trip)))
   svg.clipped(shapes, window)
 }
 
@@ -136,10 +137,10 @@ fn orbiting(planet: Planet, ink: Ink, size: F64, view: View, trip: Trip) -> Html
   // Turning the name back keeps it upright.
   if not is_small(planet, view) {
     name = svg.label(vec2(0.0, -15.0), planet.name, ink, align: :center, room: name_room)
-    body.push(svg.turning([svg.rimmed(name)], from, to, loop_seconds))
+    body.push(svg.turning([svg.rimmed(name)], from, to, loop_seconds(trip)))
   }
 
-  lap = svg.turning([svg.shifted(body, vec2(radius, 0.0))], -from, -to, loop_seconds)
+  lap = svg.turning([svg.shifted(body, vec2(radius, 0.0))], -from, -to, loop_seconds(trip))
   svg.shifted([svg.ring(vec2(0.0, 0.0), radius, ink, :thin), lap], view.origin)
 }
 

@@ -173,8 +173,8 @@ test "beside the heading is the date that the probe has reached, at least to the
   expect words.date(max(day - lag, trip.departure()))[..7] <= shown.text <= words.date(day)
 }
 
-test "flybys on small orbits are shown again, far enough apart to follow" {
-  (mission, trip) = samples.voyage([
+fn grand_tour() -> (Mission, Trip) {
+  samples.voyage([
     ("Haven", "2400-09-11"),
     ("Veil", "2401-02-04"),
     ("Haven", "2401-12-19"),
@@ -182,6 +182,10 @@ test "flybys on small orbits are shown again, far enough apart to follow" {
     ("Goliath", "2403-06-08"),
     ("Rime", "2414-05-30"),
   ])
+}
+
+test "flybys on small orbits are shown again, far enough apart to follow" {
+  (mission, trip) = grand_tour()
   closer = viewer.panel(picture.draw(mission, trip, none), "The inner orbits")
   expect closer.moving_seconds == map_of(mission, trip).moving_seconds
   var places = List<Vector>()
@@ -206,4 +210,11 @@ test "a map with room for its flybys isn't enlarged" {
     ]),
   )
   expect not picture.draw(mission, trip, none).contains("The inner orbits")
+}
+
+test "a voyage with more legs plays for longer" {
+  (mission, trip) = readme_example()
+  (tour, longer) = grand_tour()
+  expect map_of(tour, longer).moving_seconds
+    .is_near(2.5 * map_of(mission, trip).moving_seconds, 1e-9)
 }

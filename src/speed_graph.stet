@@ -43,7 +43,7 @@ pub fn draw(frame: Box, star: Star, trip: Trip, voyage: Voyage) -> Html {
     shapes.push(svg.line([swung, leaving.point], :engine, :bold))
   }
 
-  shapes.push(svg.flight(curves, leg_inks, loop_seconds))
+  shapes.push(svg.flight(curves, leg_inks, loop_seconds(trip)))
   shapes += leg_captions(plot, trip)
   if trip.flybys.size > 1 { shapes += step_numbers(plot, trip, curves) }
   svg.panel(frame, "Speed in km/s, seen from {star.name}", shapes)

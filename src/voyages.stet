@@ -5,7 +5,7 @@ import ./solar { Planet, Vector, seconds_per_day }
 import ./trips { Trip }
 
 // How long the animation of the whole trip takes.
-pub const loop_seconds = 16
+pub fn loop_seconds(trip: Trip) -> Int { 8 * trip.legs.size }
 
 const steps_per_leg = 120
 
