@@ -40,6 +40,14 @@ pub fn plan(mission: Mission, route: [Planet], dates: [Day]) -> Trip? {
   planets = mission.planets_on(route)
   var flown = List<Leg>()
   for at in 0..route.size + 1 {
+    invariant flown.size == at
+    invariant every done, earlier in flown {
+      earlier.start == dates[done]
+        and earlier.end == dates[done + 1]
+        and earlier.joins(mission.star, planets[done], planets[done + 1], Path {})
+        and keeps_clear(mission.star, planets, planets[done], earlier)
+    }
+
     leg = try legs.connect(mission.star, planets[at], dates[at], planets[at + 1], dates[at + 1])
     if not keeps_clear(mission.star, planets, planets[at], leg) { return none }
     flown.push(leg)
