@@ -93,6 +93,13 @@ pub fn Mission.new(system: System, request: Request) -> Mission {
   }
 }
 
+// The missions are the same, except that this one may go on to try more routes.
+pub spec fn Mission.adds_routes_to(self, other: Mission) -> Bool {
+  other.routes.size <= @routes.size
+    and identical(other.routes[..], @routes[..other.routes.size])
+    and identical(other, Mission { ..self, routes: other.routes })
+}
+
 // The name of a planet that comes twice running.
 fn repeated(planets: [Planet]) -> Text? {
   for at in 1..planets.size {
@@ -111,7 +118,8 @@ fn transfer_days(star: Star, planets: [Planet]) -> F64 {
   days
 }
 
-// Every route with from one to `most_flybys` flybys.
+// Every route with from one to `most_flybys` flybys. The shortest come first, so allowing more only
+// adds to the end.
 fn routes_between(
   system: System,
   home: Planet,

@@ -20,7 +20,6 @@ test "--flybys tries every route that has no planet twice running" {
     ]
 
   all = names(to_goliath(ember(), 3))
-  expect all[..16] == names(to_goliath(ember(), 2))
   expect Set.of(all).size == all.size == 3 + 13 + 51
   expect all.has("Veil Haven Veil") and not all.has("Veil Veil Haven")
 }
@@ -32,6 +31,7 @@ test "with just two planets, there's a route of two flybys" {
   expect names(to_goliath(pair, each(2, 3))) == ["Goliath Haven"]
 }
 
-test "--flybys doesn't change the limit on days" {
-  expect to_goliath(ember(), each(1, 2, 3)).max_days == to_goliath(ember(), none).max_days
+test "allowing more flybys only adds routes at the end, and leaves the limit on days" {
+  (fewer, more) = (to_goliath(ember(), each(none, 1, 2)), to_goliath(ember(), each(2, 3)))
+  expect Mission { ..more, routes: more.routes[..fewer.routes.size] } == fewer
 }

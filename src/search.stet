@@ -5,7 +5,7 @@ import ./chains
 import ./flybys { Flyby }
 import ./grids { Rank }
 import ./legs
-import ./missions { Mission }
+import ./missions { Mission, Route }
 import ./solar { Day, Planet, Vector }
 import ./trips { Trip }
 
@@ -44,12 +44,55 @@ pub fn cheapest(mission: Mission) -> Trip? {
     any route in mission.routes { trip.follows(route) }
   }
 
+  claim result?.fuel() == fuel_found(mission)
+
+  terms = terms_of(mission)
   var best: Trip? = none
-  for route in mission.routes {
-    best = better(best, cheapest_along(mission, route, best?.fuel()))
+  for at, route in mission.routes {
+    invariant best?.fuel() == least_fuel(terms, mission.routes[..at])
+
+    best = better(best, cheapest_along(terms, route, best?.fuel()))
   }
 
   best
+}
+
+// All that the search along one route may know of the mission.
+fn terms_of(mission: Mission) -> Mission { Mission { ..mission, routes: [] } }
+
+// What the trip that `cheapest` finds costs.
+pub spec fn fuel_found(mission: Mission) -> Int? { least_fuel(terms_of(mission), mission.routes) }
+
+// The least that any route's trip costs, when each is searched with the best so far as its rival.
+spec fn least_fuel(terms: Mission, routes: [Route]) -> Int? {
+  claim if result is some(fuel) { Int.min_value() <= fuel <= Int.max_value() }
+
+  last = try routes.last()
+  before = least_fuel(terms, routes[..routes.size - 1])
+  found = cheapest_along(terms, last, before)?.fuel()
+  if is_no_dearer(found, before) { found } else { before }
+}
+
+// Having no trip is dearer than having any.
+spec fn is_no_dearer(fuel: Int?, other: Int?) -> Bool {
+  if other is some(had) { fuel is some(has) and has <= had }
+}
+
+pub proof fn more_routes_never_hurt(fewer: Mission, more: Mission) {
+  require more.adds_routes_to(fewer)
+  claim is_no_dearer(fuel_found(more), fuel_found(fewer))
+
+  prove identical(terms_of(fewer), terms_of(more))
+  prove identical(fewer.routes[..], more.routes[..fewer.routes.size])
+
+  going_on(terms_of(more), more.routes, fewer.routes.size)
+}
+
+proof fn going_on(terms: Mission, routes: [Route], tried: Int) {
+  require 0 <= tried <= routes.size
+  claim is_no_dearer(least_fuel(terms, routes), least_fuel(terms, routes[..tried]))
+
+  if tried < routes.size { going_on(terms, routes[..routes.size - 1], tried) }
 }
 
 // Of two that cost the same, the shorter wins, and then the one with fewer flybys.
