@@ -1,6 +1,6 @@
 # Borrowing Speed From Planets
 
-Give it an invented solar system, a destination and a range of dates. It searches for the cheapest voyage that swings past another planet on the way, prints the itinerary, and saves an animated SVG to open in a browser. That shows a map of the voyage, the flyby as the planet sees it and as the star does, and an inset explaining where the speed comes from.
+Give it an invented solar system, a destination and a range of dates. It searches for the cheapest voyage that swings past one or more planets on the way, prints the itinerary, and saves an animated SVG to open in a browser. That shows a map of the voyage with the date running, each flyby as the planet sees it and as the star does, and an inset explaining where the speed comes from.
 
     stet build
     tmp/main examples/ember.json --from Haven --to Rime \
@@ -22,13 +22,29 @@ After a few seconds, it prints:
     The flyby saves 2.266 km/s: the best direct flight burns 7.631 km/s, leaving on 2403-07-28 and taking 1,877 days.
     Searched departures from 2400-01-01 to 2409-12-31, and trips of up to 5,652 days.
 
-- `--via PLANET` tries only that planet for the flyby, which is also quicker. If that planet is out of the way, the usual limit on days is raised to suit, so this can find a cheaper trip than trying them all does. Trying them all over a century of dates takes about 40 seconds on four cores.
+- `--via PLANET` names the planet to swing past, which is also quicker. Give it up to four times, for flybys in that order. Home and the destination may be among them, but no planet may come twice running. If the route is out of the way, the usual limit on days is raised to suit, so this can find a cheaper trip than trying every route does.
+- `--flybys N`, from 1 to 3, tries every route with up to that many flybys. It's 1 if not given, and can't go with `--via`. Over the dates above, `--flybys 2` brings Haven to Goliath down from 6.535 km/s to 4.680, by way of Veil and Haven.
 - `--max-days N` limits the trip's length. Cheap trips are slow, so use this for a tighter plot.
 - `--no-stop` flies past the destination without braking.
 
 The direct flight that it's compared with may lap the star on the way, or go round it against the planets.
 
 It exits with 1 if it finds no trip with a flyby, and with 2 for a mistake in the input or a file that can't be read or saved.
+
+## Larger searches
+These are the times in Ember's system of five planets, on four cores:
+
+| Search | Ten years of departures | A century |
+|-|-|-|
+| One flyby, of any planet | 3 seconds | 40 seconds |
+| `--via` four times, Haven to Rime | 3 seconds | 20 seconds |
+| `--flybys 2`, Haven to Goliath (16 routes) | 7 seconds | a minute |
+| `--flybys 3`, Haven to Goliath (67 routes) | 20 seconds | 3 minutes |
+| `--flybys 3`, Rime to Cinder | 100 seconds | not timed |
+
+The time also grows with the number of planets and the limit on days, and a long search can use most of a gigabyte of memory.
+
+A search refines a grid of dates, so it can miss the very cheapest trip, and more easily the larger it is. To look harder at a trip that you like, name its route and narrow the dates.
 
 ## Describing a system
 Copy [examples/ember.json](examples/ember.json), and change it. Every field is needed.
@@ -46,18 +62,20 @@ Fuel is the speed change that the engine supplies. [NOTES.md](NOTES.md) has the 
 
 ## What's proved, and what's tested
 Proved, for any run that finishes:
-- **The safe height.** The flyby is of one of the planets being tried, and its height is never below that planet's safe height. Gravity is credited only with the turn for that height. The formula for that turn is only tested.
-- **Fuel.** The total is exactly the three burns, each rounded up to 1 m/s. The flyby's is the whole gap between the velocity that gravity gives and the one that the next leg needs. The first is the launch from home onto the first leg, and the last is the capture at the end of the second, or nothing with `--no-stop`. That the formulas for those two are good physics is only tested.
-- **The legs.** They're the solver's arcs from home to the flyby's planet, and from there to the destination. The second starts on the day that the first ends, and their days add up to the trip's length. The solver is only tested.
+- **The safe height.** The flybys are those of one of the routes being tried, in order, and none is below its planet's safe height. Gravity is credited only with the turn for that height. The formula for that turn is only tested.
+- **Fuel.** The total is exactly the sum of the burns, each rounded up to 1 m/s. Each flyby's is the whole gap between the velocity that gravity gives and the one that the next leg needs. The first is the launch from home onto the first leg, and the last is the capture at the end of the last leg, or nothing with `--no-stop`. That the formulas for those two are good physics is only tested.
+- **The legs.** They're the solver's arcs from home to each flyby's planet in turn, and on to the destination. Each starts at the planet and on the day that the last one ended, and their days add up to the trip's length. The solver is only tested.
+- **More flybys.** Going on to try more routes never gives a dearer trip, or none where there was one. That a higher `--flybys` only adds routes after the others is only tested.
 - **The direct flight.** It's one of the solver's arcs from home to the destination, and pays for its launch and capture by the same rules. No sampled flight is cheaper, and one is found if any sample can be flown. The samples go the same way as the planets, for less than a lap. They're every day of departure, each with the last arrival that's allowed and the earlier ones at even steps. A step is a day if the limit on days is under 64, and otherwise at most 1/32 of it. Finding a cheaper flight between the samples, or one that laps the star or goes against the planets, is only tested.
 - **The report.** It's made from what the two searches found, and each of its lines is printed. Its note on the direct flight begins "A direct flight is cheaper by" just when the one that was found is cheaper than the trip. Its figures are only tested.
 - **The picture** is given the same trip and direct flight as the report. What it makes of them is only tested.
 
-Checked on every run, by a check that's proved to be made: the trip and the direct flight leave within the command line's range of dates, and keep to its limit on days. Neither leg of the trip passes below the safe height of one of its three planets on the way. The check's own arithmetic is only tested.
+Checked on every run, by a check that's proved to be made: the trip and the direct flight leave within the command line's range of dates, and keep to its limit on days. No leg of the trip passes below the safe height of a planet on its route. The check's own arithmetic is only tested.
 
 Only tested:
-- The legs, staying out of the star and clear of the planets, the flyby's turn and the three burns, against a step-by-step simulation of Newton's law. The legs are flown in generated systems too. The burns are compared with textbook figures, and the search finds Voyager's window of 1977.
+- The legs, staying out of the star and clear of the planets, a flyby's turn and the burns, against a step-by-step simulation of Newton's law. The legs are flown in generated systems too. The burns are compared with textbook figures, and the search finds Voyager's window of 1977.
 - That no direct flight at all is cheaper, against trying every pair of dates, both ways round the star and with any laps: all 20 million in the example above, and in generated systems at up to twice the usual limit on days. Those have scattered, crowded or shared orbits, or a giant star. Nor is a probe cheaper that's let go in any direction and followed by Newton's law.
-- The search for a flyby, against trying every date on short trips and on two long ones. No proof says that it finds a trip, or a cheap one. It refines a grid, and in Ember's system it misses the very cheapest about one time in twenty, by up to a few tenths of a km/s.
-- The picture, by reading the SVG back and playing it in a small viewer of the tests' own, and not in a browser. The map's probe meets each planet on its day, the map and the speed graph follow Newton's law, the close-ups stay outside the safe height, and the inset's arrows and the graph's step are the trip's velocities.
+- The search for one flyby, against trying every date on short trips and on two long ones. No proof says that it finds a trip, or a cheap one. It refines a grid, and in Ember's system it misses the very cheapest about one time in twenty, by up to a few tenths of a km/s.
+- The search for several flybys, against trying every date on short trips and on one long one. So are which routes are tried, and which of two trips wins a tie.
+- The picture, by reading the SVG back and playing it in a small viewer of the tests' own, and not in a browser. The map's probe meets each planet on its day, its date keeps up, the route's planets stay named and in view, the map and the speed graph follow Newton's law, the close-ups stay outside the safe height, and the inset's arrows and the graph's steps are the trip's velocities.
 - Reading the system, choosing the planets by name, the numbers as they're printed, and saving the picture.
