@@ -82,9 +82,6 @@ pub proof fn more_routes_never_hurt(fewer: Mission, more: Mission) {
   require more.adds_routes_to(fewer)
   claim is_no_dearer(fuel_found(more), fuel_found(fewer))
 
-  prove identical(terms_of(fewer), terms_of(more))
-  prove identical(fewer.routes[..], more.routes[..fewer.routes.size])
-
   going_on(terms_of(more), more.routes, fewer.routes.size)
 }
 

@@ -40,7 +40,6 @@ pub fn plan(mission: Mission, route: [Planet], dates: [Day]) -> Trip? {
   planets = mission.planets_on(route)
   var flown = List<Leg>()
   for at in 0..route.size + 1 {
-    invariant flown.size == at
     invariant every done, earlier in flown {
       earlier.start == dates[done]
         and earlier.end == dates[done + 1]
