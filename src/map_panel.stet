@@ -167,11 +167,11 @@ fn still_names(window: Box, trip: Trip, view: View, edit taken: List<Vector>) ->
 fn name_spots(window: Box, view: View) -> List<Vector> {
   radius = small_orbit + 24.0
   var spots = List<Vector>()
-  for row in -4..=4 {
-    y = 18.0 * F64(row)
+  for row in -5..=5 {
+    y = 16.0 * F64(row)
     for side in [1.0, -1.0] {
       spot = view.origin + vec2(side * (radius * radius - y * y).sqrt(), y)
-      if window.shrunk(vec2(8.0, 8.0)).holds(spot + vec2(side * name_room, 0.0)) {
+      if window.shrunk(vec2(8.0, 17.0)).holds(spot + vec2(side * name_room, 0.0)) {
         spots.push(spot)
       }
     }

@@ -122,12 +122,7 @@ test "orbits stop short of the heading and the list of events" (sketch: AnyChain
   }
 }
 
-test "every planet on the route is named in view, beside it or by a line to its orbit" (
-  sketch: AnyChain,
-  share: u8,
-) {
-  set_time_limit(120s)
-  (mission, trip) = sketch.plan() else return
+fn check_names(mission: Mission, trip: Trip, share: u8) {
   frame = map_of(mission, trip).at(F64(share) / 255.0)
   for planet in trip.planets {
     ink = planet_ink(trip, planet)
@@ -140,6 +135,31 @@ test "every planet on the route is named in view, beside it or by a line to its 
     expect gap(pointer.start(), orbit.start()).is_near(orbit.radius, rounding)
     expect gap(pointer.end(), name.start()) < 7.0
   }
+}
+
+test "every planet on the route is named in view, beside it or by a line to its orbit" (
+  sketch: AnyChain,
+  share: u8,
+) {
+  set_time_limit(120s)
+  (mission, trip) = sketch.plan() else return
+  check_names(mission, trip, share)
+}
+
+test "a name keeps off the list of events when the star is low on the map" {
+  sketch = samples.Sketch {
+    home: 0,
+    destination: 0,
+    start: 22329,
+    window: 0,
+    max_days: 1,
+    stops: false,
+  }
+
+  start = samples.TripSketch { sketch, via: 2, first: 30, second: 233 }
+  chain = AnyChain { start: :in_ember(start), detours: [invented.Detour { choice: 0, length: 4 }] }
+  (mission, trip) = chain.plan() else panic("these dates can be flown")
+  check_names(mission, trip, 0)
 }
 
 test "Haven's name keeps still, since its orbit is small" {
