@@ -1,7 +1,7 @@
 # Notes
 
 ## Open questions about the spec
-None.
+- What should a `--max-height` below a planet's safe height do? No pass of that planet could keep both rules 1 and 9, so it isn't swung past. If `--via` names it, the report says that no trip was found, with exit 1. Should that be a mistake instead, with a message that gives the safe height?
 
 ## Rules that must always hold
 1. At every flyby, the probe stays at or above that planet's safe height.
@@ -11,7 +11,9 @@ None.
 5. The trip leaves within my range of dates, and takes no longer than I allowed.
 6. The voyage is believable: a probe that flew each leg would meet the planet on the day given, and wouldn't go through the star.
 7. The picture shows the same trip as the report.
-8. With the same dates and limit on days, allowing more flybys never gives me a dearer trip, or none where I had one.
+8. With the same dates and limits on days and height, allowing more flybys never gives me a dearer trip, or none where I had one.
+9. No flyby in a trip that I'm given is higher than I asked.
+10. Without `--max-height`, the report and the picture are just as they were before that option, and come as quickly.
 
 ## Other rules
 - Planets orbit counterclockwise in one plane. Each leg of a trip with flybys goes the same way, for less than one lap.
@@ -26,6 +28,8 @@ None.
 - Without `--max-days`, the limit is three times the length of Hohmann's transfer from home to the destination. With `--via`, it's at least 1.5 times the sum of the transfers along the route, and a day for each leg. `--flybys` doesn't change it, even where it's too short for a detour.
 - The probe starts in a circular orbit at home's safe height. To stop, it brakes at the destination's safe height, just enough to be captured.
 - A flyby is no higher than the edge of the planet's sphere of influence, unless the safe height is.
+- `--max-height KM` takes a whole number from 1 to 1,000,000,000, without commas, and anything else is a mistake. A flyby that would be higher comes down to exactly KM, the same way round, and its burn makes up for the sharper turn. A lower one is left alone. The report's last line gives the limit, even when there's no trip.
+- A route has no trip if it swings past a planet whose safe height is above `--max-height`. That planet may still be home or the destination, even with `--no-stop`, and it stays on the map.
 - Each burn is rounded up to 1 m/s, so a free flyby usually reads 0.001 km/s. Of trips that cost the same, the shorter wins, and then the one with fewer flybys.
 - A leg is aimed at the centers of the planets at its ends. Wherever else it draws near to any planet on the route and then away again, it's above that planet's safe height. Between planets only the star pulls on the probe, and planets off the route are ignored. The direct flight isn't checked for passes on the way.
 - No leg goes through the star, or starts or ends faster than light.
