@@ -4,6 +4,9 @@ import vectors { vec2 }
 import ./legs { Fuel }
 import ./solar { Planet, Vector }
 
+// The highest that a flyby's closest point may be, in km above the surface.
+pub type MaxHeight = Int where 1 <= it <= 1_000_000_000
+
 // The velocities are as seen from the planet, far from it, in the same directions as a Leg's.
 pub type Flyby {
   pub readonly incoming: Vector,
@@ -36,19 +39,25 @@ pub spec fn Flyby.is_safe_at(self, planet: Planet) -> Bool {
 }
 
 // The height that comes nearest to turning the probe by `turn`.
-fn height_for(planet: Planet, speed: F64, turn: F64) -> F64 {
+fn height_for(planet: Planet, speed: F64, turn: F64, max_height: MaxHeight?) -> F64 {
   ideal = planet.gravity / (speed * speed) * (1.0 / (turn / 2.0).sin() - 1.0) - planet.radius
-  within_reach = if ideal > planet.reach { planet.reach } else { ideal }
-  if within_reach > planet.safe_height { within_reach } else { planet.safe_height }
+  var height = if ideal > planet.reach { planet.reach } else { ideal }
+  if max_height is some(km) and height > F64(km) { height = F64(km) }
+  if height > planet.safe_height { height } else { planet.safe_height }
 }
 
-pub fn Flyby.new(planet: Planet, incoming: Vector, outgoing: Vector) -> Flyby {
+pub fn Flyby.new(
+  planet: Planet,
+  incoming: Vector,
+  outgoing: Vector,
+  max_height: MaxHeight?,
+) -> Flyby {
   claim result.is_safe_at(planet)
   claim identical(result.incoming, incoming) and identical(result.outgoing, outgoing)
 
   speed = incoming.length()
   wanted = incoming.cross(outgoing).atan2(incoming.dot(outgoing))
-  height = height_for(planet, speed, wanted.abs())
+  height = height_for(planet, speed, wanted.abs(), max_height)
   bend = turn_at(planet, speed, height)
   turn = if wanted < 0.0 { -bend } else { bend }
   swung = incoming.rotate(vec2(turn.cos(), turn.sin()))

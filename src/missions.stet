@@ -1,5 +1,6 @@
 // What the writer asks for.
 import time
+import ./flybys { MaxHeight }
 import ./legs { Fuel, Leg }
 import ./solar { Day, Mistake, Planet, Star, System }
 
@@ -21,6 +22,7 @@ pub data Request {
   via: List<Text> = [],
   flybys: FlybyCount? = none,
   max_days: TripDays? = none,
+  max_height: MaxHeight? = none,
   stops: Bool = true,
 }
 
@@ -34,6 +36,7 @@ pub data Mission {
   earliest: Day,
   latest: Day,
   max_days: TripDays,
+  max_height: MaxHeight?,
   // Whether the probe brakes at its destination, or flies past.
   stops: Bool,
 }
@@ -89,6 +92,7 @@ pub fn Mission.new(system: System, request: Request) -> Mission {
     // Each leg takes at least a day, and no trip can outlast the calendar.
     max_days: request.max_days
       else ample_days.ceil().to_int_clamped(max(via.size + 1, 2), 3_652_424),
+    max_height: request.max_height,
     stops: request.stops,
   }
 }

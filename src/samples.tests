@@ -1,5 +1,6 @@
 // Solar systems and missions that the tests share.
 import time
+import ./flybys { MaxHeight }
 import ./missions { Mission, Request }
 import ./trips { Trip }
 import ./solar { Day, Planet, System }
@@ -42,6 +43,16 @@ pub fn request(from: Str, to: Str, earliest: Str, latest: Str) -> Request {
 
 pub fn mission(system: System, asked: Request) -> Mission {
   Mission(system, asked) catch e { panic("{e.message}") }
+}
+
+// A generated limit on the height of flybys, which is often low enough to matter.
+pub data Headroom { doublings: Int where 0 <= it <= 20 }
+
+// With no doublings, it's the lowest that lets a probe pass all of the planets.
+pub fn Headroom.above(self, planets: [Planet]) -> MaxHeight {
+  highest = planets.max_by(planet => planet.safe_height) else panic("a route has a planet")
+  km = highest.safe_height.ceil().to_int() else panic("a safe height is finite")
+  km + (1 << @doublings) - 1
 }
 
 type Few = Int where 0 <= it <= 4

@@ -229,7 +229,7 @@ fn best_on(
       if not mission.allows(first.day, second.day) { continue }
       candidate = Candidate {
         dates: Dates { departure: first.day, encounter, arrival: second.day },
-        fuel: end_fuel + Flyby(via, first.velocity, second.velocity).fuel,
+        fuel: end_fuel + Flyby(via, first.velocity, second.velocity, mission.max_height).fuel,
       }
 
       if is_better(candidate, best) { best = candidate }

@@ -110,7 +110,8 @@ fn Sweep.ways_onto(self, here: Gathering, stop: Int, leg: Leg, most_fuel: Int) -
     if not partial.approach.may_reach(leg.leaving, speed, limit - partial.fuel) { continue }
     departure = partial.dates[0]
     if leg.end > @mission.last_arrival(departure) { break }
-    fuel = partial.fuel + Flyby(@planets[stop], partial.approach.incoming, leg.leaving).fuel
+    flyby = Flyby(@planets[stop], partial.approach.incoming, leg.leaving, @mission.max_height)
+    fuel = partial.fuel + flyby.fuel
     if fuel > limit { continue }
 
     if ways.last() is some(dearer) and dearer.dates[0] / @period == departure / @period {

@@ -1,5 +1,5 @@
 import ./invented { AnyChain }
-import ./samples
+import ./samples { Headroom }
 
 // Plans every way of going on from `dates` with one day from each of the later choices.
 fn ranks_of_all(
@@ -24,11 +24,13 @@ fn best_rank(sweep: Sweep, choices: [List<Day>]) -> Rank? {
 test "a sweep finds what planning every combination of its dates does" (
   sketch: AnyChain,
   spread: u8,
+  headroom: Headroom?,
 ) {
   set_time_limit(120s)
   (usual, trip) = sketch.plan() else return
   step = 1 + Int(spread)
-  mission = Mission { ..usual, latest: usual.earliest + step }
+  max_height = headroom?.above(trip.route())
+  mission = Mission { ..usual, latest: usual.earliest + step, max_height }
   choices: List<List<Day>> = trip.dates().map(day => [day, day + step])
   best = ranks_of_all(mission, trip.route(), choices, []).min() else panic("the drawn trip is one")
 

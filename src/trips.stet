@@ -54,7 +54,7 @@ pub fn plan(mission: Mission, route: [Planet], dates: [Day]) -> Trip? {
 
   var swings = List<Flyby>()
   for at, via in route {
-    swings.push(Flyby(via, flown[at].arriving, flown[at + 1].leaving))
+    swings.push(Flyby(via, flown[at].arriving, flown[at + 1].leaving, mission.max_height))
   }
 
   launch_fuel = mission.launch_fuel(flown[0])
