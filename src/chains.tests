@@ -1,11 +1,17 @@
 import ./missions { Request }
-import ./samples { Sketch, ember, mission, request }
+import ./samples { Headroom, Sketch, ember, mission, request }
 import ./newton
 
-test "on short trips, no dates for two flybys are cheaper" (sketch: Sketch, choice: u8) {
+test "on short trips, no dates for two flybys are cheaper" (
+  sketch: Sketch,
+  choice: u8,
+  headroom: Headroom?,
+) {
   set_time_limit(120s)
-  plan = Sketch { ..sketch, window: sketch.window % 3, max_days: 1 + sketch.max_days % 9 }.mission()
+  var plan =
+    Sketch { ..sketch, window: sketch.window % 3, max_days: 1 + sketch.max_days % 9 }.mission()
   route = [plan.waypoints()[Int(choice) % 3], plan.home]
+  plan.max_height = headroom?.above(route)
   var ranks = List<grids.Rank>()
   for departure in plan.earliest..=plan.latest {
     for arrival in departure..=departure + plan.max_days {

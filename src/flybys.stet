@@ -38,7 +38,13 @@ pub spec fn Flyby.is_safe_at(self, planet: Planet) -> Bool {
     and identical(@swung, @incoming.rotate(vec2(@turn.cos(), @turn.sin())))
 }
 
-// The height that comes nearest to turning the probe by `turn`.
+// Whether any pass of the planet is both safe and low enough.
+pub fn can_pass(planet: Planet, max_height: MaxHeight?) -> Bool {
+  km = max_height else return true
+  planet.safe_height <= F64(km)
+}
+
+// The height that comes nearest to turning the probe by `turn`. The safe height outranks the rest.
 fn height_for(planet: Planet, speed: F64, turn: F64, max_height: MaxHeight?) -> F64 {
   ideal = planet.gravity / (speed * speed) * (1.0 / (turn / 2.0).sin() - 1.0) - planet.radius
   var height = if ideal > planet.reach { planet.reach } else { ideal }

@@ -157,6 +157,10 @@ pub fn Mission.allows(self, departure: Day, arrival: Day) -> Bool {
   @earliest <= departure <= @latest and arrival <= @last_arrival(departure)
 }
 
+pub fn Mission.allows_route(self, route: [Planet]) -> Bool {
+  route.all(via => flybys.can_pass(via, @max_height))
+}
+
 pub fn Mission.launch_fuel(self, leg: Leg) -> Fuel {
   claim legs.is_launch(result, @home, leg.leaving)
 

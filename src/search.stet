@@ -108,6 +108,7 @@ fn cheapest_along(mission: Mission, route: [Planet], rival_fuel: Int?) -> Trip? 
     trip.keeps_to(mission) and trip.flies(mission) and trip.follows(route)
   }
 
+  if not mission.allows_route(route) { return none }
   if route is [via] { return cheapest_via(mission, via) }
   best = try chains.cheapest(mission, route, rival_fuel)
   trips.plan(mission, route, best.dates) else panic("the search only keeps dates that can be flown")

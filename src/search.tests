@@ -1,5 +1,5 @@
 import ./newton
-import ./samples { Sketch, date, mission, request, sol }
+import ./samples { Headroom, Sketch, date, mission, request, sol }
 
 // Plans every trip that the mission allows.
 fn least_fuel_of_all(plan: Mission) -> Int? {
@@ -32,6 +32,40 @@ test "on short trips, where the grid has every day, no dates are cheaper" (sketc
   plan =
     Sketch { ..sketch, window: sketch.window % 4, max_days: 1 + sketch.max_days % 40 }.mission()
   expect cheapest(plan)?.fuel() == least_fuel_of_all(plan)
+}
+
+// The limit may be below the safe heights of the other planets.
+test "on short trips under a limit on height, no dates or planet are cheaper" (
+  sketch: Sketch,
+  headroom: Headroom,
+) {
+  set_time_limit(120s)
+  var plan =
+    Sketch { ..sketch, window: sketch.window % 4, max_days: 1 + sketch.max_days % 40 }.mission()
+  km = headroom.above(plan.routes[0])
+  plan.max_height = km
+  trip = cheapest(plan)
+  expect trip?.fuel() == least_fuel_of_all(plan)
+  if trip is some(found) {
+    expect found.planets[1].safe_height <= found.flybys[0].height <= F64(km)
+  }
+}
+
+test "a route has no trip if the limit on height is below one of its safe heights" {
+  via: List<Text> = each(["Veil"], ["Veil", "Haven"], ["Cinder", "Veil"])
+  (safe_height, km, has_trip) =
+    each(("400", 400, true), ("400", 399, false), ("399.5", 400, true), ("400.5", 400, false))
+  system = solar.parse(
+    samples.ember_json.replace(`"safe_height_km": 400`, "\"safe_height_km\": {safe_height}")
+  )
+
+  // The destination's own safe height is far above the limit.
+  asked = request("Haven", "Goliath", "2407-03-25", "2407-03-25")
+  trip = cheapest(mission(system, missions.Request { ..asked, via, max_days: 60, max_height: km }))
+  expect (trip is not none) == has_trip
+  if trip is some(found) {
+    expect found.encounters().all(pass => pass.via.safe_height <= pass.flyby.height <= F64(km))
+  }
 }
 
 test "a trip keeps to the dates and the safe height, and its days add up" (sketch: Sketch) {
@@ -85,10 +119,15 @@ test "there's no trip if every arc that's quick enough would go through the star
 
 test "allowing more flybys never gives a dearer trip, or none where there was one" (
   sketch: Sketch,
+  headroom: Headroom?,
 ) {
   set_time_limit(120s)
   small = Sketch { ..sketch, window: sketch.window % 3, max_days: 1 + sketch.max_days % 12 }
-  costs = [1, 2, 3].map(most => cheapest(small.mission(flybys: most))?.fuel() else Int.max_value())
+  max_height = headroom?.above(small.mission().routes[0])
+  costs = [1, 2, 3].map(most => {
+    cheapest(Mission { ..small.mission(flybys: most), max_height })?.fuel() else Int.max_value()
+  })
+
   expect costs[0] >= costs[1] >= costs[2]
 }
 
