@@ -4,6 +4,7 @@ import io
 import system
 import time
 import ./direct
+import ./flybys { MaxHeight }
 import ./missions { FlybyCount, Mission, Request, TripDays }
 import ./picture
 import ./report
@@ -12,16 +13,17 @@ import ./solar { Mistake }
 
 // Finds the cheapest trip between two planets that swings past others on the way, and draws it.
 data Options {
-  system: cli.File,     // a JSON file that describes the star and its planets
-  from: Text,           // the planet to leave
-  to: Text,             // the planet to reach
-  earliest: time.Date,  // the first day to try leaving, such as 2401-01-01
-  latest: time.Date,    // the last day to try leaving
-  out: cli.File,        // where to save the animated SVG
-  via: List<Text>,      // swing past this planet; give it up to four times for a route
-  flybys: FlybyCount?,  // try every route with up to this many flybys, and not just one
-  max_days: TripDays?,  // the longest that the trip may take
-  no_stop: Bool,        // fly past the destination without braking
+  system: cli.File,        // a JSON file that describes the star and its planets
+  from: Text,              // the planet to leave
+  to: Text,                // the planet to reach
+  earliest: time.Date,     // the first day to try leaving, such as 2401-01-01
+  latest: time.Date,       // the last day to try leaving
+  out: cli.File,           // where to save the animated SVG
+  via: List<Text>,         // swing past this planet; give it up to four times for a route
+  flybys: FlybyCount?,     // try every route with up to this many flybys, and not just one
+  max_days: TripDays?,     // the longest that the trip may take
+  max_height: MaxHeight?,  // the highest that a flyby may pass above its planet's surface
+  no_stop: Bool,           // fly past the destination without braking
 }
 
 Options is cli.Cli {
@@ -32,6 +34,7 @@ Options is cli.Cli {
   latest as "--latest DATE"
   out as "-o --out FILE"
   via as "--via PLANET"
+  max_height as "--max-height KM"
 }
 
 // The mission has the command line's dates, its limit on days, and its choice of whether to stop.
@@ -58,6 +61,7 @@ fn read_mission(options: Options) -> Mission {
     via: options.via,
     flybys: options.flybys,
     max_days: options.max_days,
+    max_height: options.max_height,
     stops: not options.no_stop,
   })
 }

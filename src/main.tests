@@ -332,3 +332,197 @@ test "--flybys still reports one flyby where that is cheapest" with scenarios {
     }
   })
 }
+
+test "--max-height finds dates on which the pass is low enough by itself" with scenarios {
+  set_time_limit(120s)
+  asked = "ember.json --from Haven --to Rime --earliest 2408-05-19 --latest 2408-05-19"
+  options = "--via Goliath --max-days 3400 --max-height 400000"
+  with_tool(() => {
+    expect run_command("{asked} {options} -o trip.svg") == CommandResult {
+      stdout: """
+        Haven to Rime by way of Goliath: 3,306 days and 5.396 km/s of fuel
+
+          2408-05-19  Leave Haven, burning 5.186 km/s
+                      coast for 576 days
+          2409-12-16  Swing past Goliath, burning 0.001 km/s
+                      coast for 2,730 days
+          2417-06-07  Stop at Rime, burning 0.209 km/s
+
+        The probe passes 396,852 km above Goliath, whose safe height is 200,000 km.
+        Gravity turns it by 129.1°, and it gains 8.29 km/s: from 11.01 km/s to 19.30 km/s, as seen from Ember.
+
+        The flyby saves 14.608 km/s: the best direct flight burns 20.004 km/s, leaving on 2408-05-19 and taking 1,334 days.
+        Searched departures from 2408-05-19 to 2408-05-19, and trips of up to 3,400 days, with no flyby higher than 400,000 km.
+
+        """,
+    }
+  })
+}
+
+test "--max-height brings a pass down, and charges for it" with scenarios {
+  set_time_limit(120s)
+  asked = "ember.json --from Haven --to Rime --earliest 2408-05-16 --latest 2408-05-16"
+  options = "--via Goliath --max-days 3000 --max-height 250000"
+  with_tool(() => {
+    expect run_command("{asked} {options} -o trip.svg") == CommandResult {
+      stdout: """
+        Haven to Rime by way of Goliath: 3,000 days and 6.650 km/s of fuel
+
+          2408-05-16  Leave Haven, burning 5.218 km/s
+                      coast for 603 days
+          2410-01-09  Swing past Goliath, burning 1.231 km/s
+                      coast for 2,397 days
+          2416-08-02  Stop at Rime, burning 0.201 km/s
+
+        The probe passes 250,000 km above Goliath, whose safe height is 200,000 km.
+        Gravity turns it by 136.6°, and it gains 8.41 km/s: from 11.05 km/s to 19.46 km/s, as seen from Ember.
+
+        The flyby saves 13.947 km/s: the best direct flight burns 20.597 km/s, leaving on 2408-05-16 and taking 1,328 days.
+        Searched departures from 2408-05-16 to 2408-05-16, and trips of up to 3,000 days, with no flyby higher than 250,000 km.
+
+        """,
+    }
+  })
+}
+
+test "--max-height may make another planet the cheapest" with scenarios {
+  set_time_limit(120s)
+  asked = "ember.json --from Haven --to Rime --earliest 2409-05-22 --latest 2409-05-22"
+  options = "--max-days 2500 --max-height 250000"
+  with_tool(() => {
+    expect run_command("{asked} {options} -o trip.svg") == CommandResult {
+      stdout: """
+        Haven to Rime by way of Veil: 2,336 days and 9.443 km/s of fuel
+
+          2409-05-22  Leave Haven, burning 4.244 km/s
+                      coast for 82 days
+          2409-08-12  Swing past Veil, burning 4.208 km/s
+                      coast for 2,254 days
+          2415-10-14  Stop at Rime, burning 0.991 km/s
+
+        The probe passes 400 km above Veil, whose safe height is 400 km.
+        Gravity turns it by 50.1°, and it gains 6.22 km/s: from 38.56 km/s to 44.78 km/s, as seen from Ember.
+
+        The flyby saves 11.182 km/s: the best direct flight burns 20.625 km/s, leaving on 2409-05-22 and taking 1,322 days.
+        Searched departures from 2409-05-22 to 2409-05-22, and trips of up to 2,500 days, with no flyby higher than 250,000 km.
+
+        """,
+    }
+  })
+}
+
+test "--max-height brings down just the flybys that are too high" with scenarios {
+  set_time_limit(120s)
+  asked = "ember.json --from Haven --to Goliath --earliest 2407-03-25 --latest 2407-03-25"
+  options = "--via Veil --via Haven --max-days 1100 --max-height 10000"
+  with_tool(() => {
+    expect run_command("{asked} {options} -o trip.svg") == CommandResult {
+      stdout: """
+        Haven to Goliath by way of Veil and Haven: 888 days and 6.430 km/s of fuel
+
+          2407-03-25  Leave Haven, burning 4.143 km/s
+                      coast for 86 days
+          2407-06-19  Swing past Veil, burning 1.302 km/s
+                      coast for 285 days
+          2408-03-30  Swing past Haven, burning 0.443 km/s
+                      coast for 517 days
+          2409-08-29  Stop at Goliath, burning 0.542 km/s
+
+        The probe passes 10,000 km above Veil, whose safe height is 400 km.
+        Gravity turns it by 45.7°, and it gains 3.42 km/s: from 39.23 km/s to 42.65 km/s, as seen from Ember.
+
+        The probe passes 300 km above Haven, whose safe height is 300 km.
+        Gravity turns it by 43.3°, and it gains 6.63 km/s: from 28.75 km/s to 35.38 km/s, as seen from Ember.
+
+        A direct flight is cheaper by 0.713 km/s: it burns 5.717 km/s, leaving on 2407-03-25 and taking 609 days.
+        Searched departures from 2407-03-25 to 2407-03-25, and trips of up to 1,100 days, with no flyby higher than 10,000 km.
+
+        """,
+    }
+  })
+}
+
+test "--max-height doesn't apply to flying past the destination" with scenarios {
+  set_time_limit(120s)
+  asked = "ember.json --from Haven --to Goliath --earliest 2407-03-25 --latest 2407-03-25"
+  options = "--via Veil --via Haven --max-days 1100 --no-stop --max-height 20000"
+  with_tool(() => {
+    expect run_command("{asked} {options} -o trip.svg") == CommandResult {
+      stdout: """
+        Haven to Goliath by way of Veil and Haven: 873 days and 4.690 km/s of fuel
+
+          2407-03-25  Leave Haven, burning 4.075 km/s
+                      coast for 92 days
+          2407-06-25  Swing past Veil, burning 0.154 km/s
+                      coast for 280 days
+          2408-03-31  Swing past Haven, burning 0.461 km/s
+                      coast for 501 days
+          2409-08-14  Fly past Goliath, burning 0.000 km/s
+
+        The probe passes 20,000 km above Veil, whose safe height is 400 km.
+        Gravity turns it by 45.2°, and it gains 2.11 km/s: from 39.45 km/s to 41.56 km/s, as seen from Ember.
+
+        The probe passes 300 km above Haven, whose safe height is 300 km.
+        Gravity turns it by 44.4°, and it gains 6.63 km/s: from 28.76 km/s to 35.39 km/s, as seen from Ember.
+
+        The flybys save 0.538 km/s: the best direct flight burns 5.228 km/s, leaving on 2407-03-25 and taking 644 days.
+        Searched departures from 2407-03-25 to 2407-03-25, and trips of up to 1,100 days, with no flyby higher than 20,000 km.
+
+        """,
+    }
+  })
+}
+
+test "a --max-height that isn't a whole number in range is refused, with nothing saved"
+    with scenarios {
+  (km, message) = each(
+    (each("400000.5", "400,000", "400_000", "4e5", "0x10", "400km"), "has to be an integer"),
+    (each("0", "-1", "1000000001"), "must be 1 to 1000000000"),
+  )
+  with_tool(() => {
+    expect run_command("ember.json {to_rime} --max-height {km}")
+      == refusal("--max-height {message} (see --help)")
+    expect read_file("trip.svg") is none
+  })
+}
+
+test "a --max-height below the safe height leaves only the direct flight" with scenarios {
+  route = each("", "--via Veil", "--via Veil --via Haven", "--flybys 3")
+  with_tool(() => {
+    expect run_command("ember.json {to_cinder} --max-days 303 --max-height 1 {route}")
+      == CommandResult {
+        exit_code: 1,
+        stderr: "flyby: there's no trip to draw\n",
+        stdout: """
+          No trip with a flyby was found.
+
+          A direct flight burns 11.772 km/s, leaving on 2406-02-04 and taking 101 days.
+          Searched departures from 2406-02-01 to 2406-02-28, and trips of up to 303 days, with no flyby higher than 1 km.
+
+          """,
+      }
+
+    expect read_file("trip.svg") is none
+  })
+}
+
+// The lower limit rules out Goliath and Rime, which stay on the map.
+test "a --max-height that the trip already keeps changes only the report's last line"
+    with scenarios {
+  km = each(400, 1_000_000_000)
+  with_tool(() => {
+    usual = run_command("ember.json {to_cinder}").stdout
+    low = run_command("ember.json {to_cinder.replace("trip.svg", "low.svg")} --max-height {km}")
+    expect low == CommandResult {
+      stdout: "{usual.trim_suffix(".\n")}, with no flyby higher than {km.with_commas()} km.\n",
+    }
+
+    expect read_file("low.svg") == read_file("trip.svg")
+  })
+}
+
+test "--help tells of --max-height" with scenarios {
+  with_tool(() => {
+    expect run_command("--help").stdout.contains("\n  --max-height KM ")
+  })
+}

@@ -111,6 +111,12 @@ pub fn direct_note(trip: Trip?, flight: Direct?) -> Text {
 }
 
 fn search_note(mission: Mission) -> Text {
+  heights = if mission.max_height is some(km) {
+    ", with no flyby higher than {words.height(F64(km))}"
+  } else {
+    ""
+  }
+
   "Searched departures from {words.date(mission.earliest)} to {words.date(mission.latest)}, "
-    + "and trips of up to {words.days(mission.max_days)}."
+    + "and trips of up to {words.days(mission.max_days)}{heights}."
 }
