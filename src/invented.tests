@@ -2,7 +2,7 @@
 import random { Rng }
 import time
 import ./missions { Mission, Request }
-import ./samples { TripSketch }
+import ./samples { Headroom, TripSketch }
 import ./solar { System }
 import ./trips { Trip }
 
@@ -107,11 +107,13 @@ pub fn AnyChain.plan(self) -> (Mission, Trip)? {
   (asked, try trips.plan(asked, route, dates))
 }
 
-// Any one flyby of a generated trip.
-pub data AnyFlyby { chain: AnyChain, choice: u8 }
+// Any one flyby of a generated trip, which may be under a limit on height.
+pub data AnyFlyby { chain: AnyChain, choice: u8, headroom: Headroom? }
 
 // Also returns the flyby's place among the trip's.
 pub fn AnyFlyby.plan(self) -> (Mission, Trip, Int)? {
-  (mission, trip) = try @chain.plan()
+  (usual, drawn) = try @chain.plan()
+  mission = Mission { ..usual, max_height: @headroom?.above(drawn.route()) }
+  trip = trips.plan(mission, drawn.route(), drawn.dates()) else panic("the limit is a safe one")
   (mission, trip, Int(@choice) % trip.flybys.size)
 }

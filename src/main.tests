@@ -382,6 +382,11 @@ test "--max-height brings a pass down, and charges for it" with scenarios {
 
         """,
     }
+
+    drawing = read_file("trip.svg") else panic("the picture should be saved")
+    for text in ["Lowest 250,000 km;", "out at 19.46 km/s", "by 136.6°", ": 1.231 km/s."] {
+      expect drawing.contains(text)
+    }
   })
 }
 
