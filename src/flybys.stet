@@ -52,6 +52,15 @@ fn height_for(planet: Planet, speed: F64, turn: F64, max_height: MaxHeight?) -> 
   if height > planet.safe_height { height } else { planet.safe_height }
 }
 
+// A height that's over the limit comes down to exactly that, and any other stays as it is.
+pub proof fn comes_down_only_as_needed(planet: Planet, speed: F64, turn: F64, km: MaxHeight) {
+  require planet.safe_height <= F64(km)
+
+  spec usual = height_for(planet, speed, turn, none)
+  spec limited = height_for(planet, speed, turn, km)
+  claim if usual > F64(km) { limited == F64(km) } else { identical(limited, usual) }
+}
+
 pub fn Flyby.new(
   planet: Planet,
   incoming: Vector,
@@ -59,6 +68,7 @@ pub fn Flyby.new(
   max_height: MaxHeight?,
 ) -> Flyby {
   claim result.is_safe_at(planet)
+  claim if max_height is some(km) and can_pass(planet, km) { result.height <= F64(km) }
   claim identical(result.incoming, incoming) and identical(result.outgoing, outgoing)
 
   speed = incoming.length()

@@ -37,11 +37,12 @@ Options is cli.Cli {
   max_height as "--max-height KM"
 }
 
-// The mission has the command line's dates, its limit on days, and its choice of whether to stop.
+// The mission has the command line's dates, its limits, and its choice of whether to stop.
 spec fn is_as_asked(mission: Mission, options: Options) -> Bool {
   mission.earliest == options.earliest.day_number()
     and mission.latest == options.latest.day_number()
     and (options.max_days is none or options.max_days == mission.max_days)
+    and mission.max_height == options.max_height
     and mission.stops != options.no_stop
 }
 
@@ -83,6 +84,13 @@ fn run(options: Options) -> u8 {
       and any direct.cheapest(given) returned best {
         identical(given, asked) and identical(best, rival)
       }
+  }
+
+  // No flyby that's reported is higher than the command line allows.
+  claim before report.lines(_, told, _) {
+    if told is some(given) and options.max_height is some(km) {
+      every flyby in given.flybys { flyby.height <= F64(km) }
+    }
   }
 
   claim if succeeds {

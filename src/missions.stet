@@ -46,6 +46,7 @@ pub fn Mission.new(system: System, request: Request) -> Mission {
     result.earliest == request.earliest.day_number()
       and result.latest == request.latest.day_number()
       and (request.max_days is none or request.max_days == result.max_days)
+      and result.max_height == request.max_height
       and result.stops == request.stops
   }
 

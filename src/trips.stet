@@ -71,6 +71,9 @@ pub fn keeps_clear(star: Star, planets: [Planet], from: Planet, leg: Leg) -> Boo
 pub spec fn Trip.keeps_to(self, mission: Mission) -> Bool {
   mission.earliest <= @departure() <= mission.latest
     and @arrival() - @departure() <= mission.max_days
+    and if mission.max_height is some(km) {
+      every flyby in @flybys { flyby.height <= F64(km) }
+    }
 }
 
 // The flybys are of just these planets, in this order.
