@@ -25,6 +25,7 @@ After a few seconds, it prints:
 - `--via PLANET` names the planet to swing past, which is also quicker. Give it up to four times, for flybys in that order. Home and the destination may be among them, but no planet may come twice running. If the route is out of the way, the usual limit on days is raised to suit, so this can find a cheaper trip than trying every route does.
 - `--flybys N`, from 1 to 3, tries every route with up to that many flybys. It's 1 if not given, and can't go with `--via`. Over the dates above, `--flybys 2` brings Haven to Goliath down from 6.535 km/s to 4.680, by way of Veil and Haven.
 - `--max-days N` limits the trip's length. Cheap trips are slow, so use this for a tighter plot.
+- `--max-height KM` asks for a close pass: no flyby is more than KM above its planet's surface. It's a whole number from 1 to 1,000,000,000, written without commas. A pass that would be higher comes down to KM, and its burn makes up for the sharper turn, so the search may choose other dates or another route. With `--max-height 400000`, the voyage above leaves three days later and passes Goliath at 396,852 km, for 0.031 km/s more. A planet whose safe height is above KM isn't swung past, so a `--via` that names one finds no trip.
 - `--no-stop` flies past the destination without braking.
 
 The direct flight that it's compared with may lap the star on the way, or go round it against the planets.
@@ -63,6 +64,7 @@ Fuel is the speed change that the engine supplies. [NOTES.md](NOTES.md) has the 
 ## What's proved, and what's tested
 Proved, for any run that finishes:
 - **The safe height.** The flybys are those of one of the routes being tried, in order, and none is below its planet's safe height. Gravity is credited only with the turn for that height. The formula for that turn is only tested.
+- **The close pass.** No flyby of the trip is higher than `--max-height`. Where the limit is safe, the rule that picks a flyby's height gives exactly the limit if the pass would have been higher, and otherwise the same height as without it. That the probe goes the same way round, and that the search counts the cost, are only tested.
 - **Fuel.** The total is exactly the sum of the burns, each rounded up to 1 m/s. Each flyby's is the whole gap between the velocity that gravity gives and the one that the next leg needs. The first is the launch from home onto the first leg, and the last is the capture at the end of the last leg, or nothing with `--no-stop`. That the formulas for those two are good physics is only tested.
 - **The legs.** They're the solver's arcs from home to each flyby's planet in turn, and on to the destination. Each starts at the planet and on the day that the last one ended, and their days add up to the trip's length. The solver is only tested.
 - **More flybys.** Going on to try more routes never gives a dearer trip, or none where there was one. That a higher `--flybys` only adds routes after the others is only tested.
@@ -77,5 +79,6 @@ Only tested:
 - That no direct flight at all is cheaper, against trying every pair of dates, both ways round the star and with any laps: all 20 million in the example above, and in generated systems at up to twice the usual limit on days. Those have scattered, crowded or shared orbits, or a giant star. Nor is a probe cheaper that's let go in any direction and followed by Newton's law.
 - The search for one flyby, against trying every date on short trips and on two long ones. No proof says that it finds a trip, or a cheap one. It refines a grid, and in Ember's system it misses the very cheapest about one time in twenty, by up to a few tenths of a km/s.
 - The search for several flybys, against trying every date on short trips and on one long one. So are which routes are tried, and which of two trips wins a tie.
+- Both searches under `--max-height`, against trying every date on short trips.
 - The picture, by reading the SVG back and playing it in a small viewer of the tests' own, and not in a browser. The map's probe meets each planet on its day, its date keeps up, the route's planets stay named and in view, the map and the speed graph follow Newton's law, the close-ups stay outside the safe height, and the inset's arrows and the graph's steps are the trip's velocities.
 - Reading the system, choosing the planets by name, the numbers as they're printed, and saving the picture.
