@@ -62,22 +62,29 @@ Copy [examples/ember.json](examples/ember.json), and change it. Every field is n
 Fuel is the speed change that the engine supplies. [NOTES.md](NOTES.md) has the physics that's assumed.
 
 ## What's proved, and what's tested
+The proofs are about the trip and the direct flight that are found. None says that a trip will be found, or a cheap one. The physics is only tested: where the planets are, the arc from one to the next, how far a flyby turns the probe, and the formulas for leaving and stopping.
+
 Proved, for any run that finishes:
-- **The safe height.** The flybys are those of one of the routes being tried, in order, and none is below its planet's safe height. Gravity is credited only with the turn for that height. The formula for that turn is only tested.
-- **The close pass.** No flyby of the trip is higher than `--max-height`. Where the limit is safe, the rule that picks a flyby's height gives exactly the limit if the pass would have been higher, and otherwise the same height as without it. That the probe goes the same way round, and that the search counts the cost, are only tested.
-- **Fuel.** The total is exactly the sum of the burns, each rounded up to 1 m/s. Each flyby's is the whole gap between the velocity that gravity gives and the one that the next leg needs. The first is the launch from home onto the first leg, and the last is the capture at the end of the last leg, or nothing with `--no-stop`. That the formulas for those two are good physics is only tested.
-- **The legs.** They're the solver's arcs from home to each flyby's planet in turn, and on to the destination. Each starts at the planet and on the day that the last one ended, and their days add up to the trip's length. The solver is only tested.
-- **More flybys.** Going on to try more routes never gives a dearer trip, or none where there was one. That a higher `--flybys` only adds routes after the others is only tested.
-- **The direct flight.** It's one of the solver's arcs from home to the destination, and pays for its launch and capture by the same rules. No sampled flight is cheaper, and one is found if any sample can be flown. The samples go the same way as the planets, for less than a lap. They're every day of departure, each with the last arrival that's allowed and the earlier ones at even steps. A step is a day if the limit on days is under 64, and otherwise at most 1/32 of it. Finding a cheaper flight between the samples, or one that laps the star or goes against the planets, is only tested.
-- **The report.** It's made from what the two searches found, and each of its lines is printed. Its note on the direct flight begins "A direct flight is cheaper by" just when the one that was found is cheaper than the trip. Its figures are only tested.
+- **The safe height.** The trip follows one of the routes being tried, and no flyby is below its planet's safe height. Gravity is credited only with the turn for the height that's flown.
+- **The close pass.** No flyby is higher than `--max-height`. A pass that would be higher comes down to exactly that, and a lower one stays as it is, but that's proved only of the formula for the height. It's only tested that each flyby uses that formula, that the probe goes the same way round, and that the search counts the cost.
+- **Fuel.** The total is exactly the sum of the burns, each rounded up to 1 m/s. A flyby's burn is the whole gap between the velocity that gravity gives and the one that the next leg needs. The first burn is for leaving home onto the first leg. The last is for stopping after the last leg, and is nothing with `--no-stop`.
+- **The legs.** They run from home to each flyby's planet in turn, and on to the destination. Each starts where and when the last one ended, and their days add up to the trip's length.
+- **More flybys.** With the same dates and limits, going on to try more routes never gives a dearer trip, or none where there was one. It's only tested that a higher `--flybys` does just that.
+- **The direct flight.** It runs from home to the destination, and pays to leave and stop as a trip does. It's at least as cheap as every flight in a sample, and there is one if any of those can be flown. Beating the flights outside the sample is only tested.
+  - The sample has every day of departure, with arrivals at even steps back from the last day allowed. A step is one day, or at most 1/32 of the limit on days. Its flights go the same way as the planets, for less than a lap.
+- **The report** says "A direct flight is cheaper by" just when the one that was found is cheaper than the trip. The rest of its words and all of its figures are only tested.
 - **The picture** is given the same trip and direct flight as the report. What it makes of them is only tested.
 
-Checked on every run, by a check that's proved to be made: the trip and the direct flight leave within the command line's range of dates, and keep to its limit on days. No leg of the trip passes below the safe height of a planet on its route. The check's own arithmetic is only tested.
+Checked on every run, and it's proved that these checks are made:
+- The trip and the direct flight leave within your range of dates, and keep to the limit on days.
+- On the way between its two ends, no leg of the trip dips below the safe height of a planet on its route. This check's arithmetic is only tested.
+
+Not checked at all: the trip may pass through a planet that's off its route, and the direct flight through any planet.
 
 Only tested:
 - The legs, staying out of the star and clear of the planets, a flyby's turn and the burns, against a step-by-step simulation of Newton's law. The legs are flown in generated systems too. The burns are compared with textbook figures, and the search finds Voyager's window of 1977.
 - That no direct flight at all is cheaper, against trying every pair of dates, both ways round the star and with any laps: all 20 million in the example above, and in generated systems at up to twice the usual limit on days. Those have scattered, crowded or shared orbits, or a giant star. Nor is a probe cheaper that's let go in any direction and followed by Newton's law.
-- The search for one flyby, against trying every date on short trips and on two long ones. No proof says that it finds a trip, or a cheap one. It refines a grid, and in Ember's system it misses the very cheapest about one time in twenty, by up to a few tenths of a km/s.
+- The search for one flyby, against trying every date on short trips and on two long ones. It refines a grid, and in Ember's system it misses the very cheapest about one time in twenty, by up to a few tenths of a km/s.
 - The search for several flybys, against trying every date on short trips and on one long one. So are which routes are tried, and which of two trips wins a tie.
 - Both searches under `--max-height`, against trying every date on short trips.
 - The picture, by reading the SVG back and playing it in a small viewer of the tests' own, and not in a browser. The map's probe meets each planet on its day, its date keeps up, the route's planets stay named and in view, the map and the speed graph follow Newton's law, the close-ups stay outside the safe height, and the inset's arrows and the graph's steps are the trip's velocities.
