@@ -33,5 +33,20 @@ draw() {
   "$PROGRAM" ember.json --from Haven --to Rime --earliest 2400-09-11 --latest 2400-09-11 "$@" > out
 }
 
+draw --via Goliath -o one.svg
+draw --via Veil --via Goliath -o two.svg
+draw --via Veil --via Haven --via Goliath -o three.svg
 draw --via Veil --via Haven --via Veil --via Goliath -o four.svg
-expect_in_window four.svg 1366,768 'first.width >= 1200'
+
+for window in 1366,768 800,600 600,1800 2560,1440; do
+  # One flyby is as large as the window can show whole.
+  expect_in_window one.svg $window \
+    'near(first.width, Math.min(innerWidth, innerHeight * 1280 / 900)) && near(last.top, 0)'
+
+  # Several are wide enough to read, less a scroll bar, and scroll only down, and only to their end.
+  for picture in two.svg three.svg four.svg; do
+    expect_in_window $picture $window 'first.width >= Math.min(1200, innerWidth - 20)
+      && near(first.top, 0) && last.left >= 0 && first.right <= innerWidth
+      && last.bottom < innerHeight + 1 && last.bottom > Math.min(first.height, innerHeight) - 40'
+  done
+done
