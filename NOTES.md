@@ -13,7 +13,6 @@
 7. The picture shows the same trip as the report.
 8. With the same dates and limits on days and height, allowing more flybys never gives me a dearer trip, or none where I had one.
 9. No flyby in a trip that I'm given is higher than I asked.
-10. Without `--max-height`, the report and the picture are just as they were before that option, and come as quickly.
 
 ## Other rules
 - Planets orbit counterclockwise in one plane. Each leg of a trip with flybys goes the same way, for less than one lap.
@@ -36,6 +35,7 @@
 - The best direct flight is mentioned even when it costs more, or there's no flyby. The picture is of the cheapest trip with flybys, even when flying direct is cheaper. With no such trip, no picture is saved.
 - "There's no third planet to swing past." is said only when there's no route to try.
 - The map shows the date as the probe moves, at least to the month: each day on a trip of up to two years, and beyond 200 years only 2,400 of its months. It names every planet on the route and keeps them in view, and no orbit crosses its heading.
+- In a browser, a picture of one flyby is as large as the window can show whole. One of several is 1,280 pixels wide, or as wide as a narrower window, and scrolls down.
 - Where a trip has several flybys and one is on an orbit that's small on the map, the inner orbits are shown again beside it, enlarged.
 - Each flyby has its own step on the speed graph, both close-ups and an inset. A safe pass isn't written in red.
 - Planets' names match in any case. A system is refused if two share a name, a planet is as heavy as its star or reaches into it, a body would be a black hole, or a mass, radius or orbit is outside 1e-12 to 1e12.

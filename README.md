@@ -87,5 +87,6 @@ Only tested:
 - The search for one flyby, against trying every date on short trips and on two long ones. It refines a grid, and in Ember's system it misses the very cheapest about one time in twenty, by up to a few tenths of a km/s.
 - The search for several flybys, against trying every date on short trips and on one long one. So are which routes are tried, and which of two trips wins a tie.
 - Both searches under `--max-height`, against trying every date on short trips.
-- The picture, by reading the SVG back and playing it in a small viewer of the tests' own, and not in a browser. The map's probe meets each planet on its day, its date keeps up, the route's planets stay named and in view, the map and the speed graph follow Newton's law, the close-ups stay outside the safe height, and the inset's arrows and the graph's steps are the trip's velocities.
+- The picture, by reading the SVG back and playing it in a small viewer of the tests' own. The map's probe meets each planet on its day, its date keeps up, the route's planets stay named and in view, the map and the speed graph follow Newton's law, the close-ups stay outside the safe height, and the inset's arrows and the graph's steps are the trip's velocities.
+- The picture's size in a window, and that it scrolls, in Chromium and no other browser.
 - Reading the system, choosing the planets by name, the numbers as they're printed, and saving the picture.

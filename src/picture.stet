@@ -14,6 +14,9 @@ import ./trips { Trip }
 import ./voyages { Voyage }
 import ./words
 
+const width = 1280.0
+const fonts = "Helvetica, Arial, sans-serif"
+
 pub fn draw(mission: Mission, trip: Trip, flight: Direct?) -> Text {
   title = report.title(mission, trip)
   note_ink: Ink = if report.is_direct_cheaper(trip, flight) { :engine } else { :muted }
@@ -36,19 +39,34 @@ pub fn draw(mission: Mission, trip: Trip, flight: Direct?) -> Text {
       room: 1232.0,
     ),
   ]
-  document: Html = """
-    <svg xmlns="http://www.w3.org/2000/svg" viewBox="0 0 1280 {page.height}" style="min-height: {page.least_height}px" preserveAspectRatio="xMidYMin" font-family="Helvetica, Arial, sans-serif">
+  contents: Html = """
     <title>{title}</title>
-    <rect width="1280" height="{page.height}" fill="#080d1c"/>
-    {headings}{page.parts}</svg>
-
+    <rect width="{width}" height="{page.height}" fill="#080d1c"/>
+    {headings}{page.parts}
     """
-  document.xml()
+  document(page, contents).xml()
 }
 
-// All that's below the title. In a window that's shorter than `least_height`, it scrolls rather
-// than shrinking to fit.
-data Page { parts: List<Html>, height: F64, least_height: F64 = 0.0 }
+// All that's below the title.
+data Page { parts: List<Html>, height: F64, scrolls: Bool = false }
+
+// A browser shrinks a picture to its window's height, unless the picture has a height of its own.
+// So one that scrolls has its full height, or less in a window that's too narrow for it.
+fn document(page: Page, contents: Html) -> Html {
+  if page.scrolls {
+    """
+      <svg xmlns="http://www.w3.org/2000/svg" viewBox="0 0 {width} {page.height}" style="height: min({page.height}px, {svg.px(100.0 * page.height / width)}vw)" preserveAspectRatio="xMidYMin" font-family="{fonts}">
+      {contents}</svg>
+
+      """
+  } else {
+    """
+      <svg xmlns="http://www.w3.org/2000/svg" viewBox="0 0 {width} {page.height}" preserveAspectRatio="xMidYMin" font-family="{fonts}">
+      {contents}</svg>
+
+      """
+  }
+}
 
 // The voyage is on the left, and its one flyby on the right.
 fn in_columns(mission: Mission, trip: Trip) -> Page {
@@ -89,5 +107,5 @@ fn in_rows(mission: Mission, trip: Trip) -> Page {
     bottom = top + 380.0
   }
 
-  Page { parts, height: bottom + 24.0, least_height: bottom + 24.0 }
+  Page { parts, height: bottom + 24.0, scrolls: true }
 }
