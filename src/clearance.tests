@@ -1,6 +1,9 @@
+import math { pi }
+import random
 import ./invented { AnyTrip, Percent }
 import ./missions { Mission }
 import ./newton
+import ./samples
 import ./trips { Trip }
 
 // The second leg of a drawn trip, judged against a planet whose safe radius is `radius`.
@@ -22,6 +25,20 @@ test "a leg is clear of a planet that's smaller than its nearest pass" (sketch: 
   expect is_clear_of(mission, trip, planet, radius)
 }
 
+// A small planet that's at `spot` when the leg has lasted `seconds`.
+fn obstacle(star: Star, leg: Leg, spot: solar.Vector, seconds: F64) -> Planet {
+  orbit_speed = (star.gravity / spot.length()).sqrt()
+  Planet {
+    ..samples.ember().planets[0],
+    radius: 1000.0,
+    safe_height: 0.0,
+    orbit_radius: spot.length(),
+    orbit_speed,
+    epoch: leg.start,
+    angle_at_epoch: spot.y.atan2(spot.x) - seconds * orbit_speed / spot.length(),
+  }
+}
+
 test "a small planet that's right in the way is noticed" (sketch: AnyTrip, share: Percent) {
   set_time_limit(120s)
   (mission, trip) = sketch.plan() else return
@@ -34,14 +51,28 @@ test "a small planet that's right in the way is noticed" (sketch: AnyTrip, share
     velocity,
     seconds,
   ).position
-  orbit_speed = (mission.star.gravity / spot.length()).sqrt()
-  obstacle = Planet {
-    ..mission.home,
-    orbit_radius: spot.length(),
-    orbit_speed,
-    epoch: leg.start,
-    angle_at_epoch: spot.y.atan2(spot.x) - seconds * orbit_speed / spot.length(),
-  }
+  planet = obstacle(mission.star, leg, spot, seconds)
+  expect not is_clear(mission.star, trip.planets[1], leg, planet)
+}
 
-  expect not is_clear_of(mission, trip, obstacle, 1000.0)
+test "a small planet is noticed on any of a thousand laps" (seed: u32) {
+  set_time_limit(120s)
+  var rng = random.new(seed)
+  system = samples.ember()
+  (star, home) = (system.star, system.planets[0])
+
+  // These are the probe's speed, as a share of home's, and its angle from home's direction.
+  ratio = 0.3 + 1.08 * rng.float()
+  heading = 3.0 * rng.float() - 1.5 + each(0.0, pi)
+  leaving = vec2(heading.sin(), heading.cos()) * (ratio * home.orbit_speed) - home.velocity()
+  lap_days = home.year_in_days() / (2.0 - ratio * ratio).pow(1.5)
+  days = (1000.5 * lap_days).to_int() else panic("the orbit is an ellipse")
+  leg = Leg { start: home.epoch, end: home.epoch + days, leaving, arriving: leaving }
+
+  // Every lap is the same, so Newton's law need only be followed for part of one.
+  part = lap_days * seconds_per_day * (0.01 + 0.99 * rng.float())
+  velocity = newton.seen_from_star(star, home, leg.start, leaving)
+  spot = newton.fly(star.gravity, home.position_on(leg.start), velocity, part).position
+  seconds = F64(rng.below(1000)) * lap_days * seconds_per_day + part
+  expect not is_clear(star, home, leg, obstacle(star, leg, spot, seconds))
 }

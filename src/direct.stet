@@ -1,5 +1,6 @@
 // The search for the cheapest flight with no flyby.
 import parallel
+import ./clearance
 import ./courses { Course, Record }
 import ./lambert { Path }
 import ./legs { Leg }
@@ -15,6 +16,12 @@ pub spec fn Direct.flies(self, mission: Mission) -> Bool {
     and @leg.end - @leg.start <= mission.max_days
     and @leg.joins(mission.star, mission.home, mission.destination, @path)
     and @fuel == mission.launch_fuel(@leg) + mission.arrival_fuel(@leg)
+}
+
+// On the way, the flight passes below the safe height of neither home nor the destination.
+fn Direct.keeps_clear(self, mission: Mission) -> Bool {
+  clearance.is_clear(mission.star, mission.home, @leg, mission.home)
+    and clearance.is_clear(mission.star, mission.home, @leg, mission.destination)
 }
 
 // If there's an `other` flight, there's a `chosen` one that costs no more.
@@ -41,7 +48,7 @@ fn usual_course(mission: Mission) -> Course {
 }
 
 pub fn cheapest(mission: Mission) -> Direct? {
-  claim if result is some(flight) { flight.flies(mission) }
+  claim if result is some(flight) { flight.flies(mission) and flight.keeps_clear(mission) }
   claim every day in mission.earliest..=mission.latest {
     beats_samples(result, mission, usual_course(mission), day)
   }

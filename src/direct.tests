@@ -1,13 +1,14 @@
 import vectors { vec2 }
-import ./invented { Invented, Percent }
+import ./invented { Invented, Percent, with_wide_berth }
 import ./newton
 import ./samples { Sketch, mission, request, sol }
+import ./trips
 
-// The least fuel of any pair of dates, and the fewest days at that cost.
+// The least fuel of any flight that keeps clear, and the fewest days at that cost.
 fn best_of_all(plan: Mission) -> (Int, Int)? {
   // The smallest orbit that reaches the outer planet falls straight from there to the star.
   quickest_lap = max(plan.home.year_in_days(), plan.destination.year_in_days()) / 8.0.sqrt()
-  var costs = List<(Int, Int)>()
+  var costs = List<(Int, Leg)>()
   for start in plan.earliest..=plan.latest {
     for end in start + 1..=start + plan.max_days {
       for laps in 0..=plan.max_days {
@@ -17,7 +18,7 @@ fn best_of_all(plan: Mission) -> (Int, Int)? {
 
         for leg in flights {
           capture = if plan.stops { legs.capture_fuel(plan.destination, leg.arriving) } else { 0 }
-          costs.push((legs.launch_fuel(plan.home, leg.leaving) + capture, end - start))
+          costs.push((legs.launch_fuel(plan.home, leg.leaving) + capture, leg))
         }
 
         if F64(laps + 1) * quickest_lap > F64(end - start) { break }
@@ -25,7 +26,12 @@ fn best_of_all(plan: Mission) -> (Int, Int)? {
     }
   }
 
-  costs.min()
+  costs.sort_by(((fuel, leg)) => (fuel, leg.days()))
+  (least, clear) = try costs.first_where(((_, leg)) => {
+    trips.keeps_clear(plan.star, [plan.home, plan.destination], plan.home, leg)
+  })
+
+  (least, clear.days())
 }
 
 fn best_found(plan: Mission) -> (Int, Int)? {
@@ -54,6 +60,48 @@ test "no date is cheaper in an invented system, with the usual limit or another"
   other = Mission { ..usual, max_days: (usual.max_days * limit).ceil_div(100) }
   expect best_found(usual) == best_of_all(usual)
   expect best_found(other) == best_of_all(other)
+}
+
+fn with_wide_berths(plan: Mission, home: Percent?, destination: Percent?) -> Mission {
+  Mission {
+    ..plan,
+    home: home.map(share => with_wide_berth(plan.home, share)) else plan.home,
+    destination: destination.map(share => with_wide_berth(plan.destination, share))
+      else plan.destination,
+  }
+}
+
+fn check_cheapest_clear(plan: Mission) {
+  flight = cheapest(plan)
+  if flight is some(found) {
+    for planet in [plan.home, plan.destination] {
+      // A probe that barely pauses as it leaves a planet, or nears it, isn't making another pass.
+      waver = 0.001 * planet.orbit_radius
+      expect newton.nearest_pass(plan.star, plan.home, found.leg, planet, waver)
+        >= planet.radius + planet.safe_height
+    }
+  }
+
+  expect flight.map(found => (found.fuel, found.leg.days())) == best_of_all(plan)
+}
+
+test "where safe heights are in the way, the flight is the cheapest that keeps clear" (
+  sketch: Sketch,
+  home: Percent?,
+  destination: Percent?,
+) {
+  set_time_limit(120s)
+  plan = Sketch { ..sketch, window: sketch.window % 5 }.mission()
+  check_cheapest_clear(with_wide_berths(plan, home, destination))
+}
+
+test "in an invented system too, the flight is the cheapest that keeps clear" (
+  sketch: Invented,
+  home: Percent?,
+  destination: Percent?,
+) {
+  set_time_limit(120s)
+  check_cheapest_clear(with_wide_berths(sketch.mission(), home, destination))
 }
 
 // A probe that's let go from home. Its speed is a share of home's, its heading is in degrees from
@@ -96,6 +144,13 @@ test "no flight that Newton's law allows is cheaper than the search's" (
   arriving = end.velocity - newton.seen_from_star(usual.star, goal, goal.epoch, vec2(0.0, 0.0))
   capture = if usual.stops { legs.capture_fuel(goal, arriving) } else { 0 }
   fuel = legs.launch_fuel(home, leaving) + capture
+
+  // Only a flight that keeps clear has to be beaten. The test's steps may put a pass a little far.
+  leg = Leg { start: usual.earliest, end: goal.epoch, leaving, arriving }
+  for planet in [home, goal] {
+    nearest = newton.nearest_pass(usual.star, home, leg, planet)
+    if nearest < planet.safe_radius() + 0.002 * planet.orbit_radius { return }
+  }
 
   // Either burn may be rounded the other way.
   plan = Mission { ..usual, destination: goal, max_days: days + each(0, days / 5) }

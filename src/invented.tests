@@ -3,7 +3,7 @@ import random { Rng }
 import time
 import ./missions { Mission, Request }
 import ./samples { Headroom, TripSketch }
-import ./solar { System }
+import ./solar { Planet, System }
 import ./trips { Trip }
 
 pub type Layout =
@@ -65,6 +65,11 @@ pub fn Invented.mission(self) -> Mission {
 }
 
 pub type Percent = Int where 1 <= it <= 200
+
+// A real safe height is seldom in the way, so these are up to half the size of the planet's orbit.
+pub fn with_wide_berth(planet: Planet, share: Percent) -> Planet {
+  Planet { ..planet, safe_height: planet.orbit_radius * F64(share) / 400.0 }
+}
 
 // A generated trip. In an invented system, a leg's length is a share of half the usual limit.
 pub type AnyTrip =

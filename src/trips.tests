@@ -1,4 +1,4 @@
-import ./invented { AnyChain, Percent }
+import ./invented { AnyChain, Percent, with_wide_berth }
 import ./newton
 
 fn check_leg(star: Star, from: Planet, leg: Leg, to: Planet) {
@@ -16,11 +16,6 @@ test "by Newton's law, a trip meets each planet on its day and stays out of the 
   (mission, trip) = sketch.plan() else return
   planets = [mission.home] + trip.route() + [mission.destination]
   for at, leg in trip.legs { check_leg(mission.star, planets[at], leg, planets[at + 1]) }
-}
-
-// A real safe height is seldom in the way, so these are up to half the size of the planet's orbit.
-fn with_wide_berth(planet: Planet, share: Percent) -> Planet {
-  Planet { ..planet, safe_height: planet.orbit_radius * F64(share) / 400.0 }
 }
 
 test "by Newton's law, no leg passes below the safe height of a planet that the trip visits" (
