@@ -1,5 +1,6 @@
 // Where a coasting probe is at any time, on any kind of orbit. This is Kepler's problem, in terms
 // of the universal anomaly, which measures progress along ellipses and hyperbolas alike.
+import math { tau }
 import ./solar { Vector }
 
 // The probe's state at time zero, around a body at the origin.
@@ -23,12 +24,20 @@ pub fn Coast.marks(self, seconds: F64) -> List<F64> {
   whole = @anomaly_after(seconds)
   var marks: List<F64> = [0.0], anomaly = min(@step_from(0.0), whole) / 100.0
   last = whole - min(@step_from(whole), whole) / 100.0
+  least_step = min(whole, @lap_anomaly()) / 10_000.0
   while anomaly < last {
     marks.push(anomaly)
-    anomaly += max(@step_from(anomaly), whole / 10_000.0)
+    anomaly += max(@step_from(anomaly), least_step)
   }
 
   marks + [last, whole]
+}
+
+// One over the semi-major axis, which is positive only on an ellipse.
+fn Coast.inverse_axis(self) -> F64 { 2.0 / @position.length() - @velocity.length_squared() / @gravity }
+
+fn Coast.lap_anomaly(self) -> F64 {
+  if @inverse_axis() > 0.0 { tau / @inverse_axis().sqrt() } else { F64.infinity() }
 }
 
 fn Coast.step_from(self, anomaly: F64) -> F64 {
@@ -39,7 +48,7 @@ fn Coast.step_from(self, anomaly: F64) -> F64 {
 pub fn Coast.at_anomaly(self, anomaly: F64) -> Sample {
   radius = @position.length()
   root = @gravity.sqrt()
-  inverse_axis = 2.0 / radius - @velocity.length_squared() / @gravity
+  inverse_axis = @inverse_axis()
   (c, s) = stumpff(inverse_axis * anomaly * anomaly)
   square_term = anomaly * anomaly * c
   cube_term = anomaly * anomaly * anomaly * s
