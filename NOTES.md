@@ -7,7 +7,7 @@
 1. At every flyby, the probe stays at or above that planet's safe height.
 2. Any speed change that gravity can't supply is charged as fuel. The total is exactly the sum of the burns.
 3. Each leg starts where and when the last one ended, and their days add up to the trip's length.
-4. A cheaper direct flight is always mentioned.
+4. A direct flight that I'm told of never dips below the safe height of home or the destination on the way, and a cheaper one that keeps clear is always mentioned.
 5. The trip leaves within my range of dates, and takes no longer than I allowed.
 6. The voyage is believable: a probe that flew each leg would meet the planet on the day given, and wouldn't go through the star.
 7. The picture shows the same trip as the report.
@@ -30,7 +30,7 @@
 - `--max-height KM` takes a whole number from 1 to 1,000,000,000, without commas, and anything else is a mistake. A flyby that would be higher comes down to exactly KM, the same way round, and its burn makes up for the sharper turn. A lower one is left alone. The report's last line gives the limit, even when there's no trip.
 - A route has no trip if it swings past a planet whose safe height is above `--max-height`. That planet may still be home or the destination, even with `--no-stop`, and it stays on the map.
 - Each burn is rounded up to 1 m/s, so a free flyby usually reads 0.001 km/s. Of trips that cost the same, the shorter wins, and then the one with fewer flybys.
-- A leg is aimed at the centers of the planets at its ends. Wherever else it draws near to any planet on the route and then away again, it's above that planet's safe height. Between planets only the star pulls on the probe, and planets off the route are ignored. The direct flight isn't checked for passes on the way.
+- A leg is aimed at the centers of the planets at its ends. Wherever else it draws near to any planet on the route and then away again, it's above that planet's safe height. Between planets only the star pulls on the probe, and planets off the route are ignored. A direct flight's route is just home and the destination, with `--no-stop` too.
 - No leg goes through the star, or starts or ends faster than light.
 - The best direct flight is mentioned even when it costs more, or there's no flyby. The picture is of the cheapest trip with flybys, even when flying direct is cheaper. With no such trip, no picture is saved.
 - "There's no third planet to swing past." is said only when there's no route to try.

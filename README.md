@@ -28,7 +28,7 @@ After a few seconds, it prints:
 - `--max-height KM` asks for a close pass: no flyby is more than KM above its planet's surface. It's a whole number from 1 to 1,000,000,000, written without commas. A pass that would be higher comes down to KM, and its burn makes up for the sharper turn, so the search may choose other dates or another route. With `--max-height 400000`, the voyage above leaves three days later and passes Goliath at 396,852 km, for 0.031 km/s more. A planet whose safe height is above KM isn't swung past, so a `--via` that names one finds no trip.
 - `--no-stop` flies past the destination without braking.
 
-The direct flight that it's compared with may lap the star on the way, or go round it against the planets.
+The direct flight that it's compared with may lap the star on the way, or go round it against the planets. It's the cheapest that keeps clear of home and the destination in between.
 
 It exits with 1 if it finds no trip with a flyby, and with 2 for a mistake in the input or a file that can't be read or saved.
 
@@ -70,20 +70,20 @@ Proved, for any run that finishes:
 - **Fuel.** The total is exactly the sum of the burns, each rounded up to 1 m/s. A flyby's burn is the whole gap between the velocity that gravity gives and the one that the next leg needs. The first burn is for leaving home onto the first leg. The last is for stopping after the last leg, and is nothing with `--no-stop`.
 - **The legs.** They run from home to each flyby's planet in turn, and on to the destination. Each starts where and when the last one ended, and their days add up to the trip's length.
 - **More flybys.** With the same dates and limits, going on to try more routes never gives a dearer trip, or none where there was one. It's only tested that a higher `--flybys` does just that.
-- **The direct flight.** It runs from home to the destination, and pays to leave and stop as a trip does. It's at least as cheap as every flight in a sample, and there is one if any of those can be flown. Beating the flights outside the sample is only tested.
+- **The direct flight.** It runs from home to the destination, and pays to leave and stop as a trip does. It's at least as cheap as every flight in a sample that keeps clear of those two planets, and there is one if there's any such flight. Beating the flights outside the sample is only tested.
   - The sample has every day of departure, with arrivals at even steps back from the last day allowed. A step is one day, or at most 1/32 of the limit on days. Its flights go the same way as the planets, for less than a lap.
 - **The report** says "A direct flight is cheaper by" just when the one that was found is cheaper than the trip. The rest of its words and all of its figures are only tested.
 - **The picture** is given the same trip and direct flight as the report. What it makes of them is only tested.
 
 Checked on every run, and it's proved that these checks are made:
 - The trip and the direct flight leave within your range of dates, and keep to the limit on days.
-- On the way between its two ends, no leg of the trip dips below the safe height of a planet on its route. This check's arithmetic is only tested.
+- On the way between its two ends, no leg of the trip dips below the safe height of a planet on its route, nor the direct flight below that of home or the destination. This check's arithmetic is only tested.
 
-Not checked at all: the trip may pass through a planet that's off its route, and the direct flight through any planet.
+Not checked at all: the trip may pass through a planet that's off its route, and the direct flight through any but home and the destination.
 
 Only tested:
 - The legs, staying out of the star and clear of the planets, a flyby's turn and the burns, against a step-by-step simulation of Newton's law. The legs are flown in generated systems too. The burns are compared with textbook figures, and the search finds Voyager's window of 1977.
-- That no direct flight at all is cheaper, against trying every pair of dates, both ways round the star and with any laps: all 20 million in the example above, and in generated systems at up to twice the usual limit on days. Those have scattered, crowded or shared orbits, or a giant star. Nor is a probe cheaper that's let go in any direction and followed by Newton's law.
+- That no direct flight that keeps clear is cheaper, against trying every pair of dates, both ways round the star and with any laps: all 20 million in the example above, and in generated systems at up to twice the usual limit on days. Those have scattered, crowded or shared orbits, or a giant star, and some have safe heights that are often in the way. Nor is a probe cheaper that's let go in any direction, and keeps clear when it's followed by Newton's law.
 - The search for one flyby, against trying every date on short trips and on two long ones. It refines a grid, and in Ember's system it misses the very cheapest about one time in twenty, by up to a few tenths of a km/s.
 - The search for several flybys, against trying every date on short trips and on one long one. So are which routes are tried, and which of two trips wins a tie.
 - Both searches under `--max-height`, against trying every date on short trips.

@@ -34,7 +34,9 @@ pub fn Coast.marks(self, seconds: F64) -> List<F64> {
 }
 
 // One over the semi-major axis, which is positive only on an ellipse.
-fn Coast.inverse_axis(self) -> F64 { 2.0 / @position.length() - @velocity.length_squared() / @gravity }
+fn Coast.inverse_axis(self) -> F64 {
+  2.0 / @position.length() - @velocity.length_squared() / @gravity
+}
 
 fn Coast.lap_anomaly(self) -> F64 {
   if @inverse_axis() > 0.0 { tau / @inverse_axis().sqrt() } else { F64.infinity() }

@@ -39,6 +39,24 @@ spec fn beats_samples(chosen: Direct?, mission: Mission, course: Course, departu
   }
 }
 
+// The same, of just the flights that keep clear.
+spec fn beats_clear_samples(
+  chosen: Direct?,
+  mission: Mission,
+  course: Course,
+  departure: Day,
+) -> Bool {
+  last = min(mission.last_arrival(departure), departure + course.most_days)
+  step = sample_step(mission, course, departure)
+  every steps_back in 0..=(last - departure - course.fewest_days) / step {
+    beats_if_clear(chosen, mission, fly(mission, course, departure, last - steps_back * step))
+  }
+}
+
+spec fn beats_if_clear(chosen: Direct?, mission: Mission, other: Direct?) -> Bool {
+  if other is some(rival) and rival.keeps_clear(mission) { is_no_dearer(chosen, other) }
+}
+
 // Every flight that goes the same way as the planets, for less than a lap.
 fn usual_course(mission: Mission) -> Course {
   claim result.path == Path { is_clockwise: false, laps: 0, is_second: false }
@@ -50,13 +68,13 @@ fn usual_course(mission: Mission) -> Course {
 pub fn cheapest(mission: Mission) -> Direct? {
   claim if result is some(flight) { flight.flies(mission) and flight.keeps_clear(mission) }
   claim every day in mission.earliest..=mission.latest {
-    beats_samples(result, mission, usual_course(mission), day)
+    beats_clear_samples(result, mission, usual_course(mission), day)
   }
 
-  usual = cheapest_on(mission, usual_course(mission))
+  usual = cheapest_on(mission, usual_course(mission), none)
   best = try_other_courses(mission, usual)
   prove every day in mission.earliest..=mission.latest {
-    beats_samples(best, mission, usual_course(mission), day)
+    beats_clear_samples(best, mission, usual_course(mission), day)
   }
 
   best
@@ -66,7 +84,9 @@ pub fn cheapest(mission: Mission) -> Direct? {
 // they do, or, in a hurry, to go round it the other way.
 fn try_other_courses(mission: Mission, usual: Direct?) -> Direct? {
   claim is_no_dearer(result, usual)
-  claim if result is some(flight) { flight.flies(mission) or identical(result, usual) }
+  claim if result is some(flight) {
+    (flight.flies(mission) and flight.keeps_clear(mission)) or identical(result, usual)
+  }
 
   var best = usual
   for laps in 0..=courses.most_laps(mission) {
@@ -74,35 +94,113 @@ fn try_other_courses(mission: Mission, usual: Direct?) -> Direct? {
     others = courses.worth_trying(mission, laps, record)
     if others.is_empty() { break }
     for course in others {
-      if course.path != Path {} { best = cheaper(best, cheapest_on(mission, course)) }
+      if course.path != Path {} { best = cheapest_on(mission, course, best) }
     }
   }
 
   best
 }
 
-// Tries every day of the range, so that a flyby is never praised for beating a poor direct flight.
-fn cheapest_on(mission: Mission, course: Course) -> Direct? {
-  claim if result is some(flight) { flight.flies(mission) }
-  claim every day in mission.earliest..=mission.latest {
-    beats_samples(result, mission, course, day)
+// The best of `holder` and the course's flights that keep clear. It tries every day of the range,
+// so that a flyby is never praised for beating a poor direct flight.
+fn cheapest_on(mission: Mission, course: Course, holder: Direct?) -> Direct? {
+  claim is_no_dearer(result, holder)
+  claim if result is some(flight) {
+    (flight.flies(mission) and flight.keeps_clear(mission)) or identical(result, holder)
   }
 
-  flights = parallel.filled_by(mission.latest - mission.earliest + 1, offset => {
+  claim every day in mission.earliest..=mission.latest {
+    beats_clear_samples(result, mission, course, day)
+  }
+
+  var flights = parallel.filled_by(mission.latest - mission.earliest + 1, offset => {
     cheapest_leaving_on(mission, course, mission.earliest + offset)
   })
 
-  var best: Direct? = none
-  for flight in flights { best = cheaper(best, flight) }
+  // Checking that a flight keeps clear takes far longer than solving it, and it nearly always does.
+  // So only the best is checked, and its day is searched again if it comes too close.
+  loop {
+    invariant every found in flights {
+      if found is some(flight) { flight.flies(mission) }
+    }
 
-  prove every day in mission.earliest..=mission.latest {
-    beats_samples(best, mission, course, day)
-  } by {
-    prove beats_samples(flights[day - mission.earliest], mission, course, day)
-    prove is_no_dearer(best, flights[day - mission.earliest])
+    invariant every day in mission.earliest..=mission.latest {
+      beats_clear_samples(cheaper(holder, flights[day - mission.earliest]), mission, course, day)
+    }
+
+    best = best_of(holder, flights)
+    if best is some(leader) and is_better(best, holder) and not leader.keeps_clear(mission) {
+      start = leader.leg.start
+      flights[start - mission.earliest] = cheapest_clear(mission, course, start, holder)
+      continue
+    }
+
+    prove every day in mission.earliest..=mission.latest {
+      beats_clear_samples(best, mission, course, day)
+    } by {
+      prove beats_clear_samples(
+        cheaper(holder, flights[day - mission.earliest]),
+        mission,
+        course,
+        day,
+      )
+      prove is_no_dearer(best, cheaper(holder, flights[day - mission.earliest]))
+    }
+
+    return best
+  }
+}
+
+// Of flights that tie, the first wins, and the holder comes before them all.
+fn best_of(holder: Direct?, flights: [Direct?]) -> Direct? {
+  claim is_no_dearer(result, holder) and every flight in flights { is_no_dearer(result, flight) }
+  claim identical(result, holder)
+    or (is_better(result, holder) and any flight in flights { identical(result, flight) })
+
+  var best = holder
+  for flight in flights { best = cheaper(best, flight) }
+  best
+}
+
+// The best flight that leaves on this day and keeps clear, if it beats `holder`. That needn't be at
+// the bottom of a dip in the cost, so this tries every arrival.
+fn cheapest_clear(mission: Mission, course: Course, departure: Day, holder: Direct?) -> Direct? {
+  claim if result is some(flight) { flight.flies(mission) }
+  claim beats_clear_samples(cheaper(holder, result), mission, course, departure)
+
+  first = departure + course.fewest_days
+  last = last_arrival(mission, course, departure)
+  var rivals = List<Direct>()
+  for arrival in min(first, last)..last + 1 {
+    invariant every rival in rivals { rival.flies(mission) }
+    invariant every done in min(first, last)..arrival {
+      is_no_dearer(holder, fly(mission, course, departure, done)) or any rival in rivals {
+        identical(some(rival), fly(mission, course, departure, done))
+      }
+    }
+
+    flight = fly(mission, course, departure, arrival) else continue
+    if is_better(flight, holder) { rivals.push(flight) }
+  }
+
+  best = best_clear_of(mission, rivals)
+  prove every arrival in min(first, last)..=last {
+    beats_if_clear(cheaper(holder, best), mission, fly(mission, course, departure, arrival))
   }
 
   best
+}
+
+// The flights are in order of days, which the sort keeps among those that cost the same.
+fn best_clear_of(mission: Mission, take flights: List<Direct>) -> Direct? {
+  claim if result is some(best) {
+    any flight in old flights { identical(flight, best) }
+  }
+
+  claim every flight in old flights { beats_if_clear(result, mission, flight) }
+
+  flights.sort_by_int(flight => flight.fuel)
+  flights[try parallel.find_where(flights, flight => flight.keeps_clear(mission))]
 }
 
 fn fly(mission: Mission, course: Course, departure: Day, arrival: Int) -> Direct? {
