@@ -8,16 +8,24 @@ import ./solar { Planet, Star, seconds_per_day }
 // Wherever the probe draws near to `planet` and then away again, it's above the safe height.
 pub fn is_clear(star: Star, from: Planet, leg: Leg, planet: Planet) -> Bool {
   coast = leg.coast(star, from)
-  marks = coast.marks(F64(leg.days()) * seconds_per_day)
-  gaps = marks.map(anomaly => gap_at(coast, anomaly, leg, planet))
-  for at in 1..marks.size - 1 {
-    if gaps[at - 1] < gaps[at] or gaps[at + 1] < gaps[at] { continue }
-    nearest = lowest(marks[at - 1], marks[at + 1], anomaly => gap_at(coast, anomaly, leg, planet))
-    if nearest < planet.safe_radius() { return false }
-  }
+  var before: Mark? = none, here: Mark? = none
+  coast.all_marks(F64(leg.days()) * seconds_per_day, anomaly => {
+    after = Mark { anomaly, gap: gap_at(coast, anomaly, leg, planet) }
+    if before is some(start)
+        and here is some(dip)
+        and dip.gap <= start.gap
+        and dip.gap <= after.gap {
+      nearest = lowest(start.anomaly, anomaly, between => gap_at(coast, between, leg, planet))
+      if nearest < planet.safe_radius() { return false }
+    }
 
-  true
+    before = here
+    here = after
+    true
+  })
 }
+
+data Mark { anomaly: F64, gap: F64 }
 
 // The distance from the probe to the planet's center.
 fn gap_at(coast: Coast, anomaly: F64, leg: Leg, planet: Planet) -> F64 {

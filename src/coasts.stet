@@ -17,20 +17,21 @@ pub fn Coast.path(self, seconds: F64, steps: Int) -> List<Sample> {
   List.filled_by(steps + 1, step => @at_anomaly(whole * (F64(step) / F64(steps))))
 }
 
-// Anomalies from time zero to `seconds`. From one to the next, neither the probe nor a planet near
-// it moves by much more than a twentieth of its distance from the body. One is just inside each
-// end, to show which way things are going there.
-pub fn Coast.marks(self, seconds: F64) -> List<F64> {
+// Whether `holds` is true of each of a run of anomalies, from time zero to `seconds`. From one to
+// the next, neither the probe nor a planet near it moves by much more than a twentieth of its
+// distance from the body. One is just inside each end, to show which way things are going there.
+pub fn Coast.all_marks(self, seconds: F64, holds: fn(F64) -> Bool) -> Bool {
   whole = @anomaly_after(seconds)
-  var marks: List<F64> = [0.0], anomaly = min(@step_from(0.0), whole) / 100.0
+  var anomaly = min(@step_from(0.0), whole) / 100.0
   last = whole - min(@step_from(whole), whole) / 100.0
   least_step = min(whole, @lap_anomaly()) / 10_000.0
+  if not holds(0.0) { return false }
   while anomaly < last {
-    marks.push(anomaly)
+    if not holds(anomaly) { return false }
     anomaly += max(@step_from(anomaly), least_step)
   }
 
-  marks + [last, whole]
+  holds(last) and holds(whole)
 }
 
 // One over the semi-major axis, which is positive only on an ellipse.
