@@ -45,7 +45,7 @@ These are the times in Ember's system of five planets, on four cores:
 
 The time also grows with the number of planets and the limit on days, and a long search can use most of a gigabyte of memory.
 
-A search refines a grid of dates, so it can miss the very cheapest trip, and more easily the larger it is. To look harder at a trip that you like, name its route and narrow the dates.
+A search refines a grid of dates, so it can miss the very cheapest trip, and more easily the larger it is. To look harder at a trip that you like, name its route and narrow the dates. With narrow dates or a low `--max-days`, it spends up to about ten seconds more on a finer grid, and a named route has all of that to itself.
 
 ## Describing a system
 Copy [examples/ember.json](examples/ember.json), and change it. Every field is needed.

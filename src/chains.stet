@@ -2,6 +2,7 @@
 // costs, and then a finer one for trips that could cost less. Each time, it refines the most
 // promising to the day.
 import parallel
+import ./efforts { Effort }
 import ./grids
 import ./legs
 import ./missions { Mission }
@@ -12,8 +13,11 @@ import ./trips
 const rough_density = 24
 const fine_density = 128
 
-// Where the first departure and the last arrival are no further apart, the fine grid has every day.
+// Where the first departure and the last arrival are no further apart, a close look has every day.
 const every_day_span = 2000
+
+// What a whole search may spend on close looks, which is about ten seconds on four cores.
+pub const close_look_allowance: Effort = 5_000_000_000
 
 // A long range of dates is swept this many departures at a time, to save memory.
 const departures_at_once = 1024
@@ -27,37 +31,65 @@ const dips_to_refine = 64
 const refining_reach = 12
 
 // Returns none if it finds no trip. It may also pass over those that cost more than `rival_fuel`.
-pub fn cheapest(mission: Mission, route: [Planet], rival_fuel: Int?) -> Schedule? {
+//
+// A short search, or a low limit on days, calls for a closer look than the planets alone do. That
+// can take far longer than a larger search would, so it's paid for out of `allowance`, and the
+// usual grid stands in if that runs out.
+pub fn cheapest(
+  mission: Mission,
+  route: [Planet],
+  rival_fuel: Int?,
+  edit allowance: Effort,
+) -> Schedule? {
   planets = mission.planets_on(route)
   is_short = mission.last_arrival(mission.latest) - mission.earliest <= every_day_span
-  var best: Schedule? = none, fuel_to_beat = rival_fuel
-  for density in [rough_density, if is_short { every_day_span } else { fine_density }] {
-    grid = Grid(mission, planets, density)
-    var sweep = Sweep { mission, planets, period: max(mission.max_days / departure_periods, 1) }
-    if fuel_to_beat is some(fuel) { sweep.ceiling = fuel + grid.margin(fuel) }
+  close_density = if is_short { every_day_span } else { fine_density }
+  rough = Grid(mission, planets, rough_density, rough_density)
+  usual = Grid(mission, planets, fine_density, rough_density)
+  close = Grid(mission, planets, close_density, close_density)
 
-    dips = grids.deepest_dips(grid.sample(sweep), dips_to_refine, dip => dip.rank())
-    found = refine_safely(sweep, grid, dips) else continue
-    if found.beats(best) { best = found }
-    fuel_to_beat = min(found.fuel, fuel_to_beat else found.fuel)
+  var search = Search { mission, planets, fuel_to_beat: rival_fuel }, unlimited = efforts.unlimited
+  _ = search.try_grid(rough, edit unlimited)
+  if close == usual or not search.try_grid(close, edit allowance) {
+    _ = search.try_grid(usual, edit unlimited)
   }
 
-  best
+  search.best
 }
 
-// A grid has at least `density` dates in a planet's year, in a typical leg and in the trip, except
-// where it thins out. `steps` has the days between them at each stop.
+data Search { mission: Mission, planets: List<Planet>, fuel_to_beat: Int?, best: Schedule? = none }
+
+// Returns false if the allowance ran out first.
+fn Search.try_grid(edit self, grid: Grid, edit allowance: Effort) -> Bool {
+  period = max(@mission.max_days / departure_periods, 1)
+  var sweep = Sweep { mission: @mission, planets: @planets, period }
+  if @fuel_to_beat is some(fuel) { sweep.ceiling = fuel + grid.margin(fuel) }
+
+  samples = grid.sample(sweep, edit allowance) else return false
+  dips = grids.deepest_dips(samples, dips_to_refine, dip => dip.rank())
+  if refine_safely(sweep, grid, dips) is some(found) {
+    @fuel_to_beat = min(found.fuel, @fuel_to_beat else found.fuel)
+    if found.beats(@best) { @best = found }
+  }
+
+  true
+}
+
+// A grid has at least `density` dates in a planet's year and in a typical leg, except where it
+// thins out. `steps` has the days between them at each stop.
 data Grid { density: Int, steps: List<Int> }
 
-fn Grid.new(mission: Mission, planets: [Planet], density: Int) -> Grid {
+// It also has at least `trip_density` dates in the longest trip that's allowed.
+fn Grid.new(mission: Mission, planets: [Planet], density: Int, trip_density: Int) -> Grid {
   steps = List.filled_by(planets.size, stop => {
-    var span = min(planets[stop].year_in_days(), F64(mission.max_days))
+    var span = planets[stop].year_in_days()
     for neighbor in [stop - 1, stop + 1] {
       other = planets.get(neighbor) else continue
       span = min(span, legs.hohmann_days(mission.star, planets[stop], other))
     }
 
-    (span.to_int() else panic("a trip is within the calendar")) / density
+    widest = min(span / F64(density), F64(mission.max_days / trip_density))
+    power_of_two_within(widest.to_int() else panic("a trip is within the calendar"))
   })
 
   Grid { density, steps }
@@ -69,7 +101,11 @@ fn Grid.margin(self, fuel: Int) -> Int { fuel * 16 / @density }
 // Steps grow with the leg and with the days since the last departure, so that a generous limit
 // stays cheap. They're powers of two, so that legs of any length end on the same dates.
 fn Grid.step(self, stop: Int, leg_days: Int, days_out: Int) -> Int {
-  widest = max(@steps[stop], max(leg_days, days_out / 8) / @density)
+  power_of_two_within(max(@steps[stop], max(leg_days, days_out / 8) / @density))
+}
+
+// It's never less than 1.
+fn power_of_two_within(widest: Int) -> Int {
   var step = 1
   while 2 * step <= widest { step *= 2 }
   step
@@ -88,13 +124,13 @@ fn days_between(first: Int, last: Int, step_at: fn(Int) -> Int) -> List<Day> {
   days
 }
 
-fn Grid.sample(self, sweep: Sweep) -> List<Schedule?> {
+fn Grid.sample(self, sweep: Sweep, edit allowance: Effort) -> List<Schedule?>? {
   mission = sweep.mission
   departures = days_between(mission.earliest, mission.latest, _ => @step(0, 0, 0))
   var samples = List<Schedule?>()
   for batch in departures.chunks(departures_at_once) {
     latest = batch[batch.size - 1]
-    samples += sweep.run(batch, (stop, start) => {
+    samples += try sweep.run_within(edit allowance, batch, (stop, start) => {
       legs_after = sweep.planets.size - stop - 2
       last = mission.last_arrival(min(latest, start - stop)) - legs_after
       days_between(start + 1, last, day => @step(stop + 1, day - start, day - latest))

@@ -2,6 +2,7 @@
 // most promising ones to the day.
 import parallel
 import ./chains
+import ./efforts { Effort }
 import ./flybys { Flyby }
 import ./grids { Rank }
 import ./legs
@@ -47,11 +48,13 @@ pub fn cheapest(mission: Mission) -> Trip? {
   claim result?.fuel() == fuel_found(mission)
 
   terms = terms_of(mission)
-  var best: Trip? = none
+  var best: Trip? = none, allowance = chains.close_look_allowance
   for at, route in mission.routes {
-    invariant best?.fuel() == least_fuel(terms, mission.routes[..at])
+    invariant (best?.fuel(), allowance) == after_trying(terms, mission.routes[..at])
 
-    best = better(best, cheapest_along(terms, route, best?.fuel()))
+    (found, left) = cheapest_along(terms, route, best?.fuel(), allowance)
+    best = better(best, found)
+    allowance = left
   }
 
   best
@@ -61,16 +64,21 @@ pub fn cheapest(mission: Mission) -> Trip? {
 fn terms_of(mission: Mission) -> Mission { Mission { ..mission, routes: [] } }
 
 // What the trip that `cheapest` finds costs.
-pub spec fn fuel_found(mission: Mission) -> Int? { least_fuel(terms_of(mission), mission.routes) }
+pub spec fn fuel_found(mission: Mission) -> Int? {
+  after_trying(terms_of(mission), mission.routes).0
+}
 
-// The least that any route's trip costs, when each is searched with the best so far as its rival.
-spec fn least_fuel(terms: Mission, routes: [Route]) -> Int? {
-  claim if result is some(fuel) { Int.min_value() <= fuel <= Int.max_value() }
+// The least that any route's trip costs, and what's left of the allowance. Each route is searched
+// with the best so far as its rival, and with what the routes before it have left.
+spec fn after_trying(terms: Mission, routes: [Route]) -> (Int?, Int) {
+  claim if result.0 is some(fuel) { Int.min_value() <= fuel <= Int.max_value() }
+  claim Int.min_value() <= result.1 <= Int.max_value()
 
-  last = try routes.last()
-  before = least_fuel(terms, routes[..routes.size - 1])
-  found = cheapest_along(terms, last, before)?.fuel()
-  if is_no_dearer(found, before) { found } else { before }
+  last = routes.last() else return (none, chains.close_look_allowance)
+  (before, allowance) = after_trying(terms, routes[..routes.size - 1])
+  (trip, left) = cheapest_along(terms, last, before, allowance)
+  found = trip?.fuel()
+  (if is_no_dearer(found, before) { found } else { before }, left)
 }
 
 // Having no trip is dearer than having any.
@@ -87,7 +95,7 @@ pub proof fn more_routes_never_hurt(fewer: Mission, more: Mission) {
 
 proof fn going_on(terms: Mission, routes: [Route], tried: Int) {
   require 0 <= tried <= routes.size
-  claim is_no_dearer(least_fuel(terms, routes), least_fuel(terms, routes[..tried]))
+  claim is_no_dearer(after_trying(terms, routes).0, after_trying(terms, routes[..tried]).0)
 
   if tried < routes.size { going_on(terms, routes[..routes.size - 1], tried) }
 }
@@ -102,16 +110,24 @@ fn better(take holder: Trip?, take challenger: Trip?) -> Trip? {
   holder else challenger
 }
 
-// It may pass over trips that cost more than `rival_fuel`.
-fn cheapest_along(mission: Mission, route: [Planet], rival_fuel: Int?) -> Trip? {
-  claim if result is some(trip) {
+// It may pass over trips that cost more than `rival_fuel`. Also returns what's left of `allowance`.
+fn cheapest_along(
+  mission: Mission,
+  route: [Planet],
+  rival_fuel: Int?,
+  allowance: Effort,
+) -> (Trip?, Effort) {
+  claim if result.0 is some(trip) {
     trip.keeps_to(mission) and trip.flies(mission) and trip.follows(route)
   }
 
-  if not mission.allows_route(route) { return none }
-  if route is [via] { return cheapest_via(mission, via) }
-  best = try chains.cheapest(mission, route, rival_fuel)
-  trips.plan(mission, route, best.dates) else panic("the search only keeps dates that can be flown")
+  if not mission.allows_route(route) { return (none, allowance) }
+  if route is [via] { return (cheapest_via(mission, via), allowance) }
+  var left = allowance
+  best = chains.cheapest(mission, route, rival_fuel, edit left) else return (none, left)
+  trip = trips.plan(mission, route, best.dates)
+    else panic("the search only keeps dates that can be flown")
+  (trip, left)
 }
 
 fn cheapest_via(mission: Mission, via: Planet) -> Trip? {

@@ -1,7 +1,7 @@
 // The cheapest trips along a route, among a given choice of dates. There are far too many
 // combinations to try each. But a flyby's burn depends only on the legs on either side, so this
 // goes a planet at a time, and keeps only the best ways onto each leg.
-import parallel
+import ./efforts { Effort }
 import ./flybys { Approach, Flyby }
 import ./grids { Rank }
 import ./legs { Leg }
@@ -41,14 +41,34 @@ data Gathering { day: Day, partials: List<Partial> }
 // Returns the best trip for each date of the last flyby, in order. `ends(stop, day)` gives the days
 // on which to try ending a leg that leaves that stop on that day.
 pub fn Sweep.run(self, departures: [Day], ends: pure fn(Int, Day) -> List<Day>) -> List<Schedule?> {
-  var gatherings = gather(parallel.map(departures, day => @launch(day, ends(0, day))), 1)
+  var allowance = efforts.unlimited
+  @run_within(edit allowance, departures, ends) else panic("the allowance has no limit")
+}
+
+// The same, but it gives up once it has spent all of `allowance`.
+pub fn Sweep.run_within(
+  self,
+  edit allowance: Effort,
+  departures: [Day],
+  ends: pure fn(Int, Day) -> List<Day>,
+) -> List<Schedule?>? {
+  launches = try efforts.map_within(departures, edit allowance, (day, edit spent) => {
+    @launch(day, ends(0, day), edit spent)
+  })
+
+  var gatherings = gather(launches, 1)
   last_flyby = @planets.size - 2
   for stop in 1..last_flyby {
-    onward = parallel.map(gatherings, here => @swing(here, stop, ends(stop, here.day)))
+    onward = try efforts.map_within(gatherings, edit allowance, (here, edit spent) => {
+      @swing(here, stop, ends(stop, here.day), edit spent)
+    })
+
     gatherings = gather(onward, stop + 1)
   }
 
-  parallel.map(gatherings, here => @finish(here, last_flyby, ends(last_flyby, here.day)))
+  efforts.map_within(gatherings, edit allowance, (here, edit spent) => {
+    @finish(here, last_flyby, ends(last_flyby, here.day), edit spent)
+  })
 }
 
 fn gather(take batches: List<List<Partial>>, stop: Int) -> List<Gathering> {
@@ -66,9 +86,9 @@ fn gather(take batches: List<List<Partial>>, stop: Int) -> List<Gathering> {
   gatherings
 }
 
-fn Sweep.launch(self, day: Day, ends: [Day]) -> List<Partial> {
+fn Sweep.launch(self, day: Day, ends: [Day], edit spent: Effort) -> List<Partial> {
   ends.filter_map(end => {
-    leg = try @connect(0, day, end)
+    leg = try @connect(0, day, end, edit spent)
     fuel = @mission.launch_fuel(leg)
     if fuel > @ceiling or not @mission.allows(day, end) or @is_blocked(0, leg) { return none }
     var dates = [day; most_vias + 2]
@@ -77,22 +97,22 @@ fn Sweep.launch(self, day: Day, ends: [Day]) -> List<Partial> {
   })
 }
 
-fn Sweep.swing(self, here: Gathering, stop: Int, ends: [Day]) -> List<Partial> {
+fn Sweep.swing(self, here: Gathering, stop: Int, ends: [Day], edit spent: Effort) -> List<Partial> {
   var onward = List<Partial>()
   for end in ends {
-    leg = @connect(stop, here.day, end) else continue
-    onward.append(@ways_onto(here, stop, leg, @ceiling))
+    leg = @connect(stop, here.day, end, edit spent) else continue
+    onward.append(@ways_onto(here, stop, leg, @ceiling, edit spent))
   }
 
   onward
 }
 
-fn Sweep.finish(self, here: Gathering, stop: Int, ends: [Day]) -> Schedule? {
+fn Sweep.finish(self, here: Gathering, stop: Int, ends: [Day], edit spent: Effort) -> Schedule? {
   var best: Schedule? = none
   for end in ends {
-    leg = @connect(stop, here.day, end) else continue
+    leg = @connect(stop, here.day, end, edit spent) else continue
     braking = @mission.arrival_fuel(leg)
-    for way in @ways_onto(here, stop, leg, (best?.fuel else @ceiling) - braking) {
+    for way in @ways_onto(here, stop, leg, (best?.fuel else @ceiling) - braking, edit spent) {
       found = Schedule { dates: way.dates[..@planets.size], fuel: way.fuel + braking }
       if found.beats(best) { best = found }
     }
@@ -103,13 +123,22 @@ fn Sweep.finish(self, here: Gathering, stop: Int, ends: [Day]) -> Schedule? {
 
 // The trips that fly `leg` next for no more than `most_fuel` in all, each cheaper than any that
 // left home later.
-fn Sweep.ways_onto(self, here: Gathering, stop: Int, leg: Leg, most_fuel: Int) -> List<Partial> {
+fn Sweep.ways_onto(
+  self,
+  here: Gathering,
+  stop: Int,
+  leg: Leg,
+  most_fuel: Int,
+  edit spent: Effort,
+) -> List<Partial> {
   var ways = List<Partial>(), limit = most_fuel
   speed = leg.leaving.length()
   for partial in here.partials {
+    spent += efforts.per_glance
     if not partial.approach.may_reach(leg.leaving, speed, limit - partial.fuel) { continue }
     departure = partial.dates[0]
     if leg.end > @mission.last_arrival(departure) { break }
+    spent += efforts.per_flyby
     flyby = Flyby(@planets[stop], partial.approach.incoming, leg.leaving, @mission.max_height)
     fuel = partial.fuel + flyby.fuel
     if fuel > limit { continue }
@@ -132,7 +161,8 @@ fn Sweep.ways_onto(self, here: Gathering, stop: Int, leg: Leg, most_fuel: Int) -
   ways
 }
 
-fn Sweep.connect(self, stop: Int, start: Day, end: Day) -> Leg? {
+fn Sweep.connect(self, stop: Int, start: Day, end: Day, edit spent: Effort) -> Leg? {
+  spent += efforts.per_leg
   legs.connect(@mission.star, @planets[stop], start, @planets[stop + 1], end)
 }
 

@@ -1,0 +1,40 @@
+// How much work a search has done. That's counted and not timed, so that every machine finds the
+// same trip.
+import parallel
+
+// It's in glances, each of which tries to rule out one way of leaving a planet.
+pub type Effort = Int
+
+pub const per_glance: Effort = 1
+pub const per_flyby: Effort = 25
+pub const per_leg: Effort = 70
+
+pub const unlimited: Effort = Int.max_value()
+
+// This is enough to keep the cores busy, and little enough not to overrun an allowance by much.
+const items_at_once = 64
+
+// Maps the items on all cores, and takes the effort that `work` counts out of `allowance`. Returns
+// none if that's used up before they've all been started.
+pub fn map_within<T: Owned, U: Owned>(
+  items: [T],
+  edit allowance: Effort,
+  work: pure fn(T, edit Effort) -> U,
+) -> List<U>? {
+  var results = List<U>()
+  for batch in items.chunks(items_at_once) {
+    if allowance <= 0 { return none }
+    done = parallel.map(batch, item => {
+      var spent: Effort = 0
+      result = work(item, edit spent)
+      (result, spent)
+    })
+
+    for (result, spent) in take done {
+      results.push(result)
+      allowance -= spent
+    }
+  }
+
+  results
+}
