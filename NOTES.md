@@ -23,7 +23,7 @@
 - A flyby may shed speed, and the program then says so.
 - Each flyby has its own burn, which is made once the probe is clear of the planet, and never at the closest point.
 - The search's grid thins out on legs of years, so it may miss the very cheapest trip.
-- Narrower dates or a lower `--max-days` make the grid finer, but mustn't turn seconds into minutes. For several flybys, a search spends about ten seconds in all on such grids, route by route, and then goes on with the usual one. That work is counted and not timed, so every machine finds the same trip.
+- Narrower dates or a lower `--max-days` make the grid finer, but mustn't turn seconds into minutes. For several flybys, a search spends about ten seconds in all on such grids, route by route, and then goes on with the usual one. For one flyby, the grid thins out over centuries of departures. Work is counted and not timed, so every machine finds the same trip.
 - Departures, encounters and arrivals fall on whole days, so a system whose years last only days gets poor trips. Dates are Gregorian, and nothing arrives after 9999-12-31.
 - Without `--max-days`, the limit is three times the length of Hohmann's transfer from home to the destination. With `--via`, it's at least 1.5 times the sum of the transfers along the route, and a day for each leg. `--flybys` doesn't change it, even where it's too short for a detour.
 - The probe starts in a circular orbit at home's safe height. To stop, it brakes at the destination's safe height, just enough to be captured.

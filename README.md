@@ -86,6 +86,7 @@ Only tested:
 - That no direct flight that keeps clear is cheaper, against trying every pair of dates, both ways round the star and with any laps: all 20 million in the example above, and in generated systems at up to twice the usual limit on days. Those have scattered, crowded or shared orbits, or a giant star, and some have safe heights that are often in the way. Nor is a probe cheaper that's let go in any direction, and keeps clear when it's followed by Newton's law.
 - The search for one flyby, against trying every date on short trips and on two long ones. It refines a grid, and in Ember's system it misses the very cheapest about one time in twenty, by up to a few tenths of a km/s.
 - The search for several flybys, against trying every date on short trips and on one long one. So are which routes are tried, and which of two trips wins a tie.
+- That a smaller search is never much slower, by timing some in two systems. That's slow/smaller_searches.sh, which has to be run by hand.
 - Both searches under `--max-height`, against trying every date on short trips.
 - The picture, by reading the SVG back and playing it in a small viewer of the tests' own. The map's probe meets each planet on its day, its date keeps up, the route's planets stay named and in view, the map and the speed graph follow Newton's law, the close-ups stay outside the safe height, and the inset's arrows and the graph's steps are the trip's velocities.
 - The picture's size in a window, and that it scrolls, in Chromium and no other browser.

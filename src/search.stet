@@ -14,6 +14,9 @@ import ./trips { Trip }
 // `widened` thins it out.
 const grid_density = 96.0
 
+// About this many combinations of the three dates can be tried in ten seconds.
+const quick_combinations = 2e9
+
 // How many of the grid's dips in cost are refined, for each planet.
 const dips_to_refine = 32
 
@@ -151,8 +154,12 @@ fn cheapest_via(mission: Mission, via: Planet) -> Trip? {
 data Grid { departure: Int, encounter: Int, arrival: Int }
 
 fn Grid.new(mission: Mission, via: Planet) -> Grid {
-  first_leg = min(legs.hohmann_days(mission.star, mission.home, via), F64(mission.max_days))
-  second_leg = min(legs.hohmann_days(mission.star, via, mission.destination), F64(mission.max_days))
+  // A low limit on days makes the grid finer, but only as far as that stays quick.
+  limit = F64(mission.max_days)
+  combinations = F64(mission.latest - mission.earliest + 1) * limit * limit
+  longest_leg = max(limit, grid_density * (combinations / quick_combinations).cbrt().ceil())
+  first_leg = min(legs.hohmann_days(mission.star, mission.home, via), longest_leg)
+  second_leg = min(legs.hohmann_days(mission.star, via, mission.destination), longest_leg)
   Grid {
     departure: step_for(mission.home, first_leg),
     encounter: step_for(via, min(first_leg, second_leg)),
