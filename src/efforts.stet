@@ -21,20 +21,23 @@ pub fn map_within<T: Owned, U: Owned>(
   edit allowance: Effort,
   work: pure fn(T, edit Effort) -> U,
 ) -> List<U>? {
+  // With no limit, the cores needn't wait for each other between batches.
+  if allowance == unlimited { return parallel.map(items, item => counted(item, work).0) }
+
   var results = List<U>()
   for batch in items.chunks(items_at_once) {
     if allowance <= 0 { return none }
-    done = parallel.map(batch, item => {
-      var spent: Effort = 0
-      result = work(item, edit spent)
-      (result, spent)
-    })
-
-    for (result, spent) in take done {
+    for (result, spent) in take parallel.map(batch, item => counted(item, work)) {
       results.push(result)
       allowance -= spent
     }
   }
 
   results
+}
+
+fn counted<T: Owned, U: Owned>(item: T, work: pure fn(T, edit Effort) -> U) -> (U, Effort) {
+  var spent: Effort = 0
+  result = work(item, edit spent)
+  (result, spent)
 }
