@@ -604,6 +604,133 @@ test "a --max-height that the trip already keeps changes only the report's last 
   })
 }
 
+test "a --via that --max-height rules out is explained" with scenarios {
+  set_time_limit(120s)
+  asked = "ember.json --from Haven --to Rime --earliest 2408-05-16 --latest 2408-05-16"
+  options = "--via Goliath --max-days 3000 --max-height 199999"
+  with_tool(() => {
+    expect run_command("{asked} {options} -o trip.svg") == CommandResult {
+      exit_code: 1,
+      stderr: "flyby: there's no trip to draw\n",
+      stdout: """
+        No trip with a flyby was found.
+
+        A direct flight burns 20.597 km/s, leaving on 2408-05-16 and taking 1,328 days.
+        Goliath can't be swung past: its safe height, 200,000 km, is above --max-height.
+        Searched departures from 2408-05-16 to 2408-05-16, and trips of up to 3,000 days, with no flyby higher than 199,999 km.
+
+        """,
+    }
+  })
+}
+
+test "a planet that --max-height rules out is named, though there's a trip" with scenarios {
+  set_time_limit(120s)
+  asked = "ember.json --from Haven --to Rime --earliest 2409-05-22 --latest 2409-05-22"
+  options = "--max-days 2500 --max-height 2000"
+  with_tool(() => {
+    expect run_command("{asked} {options} -o trip.svg") == CommandResult {
+      stdout: """
+        Haven to Rime by way of Veil: 2,336 days and 9.443 km/s of fuel
+
+          2409-05-22  Leave Haven, burning 4.244 km/s
+                      coast for 82 days
+          2409-08-12  Swing past Veil, burning 4.208 km/s
+                      coast for 2,254 days
+          2415-10-14  Stop at Rime, burning 0.991 km/s
+
+        The probe passes 400 km above Veil, whose safe height is 400 km.
+        Gravity turns it by 50.1°, and it gains 6.22 km/s: from 38.56 km/s to 44.78 km/s, as seen from Ember.
+
+        The flyby saves 11.182 km/s: the best direct flight burns 20.625 km/s, leaving on 2409-05-22 and taking 1,322 days.
+        Goliath can't be swung past: its safe height, 200,000 km, is above --max-height.
+        Searched departures from 2409-05-22 to 2409-05-22, and trips of up to 2,500 days, with no flyby higher than 2,000 km.
+
+        """,
+    }
+  })
+}
+
+test "a planet whose safe height is just --max-height gets no line" with scenarios {
+  set_time_limit(120s)
+  asked = "ember.json --from Haven --to Rime --earliest 2409-05-22 --latest 2409-05-22"
+  options = "--max-days 2500 --max-height 200000"
+  with_tool(() => {
+    expect run_command("{asked} {options} -o trip.svg") == CommandResult {
+      stdout: """
+        Haven to Rime by way of Veil: 2,336 days and 9.443 km/s of fuel
+
+          2409-05-22  Leave Haven, burning 4.244 km/s
+                      coast for 82 days
+          2409-08-12  Swing past Veil, burning 4.208 km/s
+                      coast for 2,254 days
+          2415-10-14  Stop at Rime, burning 0.991 km/s
+
+        The probe passes 400 km above Veil, whose safe height is 400 km.
+        Gravity turns it by 50.1°, and it gains 6.22 km/s: from 38.56 km/s to 44.78 km/s, as seen from Ember.
+
+        The flyby saves 11.182 km/s: the best direct flight burns 20.625 km/s, leaving on 2409-05-22 and taking 1,322 days.
+        Searched departures from 2409-05-22 to 2409-05-22, and trips of up to 2,500 days, with no flyby higher than 200,000 km.
+
+        """,
+    }
+  })
+}
+
+test "the destination gets a line if --flybys would swing past it" with scenarios {
+  set_time_limit(120s)
+  asked = "ember.json --from Haven --to Goliath --earliest 2407-03-25 --latest 2407-03-25"
+  options = "--flybys 2 --max-days 1100 --max-height 2000"
+  with_tool(() => {
+    expect run_command("{asked} {options} -o trip.svg") == CommandResult {
+      stdout: """
+        Haven to Goliath by way of Veil and Haven: 910 days and 8.309 km/s of fuel
+
+          2407-03-25  Leave Haven, burning 4.368 km/s
+                      coast for 77 days
+          2407-06-10  Swing past Veil, burning 2.951 km/s
+                      coast for 291 days
+          2408-03-27  Swing past Haven, burning 0.463 km/s
+                      coast for 542 days
+          2409-09-20  Stop at Goliath, burning 0.527 km/s
+
+        The probe passes 2,000 km above Veil, whose safe height is 400 km.
+        Gravity turns it by 44.9°, and it gains 5.66 km/s: from 38.68 km/s to 44.34 km/s, as seen from Ember.
+
+        The probe passes 300 km above Haven, whose safe height is 300 km.
+        Gravity turns it by 40.3°, and it gains 6.58 km/s: from 28.71 km/s to 35.29 km/s, as seen from Ember.
+
+        A direct flight is cheaper by 2.592 km/s: it burns 5.717 km/s, leaving on 2407-03-25 and taking 609 days.
+        Goliath can't be swung past: its safe height, 200,000 km, is above --max-height.
+        Rime can't be swung past: its safe height, 3,000 km, is above --max-height.
+        Searched departures from 2407-03-25 to 2407-03-25, and trips of up to 1,100 days, with no flyby higher than 2,000 km.
+
+        """,
+    }
+  })
+}
+
+test "planets that are ruled out come once each, in the file's order" with scenarios {
+  set_time_limit(120s)
+  asked = "ember.json --from Haven --to Cinder --earliest 2407-03-05 --latest 2407-03-05"
+  options = "--via Rime --via Veil --via Rime --max-days 500 --max-height 399"
+  with_tool(() => {
+    expect run_command("{asked} {options} -o trip.svg") == CommandResult {
+      exit_code: 1,
+      stderr: "flyby: there's no trip to draw\n",
+      stdout: """
+        No trip with a flyby was found.
+
+        A direct flight burns 12.227 km/s, leaving on 2407-03-05 and taking 116 days.
+        Veil can't be swung past: its safe height, 400 km, is above --max-height.
+        Rime can't be swung past: its safe height, 3,000 km, is above --max-height.
+        Searched departures from 2407-03-05 to 2407-03-05, and trips of up to 500 days, with no flyby higher than 399 km.
+
+        """,
+    }
+  })
+}
+
 test "--help tells of --max-height" with scenarios {
   with_tool(() => {
     expect run_command("--help").stdout.contains("\n  --max-height KM ")
