@@ -1,3 +1,4 @@
+import random
 import ./invented { AnyChain }
 import ./samples { date, mission, request, sol }
 
@@ -79,4 +80,47 @@ test "several flybys are listed in the title, and share the credit" {
   expect title(plan, trip) == "Haven to Goliath by way of Veil and Haven"
   expect direct_note(trip, Direct { leg: trip.legs[0], fuel: 5717 })
     .starts_with("The flybys save 0.752 km/s: ")
+}
+
+// A route's planets go by how far along the system's file each is from the one before.
+type Hop = Int where 1 <= it <= 4
+type Hops = List<Hop> where 1 <= it.size <= missions.most_vias
+type Routes = by_default | up_to(missions.FlybyCount) | named(Hops)
+
+test "just the planets that a route can't swing past get a line, before the last" (
+  seed: u32,
+  routes: Routes,
+) {
+  var system = samples.ember(), rng = random.new(seed)
+  rng.shuffle(edit system.planets)
+  names = system.planets.map(planet => copy planet.name)
+  var at = rng.below(5)
+  var asked = request(names[at], names[(at + 1 + rng.below(4)) % 5], "2400-01-01", "2400-01-01")
+  match routes {
+    :by_default => {}
+    :up_to(count) => asked.flybys = count
+    :named(hops) => for hop in hops {
+      at = (at + hop) % 5
+      asked.via.push(names[at])
+    }
+  }
+
+  if names[at] == asked.to { return }
+  swung_past = match routes {
+    :by_default | :up_to(1) => names.filter(name => name != asked.from and name != asked.to)
+    :up_to(_) => copy names
+    :named(_) => copy asked.via
+  }
+
+  km = each(100, 300, 400, 3000, 200_000) - each(0, 1)
+  asked.max_height = km
+  expected = system.planets
+    .filter(planet => swung_past.has(planet.name) and planet.safe_height > F64(km))
+    .map(planet => {
+      height = "{planet.safe_height}".with_commas()
+      "{planet.name} can't be swung past: its safe height, {height} km, is above --max-height."
+    })
+
+  printed = lines(mission(system, asked), none, none)
+  expect printed[3..printed.size - 1] == expected
 }
