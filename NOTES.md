@@ -1,7 +1,7 @@
 # Notes
 
 ## Open questions about the spec
-- What should a `--max-height` below a planet's safe height do? No pass of that planet could keep both rules 1 and 9, so it isn't swung past. If `--via` names it, the report says that no trip was found, with exit 1. Should that be a mistake instead, with a message that gives the safe height?
+None.
 
 ## Rules that must always hold
 1. At every flyby, the probe stays at or above that planet's safe height.
@@ -29,7 +29,7 @@
 - The probe starts in a circular orbit at home's safe height. To stop, it brakes at the destination's safe height, just enough to be captured.
 - A flyby is no higher than the edge of the planet's sphere of influence, unless the safe height is.
 - `--max-height KM` takes a whole number from 1 to 1,000,000,000, without commas, and anything else is a mistake. A flyby that would be higher comes down to exactly KM, the same way round, and its burn makes up for the sharper turn. A lower one is left alone. The report's last line gives the limit, even when there's no trip.
-- A route has no trip if it swings past a planet whose safe height is above `--max-height`. That planet may still be home or the destination, even with `--no-stop`, and it stays on the map.
+- A route has no trip if it swings past a planet whose safe height is above `--max-height`. That planet may still be home or the destination, even with `--no-stop`, and it stays on the map. It isn't a mistake. Just before its last line, the report has one for each such planet on any route that was asked for, in the order of the system's file, whether or not there's a trip.
 - Each burn is rounded up to 1 m/s, so a free flyby usually reads 0.001 km/s. Of trips that cost the same, the shorter wins, and then the one with fewer flybys.
 - A leg is aimed at the centers of the planets at its ends. Wherever else it draws near to any planet on the route and then away again, it's above that planet's safe height. Between planets only the star pulls on the probe, and planets off the route are ignored. A direct flight's route is just home and the destination, with `--no-stop` too.
 - No leg goes through the star, or starts or ends faster than light.

@@ -25,7 +25,7 @@ After a few seconds, it prints:
 - `--via PLANET` names the planet to swing past, which is also quicker. Give it up to four times, for flybys in that order. Home and the destination may be among them, but no planet may come twice running. If the route is out of the way, the usual limit on days is raised to suit, so this can find a cheaper trip than trying every route does.
 - `--flybys N`, from 1 to 3, tries every route with up to that many flybys. It's 1 if not given, and can't go with `--via`. Over the dates above, `--flybys 2` brings Haven to Goliath down from 6.535 km/s to 4.680, by way of Veil and Haven.
 - `--max-days N` limits the trip's length. Cheap trips are slow, so use this for a tighter plot.
-- `--max-height KM` asks for a close pass: no flyby is more than KM above its planet's surface. It's a whole number from 1 to 1,000,000,000, written without commas. A pass that would be higher comes down to KM, and its burn makes up for the sharper turn, so the search may choose other dates or another route. With `--max-height 400000`, the voyage above leaves three days later and passes Goliath at 396,852 km, for 0.031 km/s more. A planet whose safe height is above KM isn't swung past, so a `--via` that names one finds no trip.
+- `--max-height KM` asks for a close pass: no flyby is more than KM above its planet's surface. It's a whole number from 1 to 1,000,000,000, written without commas. A pass that would be higher comes down to KM, and its burn makes up for the sharper turn, so the search may choose other dates or another route. With `--max-height 400000`, the voyage above leaves three days later and passes Goliath at 396,852 km, for 0.031 km/s more. A planet whose safe height is above KM isn't swung past, so a `--via` that names one finds no trip. The report names each planet that's ruled out this way.
 - `--no-stop` flies past the destination without braking.
 
 The direct flight that it's compared with may lap the star on the way, or go round it against the planets. It's the cheapest that keeps clear of home and the destination in between.

@@ -569,8 +569,34 @@ test "a --max-height that isn't a whole number in range is refused, with nothing
   })
 }
 
+const safe_heights: List<(Text, Text)> = [
+  ("Cinder", "100"),
+  ("Veil", "400"),
+  ("Haven", "300"),
+  ("Goliath", "200,000"),
+  ("Rime", "3,000"),
+]
+
+// The report's lines for these planets.
+fn ruled_out(names: Str) -> Text {
+  safe_heights
+    .filter(((name, _)) => names.contains(name))
+    .map(
+      ((
+        name,
+        km,
+      )) => "{name} can't be swung past: its safe height, {km} km, is above --max-height.\n"
+    )
+    .join("")
+}
+
 test "a --max-height below the safe height leaves only the direct flight" with scenarios {
-  route = each("", "--via Veil", "--via Veil --via Haven", "--flybys 3")
+  (route, names) = each(
+    ("", "Veil Goliath Rime"),
+    ("--via Veil", "Veil"),
+    ("--via Veil --via Haven", "Veil Haven"),
+    ("--flybys 3", "Cinder Veil Haven Goliath Rime"),
+  )
   with_tool(() => {
     expect run_command("ember.json {to_cinder} --max-days 303 --max-height 1 {route}")
       == CommandResult {
@@ -580,7 +606,7 @@ test "a --max-height below the safe height leaves only the direct flight" with s
           No trip with a flyby was found.
 
           A direct flight burns 11.772 km/s, leaving on 2406-02-04 and taking 101 days.
-          Searched departures from 2406-02-01 to 2406-02-28, and trips of up to 303 days, with no flyby higher than 1 km.
+          {ruled_out(names)}Searched departures from 2406-02-01 to 2406-02-28, and trips of up to 303 days, with no flyby higher than 1 km.
 
           """,
       }
@@ -590,11 +616,12 @@ test "a --max-height below the safe height leaves only the direct flight" with s
 }
 
 // The lower limit rules out Goliath and Rime, which stay on the map.
-test "a --max-height that the trip already keeps changes only the report's last line"
+test "a --max-height that the trip already keeps changes only the report's last lines"
     with scenarios {
-  km = each(400, 1_000_000_000)
+  (km, names) = each((400, "Goliath Rime"), (1_000_000_000, ""))
   with_tool(() => {
-    usual = run_command("ember.json {to_cinder}").stdout
+    usual =
+      run_command("ember.json {to_cinder}").stdout.replace("Searched", "{ruled_out(names)}Searched")
     low = run_command("ember.json {to_cinder.replace("trip.svg", "low.svg")} --max-height {km}")
     expect low == CommandResult {
       stdout: "{usual.trim_suffix(".\n")}, with no flyby higher than {km.with_commas()} km.\n",

@@ -28,6 +28,8 @@ pub data Request {
 
 pub data Mission {
   star: Star,
+  // All of the system's, in the order of its file.
+  planets: List<Planet>,
   home: Planet,
   destination: Planet,
   // The routes to try.
@@ -85,6 +87,7 @@ pub fn Mission.new(system: System, request: Request) -> Mission {
 
   Mission {
     star: system.star,
+    planets: system.planets,
     home,
     destination,
     routes,
@@ -160,6 +163,14 @@ pub fn Mission.allows(self, departure: Day, arrival: Day) -> Bool {
 
 pub fn Mission.allows_route(self, route: [Planet]) -> Bool {
   route.all(via => flybys.can_pass(via, @max_height))
+}
+
+// The planets that some route would swing past, but for the limit on height.
+pub fn Mission.impassable(self) -> List<Planet> {
+  @planets.filter(planet => {
+    not flybys.can_pass(planet, @max_height)
+      and @routes.any(route => route.any(via => via.name == planet.name))
+  })
 }
 
 pub fn Mission.launch_fuel(self, leg: Leg) -> Fuel {

@@ -2,7 +2,7 @@
 import ./direct { Direct }
 import ./legs { Fuel }
 import ./missions { Mission }
-import ./solar { Day }
+import ./solar { Day, Planet }
 import ./trips { Encounter, Trip }
 import ./words
 
@@ -10,7 +10,8 @@ pub fn lines(mission: Mission, trip: Trip?, flight: Direct?) -> List<Text> {
   claim result.has(direct_note(trip, flight))
 
   story = if trip is some(found) { trip_lines(mission, found) } else { [no_trip(mission)] }
-  story + ["", direct_note(trip, flight), search_note(mission)]
+  ruled_out = mission.impassable().map(impassable_note)
+  story + ["", direct_note(trip, flight)] + ruled_out + [search_note(mission)]
 }
 
 pub fn title(mission: Mission, trip: Trip) -> Text {
@@ -108,6 +109,11 @@ pub fn direct_note(trip: Trip?, flight: Direct?) -> Text {
     saves = if rival.flybys.size == 1 { "flyby saves" } else { "flybys save" }
     "The {saves} {words.fuel(found.fuel - rival.fuel())}: the best direct flight burns {details}."
   }
+}
+
+fn impassable_note(planet: Planet) -> Text {
+  "{planet.name} can't be swung past: "
+    + "its safe height, {words.height(planet.safe_height)}, is above --max-height."
 }
 
 fn search_note(mission: Mission) -> Text {
