@@ -162,6 +162,38 @@ test "a name keeps off the list of events when the star is low on the map" {
   check_names(mission, trip, 0)
 }
 
+fn overlap(one: (Vector, Vector), other: (Vector, Vector)) -> Bool {
+  common = one.1.min(other.1) - one.0.max(other.0)
+  common.x > 0.0 and common.y > 0.0
+}
+
+fn check_names_apart(mission: Mission, trip: Trip) {
+  drawing = picture.draw(mission, trip, none)
+  for title in ["The voyage", "The inner orbits"] {
+    if not drawing.contains(title) { continue }
+    map = viewer.panel(drawing, title)
+    for frame in [map.at(0.0), map.at(1.0)] {
+      names = frame.marks.filter(mark => trip.planets.any(planet => planet.name == mark.text))
+      expect names.size == solar.distinct_planets(trip.planets).size
+      for at, name in names {
+        for other in names[..at] { expect not overlap(name.corners(), other.corners()) }
+      }
+    }
+  }
+}
+
+test "Goliath doesn't come to rest under Cinder's name" {
+  (mission, trip) = samples.voyage([
+    ("Haven", "2403-07-30"),
+    ("Goliath", "2404-09-20"),
+    ("Veil", "2405-12-12"),
+    ("Rime", "2409-08-08"),
+    ("Cinder", "2414-03-22"),
+    ("Veil", "2414-05-22"),
+  ])
+  check_names_apart(mission, trip)
+}
+
 test "Haven's name keeps still, since its orbit is small" {
   (mission, trip) = readme_example()
   map = map_of(mission, trip)

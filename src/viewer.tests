@@ -2,7 +2,7 @@
 // so that a test can ask where a shape appears at any moment.
 import vectors { vec2 }
 import ./solar { Vector }
-import ./svg { Box, Ink, Stroke }
+import ./svg { Align, Box, Ink, Stroke }
 
 // A trail is a line that's revealed as time passes.
 pub type Kind = disc | ring | line(Stroke) | arrow(Stroke) | trail | label
@@ -14,6 +14,8 @@ pub data Mark {
   points: List<Vector>,
   radius: F64 = 0.0,
   text: Text = "",
+  type_size: F64 = 0.0,
+  align: Align = :left,
   // The part of the panel that it's confined to.
   window: Box? = none,
 }
@@ -28,6 +30,30 @@ pub fn Mark.is_in_window(self, margin: Vector) -> Bool {
 
 pub fn Mark.start(self) -> Vector { @points[0] }
 pub fn Mark.end(self) -> Vector { @points[@points.size - 1] }
+
+// Helvetica's widths from A to Z, in thousandths of the type's size.
+const capital_widths: List<Int> = [
+  667, 667, 722, 722, 667, 611, 778, 722, 278, 500, 667, 556, 833,
+  722, 778, 667, 778, 722, 667, 611, 722, 667, 944, 667, 667, 611,
+]
+const small_widths: List<Int> = [
+  556, 556, 500, 556, 556, 278, 556, 556, 222, 222, 500, 222, 833,
+  556, 556, 556, 556, 333, 500, 278, 556, 500, 722, 500, 500, 500,
+]
+
+// The top left and bottom right of a label that has only those letters.
+pub fn Mark.corners(self) -> (Vector, Vector) {
+  widths = @text.bytes.map(c => if c < 'a' { capital_widths[c - 'A'] } else { small_widths[c - 'a'] })
+  size = vec2(F64(widths.sum()) / 1000.0, 1.15) * @type_size
+  share_before = match @align {
+    :left => 0.0
+    :center => 0.5
+    :right => 1.0
+  }
+
+  corner = @start() - vec2(share_before * size.x, 0.92 * @type_size)
+  (corner, corner + size)
+}
 
 // How near a line comes to `target`, at its points or between them.
 pub fn Mark.distance_to(self, target: Vector) -> F64 {
@@ -222,6 +248,9 @@ fn Element.paint(self, edit marks: List<Mark>, seconds: F64?) {
         ink: @ink("fill"),
         points: [place],
         text: @text.replace("&#39;", "'"),
+        type_size: @number("font-size"),
+        align: Align.all.first_where(align => align.anchor == @get("text-anchor"))
+          else panic("a label has an unknown anchor"),
       })
     }
     "rect" | "animate" | "animateTransform" => {}
@@ -273,7 +302,7 @@ test "a rotation is clockwise on the screen, and applies after the transforms in
       <svg><svg><g transform="translate(100,50)"><g transform="rotate(180)">
       <g transform="translate(10,0)"><circle cx="1" cy="0" r="2" fill="{Ink.bright.hex}"/></g>
       <animateTransform attributeName="transform" type="rotate" dur="8s" keyTimes="0;0.5;1" values="0;180;180"/>
-      </g></g><text x="0" y="0" fill="{Ink.bright.hex}">Clock</text></svg></svg>
+      </g></g><text x="0" y="0" font-size="9" text-anchor="start" fill="{Ink.bright.hex}">Clock</text></svg></svg>
       """,
     "Clock",
   )
