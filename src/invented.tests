@@ -25,10 +25,10 @@ fn planet_json(edit rng: Rng, name: Str, orbit_au: F64) -> Text {
     """
 }
 
-fn system(edit rng: Rng, layout: Layout) -> System {
+fn system(edit rng: Rng, layout: Layout, names: [Text]) -> System {
   typical = spread(edit rng, 0.2, 30.0)
   var orbits = List<F64>(), planets = List<Text>()
-  for name in ["Home", "Waypoint", "Goal"] {
+  for name in names {
     orbit = match layout {
       :scattered | :giant_star => spread(edit rng, 0.2, 30.0)
       :crowded => typical * spread(edit rng, 0.9, 1.1)
@@ -39,7 +39,7 @@ fn system(edit rng: Rng, layout: Layout) -> System {
     planets.push(planet_json(edit rng, name, orbit))
   }
 
-  room = min(orbits[0], min(orbits[1], orbits[2])) * solar.km_per_au
+  room = (orbits.min() else panic("a system has planets")) * solar.km_per_au
   radius = if layout == :giant_star { room * spread(edit rng, 0.2, 0.98) } else { 700_000.0 }
   mass = spread(edit rng, 0.2, 3.0)
   source = """
@@ -55,7 +55,7 @@ pub data Invented { layout: Layout, seed: u32, stops: Bool }
 pub fn Invented.mission(self) -> Mission {
   var rng = random.new(@seed)
   day = time.Date.from_day_number(samples.date("2400-01-01").day_number() + rng.below(40_000))
-  samples.mission(system(edit rng, @layout), Request {
+  samples.mission(system(edit rng, @layout, ["Home", "Waypoint", "Goal"]), Request {
     from: "Home",
     to: "Goal",
     earliest: day,
@@ -121,4 +121,29 @@ pub fn AnyFlyby.plan(self) -> (Mission, Trip, Int)? {
   mission = Mission { ..usual, max_height: @headroom?.above(drawn.route()) }
   trip = trips.plan(mission, drawn.route(), drawn.dates()) else panic("the limit is a safe one")
   (mission, trip, Int(@choice) % trip.flybys.size)
+}
+
+// A generated trip among eight planets that all but line up as it starts, or as it ends.
+pub data Huddle { layout: Layout, seed: u32, flybys: Int where 1 <= it <= 4, is_at_end: Bool }
+
+pub fn Huddle.plan(self) -> (Mission, Trip)? {
+  var rng = random.new(@seed)
+  var names: List<Text> =
+    ["Io", "Ill", "Mars", "Goliath", "WWWWWW", "Mummery", "OOMMOO", "Llanfairpwllgwyngyllgogery"]
+  rng.shuffle(edit names)
+  var sky = system(edit rng, @layout, names)
+  asked = samples.request(names[0], names[1], "2400-01-01", "2400-01-01")
+  longest_leg = samples.mission(sky, asked).max_days / 3
+  var dates: List<solar.Day> = [asked.earliest.day_number()]
+  for at in 0..=@flybys { dates.push(dates[at] + 1 + rng.below(longest_leg)) }
+
+  (departure, arrival) = (dates[0], dates[@flybys + 1])
+  (direction, scatter) = (6.3 * rng.float(), spread(edit rng, 0.01, 1.0))
+  for edit planet in sky.planets {
+    planet.epoch = if @is_at_end { arrival } else { departure }
+    planet.angle_at_epoch = direction + scatter * rng.float()
+  }
+
+  mission = samples.mission(sky, Request { ..asked, max_days: arrival - departure })
+  (mission, try trips.plan(mission, sky.planets[2..2 + @flybys], dates))
 }

@@ -1,4 +1,4 @@
-import ./invented { AnyChain }
+import ./invented { AnyChain, Huddle }
 import ./newton
 import ./picture
 import ./samples
@@ -173,10 +173,15 @@ fn check_names_apart(mission: Mission, trip: Trip) {
     if not drawing.contains(title) { continue }
     map = viewer.panel(drawing, title)
     for frame in [map.at(0.0), map.at(1.0)] {
-      names = frame.marks.filter(mark => trip.planets.any(planet => planet.name == mark.text))
-      expect names.size == solar.distinct_planets(trip.planets).size
+      names = frame.marks.filter(mark => mission.planets.any(planet => planet.name == mark.text))
+      expect trip.planets.all(planet => frame.says(planet.name))
       for at, name in names {
         for other in names[..at] { expect not overlap(name.corners(), other.corners()) }
+        for planet in trip.planets {
+          dot = frame.first(:disc, planet_ink(trip, planet))
+          reach = vec2(dot.radius, dot.radius)
+          expect not overlap(name.corners(), (dot.start() - reach, dot.start() + reach))
+        }
       }
     }
   }
@@ -192,6 +197,21 @@ test "Goliath doesn't come to rest under Cinder's name" {
     ("Veil", "2414-05-22"),
   ])
   check_names_apart(mission, trip)
+}
+
+test "at the start and the end, no name covers another, or a planet on the route" (
+  sketch: AnyChain,
+) {
+  set_time_limit(120s)
+  (mission, trip) = sketch.plan() else return
+  check_names_apart(mission, trip)
+}
+
+test "names keep apart, and in view, when eight planets line up" (huddle: Huddle, share: u8) {
+  set_time_limit(120s)
+  (mission, trip) = huddle.plan() else return
+  check_names_apart(mission, trip)
+  check_names(mission, trip, share)
 }
 
 test "Haven's name keeps still, since its orbit is small" {
