@@ -36,6 +36,7 @@ None.
 - The best direct flight is mentioned even when it costs more, or there's no flyby. The picture is of the cheapest trip with flybys, even when flying direct is cheaper. With no such trip, no picture is saved.
 - "There's no third planet to swing past." is said only when there's no route to try.
 - The map shows the date as the probe moves, at least to the month: each day on a trip of up to two years, and beyond 200 years only 2,400 of its months. It names every planet on the route and keeps them in view, and no orbit crosses its heading.
+- At the start and at the end, on both maps, no planet's name covers another name, or a planet on the route. A name rides above its planet, or else on another side. With no side free, it keeps still and has a line to its orbit, or is left out if its planet is off the route.
 - In a browser, a picture of one flyby is as large as the window can show whole. One of several is 1,280 pixels wide, or as wide as a narrower window, and scrolls down.
 - Where a trip has several flybys and one is on an orbit that's small on the map, the inner orbits are shown again beside it, enlarged.
 - Each flyby has its own step on the speed graph, both close-ups and an inset. A safe pass isn't written in red.

@@ -43,7 +43,7 @@ These are the times in Ember's system of five planets, on four cores:
 | `--flybys 3`, Haven to Goliath (67 routes) | 20 seconds | 3 minutes |
 | `--flybys 3`, Rime to Cinder | 100 seconds | not timed |
 
-The time also grows with the number of planets and the limit on days, and a long search can use most of a gigabyte of memory.
+The time also grows with the number of planets and the limit on days, and a long search can use most of a gigabyte of memory. If home's or the destination's safe height is a tenth of its orbit or more, and there's time for dozens of laps, finding a direct flight that keeps clear can take minutes.
 
 A search refines a grid of dates, so it can miss the very cheapest trip, and more easily the larger it is. To look harder at a trip that you like, name its route and narrow the dates. With narrow dates or a low `--max-days`, it spends up to about ten seconds more on a finer grid, and a named route has all of that to itself.
 
@@ -88,6 +88,6 @@ Only tested:
 - The search for several flybys, against trying every date on short trips and on one long one. So are which routes are tried, and which of two trips wins a tie.
 - That a smaller search is never much slower, by timing some in two systems. That's slow/smaller_searches.sh, which has to be run by hand.
 - Both searches under `--max-height`, against trying every date on short trips.
-- The picture, by reading the SVG back and playing it in a small viewer of the tests' own. The map's probe meets each planet on its day, its date keeps up, the route's planets stay named and in view, the map and the speed graph follow Newton's law, the close-ups stay outside the safe height, and the inset's arrows and the graph's steps are the trip's velocities.
+- The picture, by reading the SVG back and playing it in a small viewer of the tests' own. The map's probe meets each planet on its day, its date keeps up, the route's planets stay named and in view, no two names overlap at the start or the end, the map and the speed graph follow Newton's law, the close-ups stay outside the safe height, and the inset's arrows and the graph's steps are the trip's velocities.
 - The picture's size in a window, and that it scrolls, in Chromium and no other browser.
-- Reading the system, choosing the planets by name, the numbers as they're printed, and saving the picture.
+- Reading the system, choosing the planets by name, which of them `--max-height` is said to rule out, the numbers as they're printed, and saving the picture.

@@ -128,8 +128,9 @@ pub data Huddle { layout: Layout, seed: u32, flybys: Int where 1 <= it <= 4, is_
 
 pub fn Huddle.plan(self) -> (Mission, Trip)? {
   var rng = random.new(@seed)
-  var names: List<Text> =
-    ["Io", "Ill", "Mars", "Goliath", "WWWWWW", "Mummery", "OOMMOO", "Llanfairpwllgwyngyllgogery"]
+  var names: List<Text> = [
+    "Io", "Ill", "Mars", "Goliath", "WWWWWW", "Mummery", "OOMMOO", "Llanfairpwllgwyngyllgogery",
+  ]
   rng.shuffle(edit names)
   var sky = system(edit rng, @layout, names)
   asked = samples.request(names[0], names[1], "2400-01-01", "2400-01-01")

@@ -1,4 +1,6 @@
 // The whole trip, seen from above the star.
+part map_names
+
 import markup
 import math { tau }
 import vectors { vec2 }
@@ -18,6 +20,8 @@ const itinerary_height = 76.0
 // At the edge of the sky, this leaves room for a planet's name.
 const margin = vec2(56.0, 34.0)
 const name_room = 100.0
+
+const dot_radius = 6.0
 
 // On an orbit of no more pixels than this, a name would whirl over its neighbors.
 const small_orbit = 60.0
@@ -75,21 +79,29 @@ fn sky(window: Box, view: View, mission: Mission, trip: Trip, voyage: Voyage) ->
     svg.disc(view.origin, star_size + 6.0, :star, 0.18),
     svg.disc(view.origin, star_size, :star),
   ]
-  for planet in mission.waypoints() {
-    // An orbit that's far out of view would only strain the viewer.
-    is_near = planet.orbit_radius * view.scale < window.size.length()
-    if is_near and not trip.planets.any(visited => visited.name == planet.name) {
-      shapes.push(orbiting(planet, :muted, 2.5, view, trip))
-    }
+
+  // An orbit that's far out of view would only strain the viewer.
+  bystanders = mission.waypoints().filter(planet => {
+    planet.orbit_radius * view.scale < window.size.length()
+      and not trip.planets.any(visited => visited.name == planet.name)
+  })
+
+  // The route's planets have the first choice of places for their names.
+  var names = Names(window, view, trip)
+  var taken = paths.flat_map(keys => keys.map(key => key.point)) + [view.origin]
+  names.place_riders(edit taken)
+  rings = event_rings(trip, view, edit taken)
+  still_names = names.draw_the_rest(edit taken)
+  for planet in bystanders {
+    shapes.push(orbiting(planet, :muted, 2.5, view, trip, names.ride(planet)))
   }
 
   for planet in solar.distinct_planets(trip.planets) {
-    shapes.push(orbiting(planet, planet_ink(trip, planet), 6.0, view, trip))
+    side = names.riders.get(planet.name)
+    shapes.push(orbiting(planet, planet_ink(trip, planet), dot_radius, view, trip, side))
   }
 
-  var taken = paths.flat_map(keys => keys.map(key => key.point)) + [view.origin]
-  shapes += event_rings(trip, view, edit taken)
-  shapes += still_names(window, trip, view, edit taken)
+  shapes += rings + still_names
   shapes.push(svg.flight(paths, leg_inks, loop_seconds(trip)))
   svg.clipped(shapes, window)
 }
@@ -126,7 +138,7 @@ fn extremes(planet: Planet, trip: Trip) -> List<Vector> {
 
 fn is_small(planet: Planet, view: View) -> Bool { planet.orbit_radius * view.scale <= small_orbit }
 
-fn orbiting(planet: Planet, ink: Ink, size: F64, view: View, trip: Trip) -> Html {
+fn orbiting(planet: Planet, ink: Ink, size: F64, view: View, trip: Trip, name_side: Side?) -> Html {
   radius = planet.orbit_radius * view.scale
   start = planet.angle_on(trip.departure()).to_degrees()
   from = start.floor_mod(360.0)
@@ -135,49 +147,13 @@ fn orbiting(planet: Planet, ink: Ink, size: F64, view: View, trip: Trip) -> Html
   var body: List<Html> = [svg.disc(vec2(0.0, 0.0), size, ink)]
 
   // Turning the name back keeps it upright.
-  if not is_small(planet, view) {
-    name = svg.label(vec2(0.0, -15.0), planet.name, ink, align: :center, room: name_room)
+  if name_side is some(side) {
+    name = svg.label(side.offset, planet.name, ink, align: side.align, room: name_room)
     body.push(svg.turning([svg.rimmed(name)], from, to, loop_seconds(trip)))
   }
 
   lap = svg.turning([svg.shifted(body, vec2(radius, 0.0))], -from, -to, loop_seconds(trip))
   svg.shifted([svg.ring(vec2(0.0, 0.0), radius, ink, :thin), lap], view.origin)
-}
-
-// The route's planets on small orbits have their names outside them all, with a line to the orbit.
-fn still_names(window: Box, trip: Trip, view: View, edit taken: List<Vector>) -> List<Html> {
-  var spots = name_spots(window, view), shapes = List<Html>()
-  for planet in solar.distinct_planets(trip.planets).filter(other => is_small(other, view)) {
-    roomiest = spots.find_max_by(spot => room_at(spot, taken))
-      else panic("even a star in the corner has a spot for each planet")
-    spot = spots.remove(roomiest)
-    outward = (spot - view.origin) / (spot - view.origin).length()
-    ink = planet_ink(trip, planet)
-    align: Align = if outward.x > 0.0 { :left } else { :right }
-    start = spot + vec2(4.0.copysign(outward.x), 4.5)
-    shapes.push(svg.line([view.place(outward * planet.orbit_radius), spot], ink, :thin))
-    shapes.push(svg.rimmed(svg.label(start, planet.name, ink, align: align, room: name_room)))
-    taken.push(spot)
-  }
-
-  shapes
-}
-
-// Places around the small orbits, a line of type apart, from which a name can run outward.
-fn name_spots(window: Box, view: View) -> List<Vector> {
-  radius = small_orbit + 24.0
-  var spots = List<Vector>()
-  for row in -5..=5 {
-    y = 16.0 * F64(row)
-    for side in [1.0, -1.0] {
-      spot = view.origin + vec2(side * (radius * radius - y * y).sqrt(), y)
-      if window.shrunk(vec2(8.0, 17.0)).holds(spot + vec2(side * name_room, 0.0)) {
-        spots.push(spot)
-      }
-    }
-  }
-
-  spots
 }
 
 // Where there are several flybys, each goes by its number. That's also its place among the events.

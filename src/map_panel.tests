@@ -129,7 +129,8 @@ fn check_names(mission: Mission, trip: Trip, share: u8) {
     [name] = frame.all(:label, ink).filter(label => label.text == planet.name)
       else panic("{planet.name} should be named once")
     expect name.is_in_window(vec2(50.0, 12.0))
-    if gap(name.start(), frame.center(ink)) < 16.0 { continue }
+    (low, high) = name.corners()
+    if gap(frame.center(ink).max(low).min(high), frame.center(ink)) < 16.0 { continue }
     pointer = frame.first(:line(:thin), ink)
     orbit = frame.first(:ring, ink)
     expect gap(pointer.start(), orbit.start()).is_near(orbit.radius, rounding)

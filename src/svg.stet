@@ -23,10 +23,10 @@ pub table Ink | hex: Str {
   engine      | "#ff5d73"
 }
 
-pub table Align | anchor: Str {
-  left          | "start"
-  center        | "middle"
-  right         | "end"
+pub table Align | anchor: Str | share_before: F64 {
+  left          | "start"     | 0.0
+  center        | "middle"    | 0.5
+  right         | "end"       | 1.0
 }
 
 pub data Box { corner: Vector, size: Vector }
@@ -42,6 +42,11 @@ pub fn Box.shrunk(self, margin: Vector) -> Box {
 pub fn Box.holds(self, point: Vector) -> Bool {
   offset = point - @corner
   0.0 <= offset.x <= @size.x and 0.0 <= offset.y <= @size.y
+}
+
+pub fn Box.overlaps(self, other: Box) -> Bool {
+  common = (@corner + @size).min(other.corner + other.size) - @corner.max(other.corner)
+  common.x > 0.0 and common.y > 0.0
 }
 
 // Places a scene in a box, with one scale for both directions.
@@ -100,20 +105,42 @@ fn rough_width(c: Char) -> Int {
   }
 }
 
+// The same, but no common font is wider.
+fn ample_width(c: Char) -> Int {
+  if Int(c) < 128 and c is not '@' | '%' {
+    rough_width(c) * 6 / 5
+  } else {
+    max(rough_width(c) * 13 / 10, 100)
+  }
+}
+
+const usual_type_size = 13.0
+
+fn fitted_size(text: Str, size: F64, room: F64) -> F64 {
+  min(size, room * 100.0 / F64(text.char_list().map(rough_width).sum()))
+}
+
 // Names come from the user, so the type shrinks if the text would be wider than `room`.
 pub fn label(
   at: Vector,
   text: Str,
   ink: Ink,
-  size: F64 = 13.0,
+  size: F64 = usual_type_size,
   align: Align = :left,
   room: F64 = 200.0,
 ) -> Html {
-  fitted = min(size, room * 100.0 / F64(text.char_list().map(rough_width).sum()))
+  fitted = fitted_size(text, size, room)
   """
     <text x="{px(at.x)}" y="{px(at.y)}" font-size="{px(fitted)}" fill="{ink.hex}" text-anchor="{align.anchor}">{text}</text>
 
     """
+}
+
+// A box that holds a label of the usual size, and leaves a gap at each end.
+pub fn label_box(at: Vector, text: Str, align: Align, room: F64) -> Box {
+  size = fitted_size(text, usual_type_size, room)
+  width = size * F64(text.char_list().map(ample_width).sum()) / 100.0
+  box(at.x - align.share_before * width - 3.0, at.y - 12.0, width + 6.0, 15.9)
 }
 
 // Rims a label with the panel's color, so that lines behind it don't spoil it.

@@ -36,6 +36,7 @@ const capital_widths: List<Int> = [
   667, 667, 722, 722, 667, 611, 778, 722, 278, 500, 667, 556, 833,
   722, 778, 667, 778, 722, 667, 611, 722, 667, 944, 667, 667, 611,
 ]
+
 const small_widths: List<Int> = [
   556, 556, 500, 556, 556, 278, 556, 556, 222, 222, 500, 222, 833,
   556, 556, 556, 556, 333, 500, 278, 556, 500, 722, 500, 500, 500,
@@ -43,7 +44,8 @@ const small_widths: List<Int> = [
 
 // The top left and bottom right of a label that has only those letters.
 pub fn Mark.corners(self) -> (Vector, Vector) {
-  widths = @text.bytes.map(c => if c < 'a' { capital_widths[c - 'A'] } else { small_widths[c - 'a'] })
+  widths =
+    @text.bytes.map(c => if c < 'a' { capital_widths[c - 'A'] } else { small_widths[c - 'a'] })
   size = vec2(F64(widths.sum()) / 1000.0, 1.15) * @type_size
   share_before = match @align {
     :left => 0.0
