@@ -144,7 +144,6 @@ fn cheapest_on(mission: Mission, course: Course, holder: Direct?) -> Direct? {
         course,
         day,
       )
-      prove is_no_dearer(best, cheaper(holder, flights[day - mission.earliest]))
     }
 
     return best
