@@ -70,7 +70,7 @@ Proved, for any run that finishes:
 - **Fuel.** The total is exactly the sum of the burns, each rounded up to 1 m/s. A flyby's burn is the whole gap between the velocity that gravity gives and the one that the next leg needs. The first burn is for leaving home onto the first leg. The last is for stopping after the last leg, and is nothing with `--no-stop`.
 - **The legs.** They run from home to each flyby's planet in turn, and on to the destination. Each starts where and when the last one ended, and their days add up to the trip's length.
 - **More flybys.** With the same dates and limits, going on to try more routes never gives a dearer trip, or none where there was one. It's only tested that a higher `--flybys` does just that.
-- **The direct flight.** It runs from home to the destination, and pays to leave and stop as a trip does. It's at least as cheap as every flight in a sample that keeps clear of those two planets, and there is one if there's any such flight. Beating the flights outside the sample is only tested.
+- **The direct flight.** It runs from home to the destination, and pays to leave and stop as a trip does. It's at least as cheap as each of a sample's flights that passes the check on safe heights below, and there is one if any of them does. Beating the flights outside the sample is only tested.
   - The sample has every day of departure, with arrivals at even steps back from the last day allowed. A step is one day, or at most 1/32 of the limit on days. Its flights go the same way as the planets, for less than a lap.
 - **The report** says "A direct flight is cheaper by" just when the one that was found is cheaper than the trip. The rest of its words and all of its figures are only tested.
 - **The picture** is given the same trip and direct flight as the report. What it makes of them is only tested.
@@ -86,7 +86,7 @@ Only tested:
 - That no direct flight that keeps clear is cheaper, against trying every pair of dates, both ways round the star and with any laps: all 20 million in the example above, and in generated systems at up to twice the usual limit on days. Those have scattered, crowded or shared orbits, or a giant star, and some have safe heights that are often in the way. Nor is a probe cheaper that's let go in any direction, and keeps clear when it's followed by Newton's law.
 - The search for one flyby, against trying every date on short trips and on two long ones. It refines a grid, and in Ember's system it misses the very cheapest about one time in twenty, by up to a few tenths of a km/s.
 - The search for several flybys, against trying every date on short trips and on one long one. So are which routes are tried, and which of two trips wins a tie.
-- That a smaller search is never much slower, by timing some in two systems. That's slow/smaller_searches.sh, which has to be run by hand.
+- That narrower dates or a lower limit on days don't turn seconds into minutes, by timing searches in two systems. That's slow/smaller_searches.sh, which has to be run by hand.
 - Both searches under `--max-height`, against trying every date on short trips.
 - The picture, by reading the SVG back and playing it in a small viewer of the tests' own. The map's probe meets each planet on its day, its date keeps up, the route's planets stay named and in view, no two names overlap at the start or the end, the map and the speed graph follow Newton's law, the close-ups stay outside the safe height, and the inset's arrows and the graph's steps are the trip's velocities.
 - The picture's size in a window, and that it scrolls, in Chromium and no other browser.
