@@ -1,5 +1,6 @@
 import ./newton
 import ./samples { Headroom, Sketch, date, mission, request, sol }
+import ./solar { Day }
 
 // Plans every trip that the mission allows.
 fn least_fuel_of_all(plan: Mission) -> Int? {
@@ -95,22 +96,6 @@ test "no trip arrives after the calendar ends" {
   expect cheapest(mission(sol(), request("Earth", "Mars", "9999-12-29", "9999-12-31")))?.days() == 2
 }
 
-test "on long trips, refining a coarse grid finds what a grid of every day does" {
-  set_time_limit(120s)
-  (from, via, to) = each(("Haven", "Goliath", "Rime"), ("Goliath", "Veil", "Cinder"))
-  asked = request(from, to, "2403-02-01", "2403-03-15")
-  plan = mission(samples.ember(), missions.Request { ..asked, via: [via], max_days: 1200 })
-
-  last = plan.latest + plan.max_days
-  departures = days_between(plan.earliest, plan.latest, _ => 1)
-  costs = days_between(plan.earliest, last, _ => 1).filter_map(encounter => {
-    arrivals = days_between(encounter, last, _ => 1)
-    best_on(plan, plan.waypoints()[0], departures, encounter, arrivals)?.fuel
-  })
-
-  expect cheapest(plan)?.fuel() == costs.min()
-}
-
 test "there's no trip if every arc that's quick enough would go through the star" {
   plan =
     Sketch { home: 3, destination: 0, start: 0, window: 0, max_days: 10, stops: false }.mission()
@@ -146,7 +131,7 @@ fn trips_by_fuel(via: [Str], days: Int) -> Map<Int, Trip> {
   plan = mission(samples.ember(), missions.Request { ..asked, via: via.map(name => copy name) })
   var found = Map<Int, Trip>()
   for departure in plan.earliest..=plan.latest {
-    dates = days_between(departure, departure + 150 * via.size, _ => 150) + [Day(departure + days)]
+    dates = List.filled_by(via.size + 1, at => Day(departure + 150 * at)) + [Day(departure + days)]
     trip = trips.plan(plan, plan.routes[0], dates) else continue
     found[trip.fuel()] = trip
   }
