@@ -6,8 +6,9 @@ import ./efforts { Effort }
 import ./grids
 import ./legs
 import ./missions { Mission }
+import ./schedules { Schedule }
 import ./solar { Day, Planet }
-import ./sweeps { Schedule, Sweep }
+import ./sweeps { Sweep }
 import ./trips
 
 const rough_density = 24
@@ -66,7 +67,7 @@ fn Search.try_grid(edit self, grid: Grid, edit allowance: Effort) -> Bool {
   if @fuel_to_beat is some(fuel) { sweep.ceiling = fuel + grid.margin(fuel) }
 
   samples = grid.sample(sweep, edit allowance) else return false
-  dips = grids.deepest_dips(samples, dips_to_refine, dip => dip.rank())
+  dips = grids.deepest_dips(samples, dips_to_refine)
   if refine_safely(sweep, grid, dips) is some(found) {
     @fuel_to_beat = min(found.fuel, @fuel_to_beat else found.fuel)
     if found.beats(@best) { @best = found }
@@ -157,7 +158,7 @@ fn refine_safely(sweep: Sweep, grid: Grid, dips: [Schedule]) -> Schedule? {
   })
 
   if first_clear is some(at) { clear.push(bottoms[at]) }
-  try clear.filter_map(trip => trip).min_by(trip => trip.rank())
+  schedules.best_of(clear)
 }
 
 // Each round sweeps a box of dates around the best trip, and the box shrinks only when it holds
@@ -174,8 +175,7 @@ fn refine(take sweep: Sweep, grid: Grid, start: [Day]) -> Schedule? {
       center.size,
       stop => grids.days_around(center[stop], steps[stop], refining_reach),
     )
-    samples = sweep.run(choices[0], (stop, _) => choices[stop + 1]).filter_map(trip => trip)
-    found = try samples.min_by(trip => trip.rank())
+    found = try schedules.best_of(sweep.run(choices[0], (stop, _) => choices[stop + 1]))
     if not found.beats(best) {
       if steps.all(step => step == 1) { return best }
       steps = steps.map(step => step.ceil_div(2))

@@ -17,7 +17,7 @@ test "on short trips, no dates for two flybys are cheaper" (
     Sketch { ..sketch, window: sketch.window % 3, max_days: 1 + sketch.max_days % 9 }.mission()
   route = [plan.waypoints()[Int(choice) % 3], plan.home]
   plan.max_height = headroom?.above(route)
-  var ranks = List<grids.Rank>()
+  var ranks = List<schedules.Rank>()
   for departure in plan.earliest..=plan.latest {
     for arrival in departure..=departure + plan.max_days {
       for first in departure + 1..arrival {

@@ -1,20 +1,18 @@
 // What the searches for one flyby and for several share, as they refine a grid of dates.
+import ./schedules { Schedule }
 import ./solar { Day }
 
-// A trip's fuel, days and departure. The lowest wins.
-pub type Rank = (Int, Int, Int)
-
 // The best `count` of the samples that neither neighbor beats.
-pub fn deepest_dips<T: Copy>(samples: [T?], count: Size, rank: fn(T) -> Rank) -> List<T> {
-  var dips = List<T>()
+pub fn deepest_dips(samples: [Schedule?], count: Size) -> List<Schedule> {
+  var dips = List<Schedule>()
   for at, sample in samples {
-    candidate = sample else continue
+    here = sample else continue
     neighborhood = samples[max(at - 1, 0)..min(at + 2, samples.size)]
-    is_beaten = neighborhood.any(other => other is some(rival) and rank(rival) < rank(candidate))
-    if not is_beaten { dips.push(candidate) }
+    is_beaten = neighborhood.any(other => other is some(rival) and rival.rank() < here.rank())
+    if not is_beaten { dips.push(here) }
   }
 
-  dips.sort_by(dip => rank(dip))
+  dips.sort_by(dip => dip.rank())
   dips.truncate(count)
   dips
 }

@@ -2,11 +2,12 @@
 // promising ones to the day.
 import parallel
 import ./flybys { Flyby }
-import ./grids { Rank }
+import ./grids
 import ./legs
 import ./missions { Mission }
+import ./schedules { Schedule }
 import ./solar { Day, Planet, Vector }
-import ./trips { Trip }
+import ./trips
 
 // The grid has this many dates in a planet's year, in a typical leg and in the trip, except where
 // `widened` thins it out.
@@ -21,38 +22,16 @@ const dips_to_refine = 32
 // Each round of refining tries this many dates on both sides of each of the three.
 const refining_reach = 8
 
-data Dates { departure: Day, encounter: Day, arrival: Day }
-
-fn Dates.plan(self, mission: Mission, via: Planet) -> Trip? {
-  trips.plan(mission, [via], [@departure, @encounter, @arrival])
-}
-
-data Candidate { dates: Dates, fuel: Int }
-
-// Of two that cost the same, the shorter wins, and then the earlier.
-fn Candidate.rank(self) -> Rank { (@fuel, @dates.arrival - @dates.departure, @dates.departure) }
-
-fn is_better(challenger: Candidate?, holder: Candidate?) -> Bool {
-  a = challenger else return false
-  b = holder else return true
-  a.rank() < b.rank()
-}
-
-pub fn cheapest(mission: Mission, via: Planet) -> Trip? {
-  claim if result is some(trip) {
-    trip.keeps_to(mission) and trip.flies(mission) and trip.follows([via])
-  }
-
+// Returns none if it finds no trip.
+pub fn cheapest(mission: Mission, via: Planet) -> Schedule? {
   grid = Grid(mission, via)
   samples = parallel.map(grid.encounters(mission), encounter => {
     departures = grid.departures(mission, encounter)
     best_on(mission, via, departures, encounter, grid.arrivals(mission, encounter))
   })
 
-  dips = grids.deepest_dips(samples, dips_to_refine, candidate => candidate.rank())
-  refined = parallel.map(dips, dip => refine_safely(mission, via, grid, dip))
-  best = try refined.filter_map(found => found).min_by(candidate => candidate.rank())
-  best.dates.plan(mission, via) else panic("the search only keeps dates that can be flown")
+  dips = grids.deepest_dips(samples, dips_to_refine)
+  schedules.best_of(parallel.map(dips, dip => refine_safely(mission, via, grid, dip)))
 }
 
 // The days between neighboring dates of each kind.
@@ -123,7 +102,7 @@ fn best_on(
   encounter: Day,
   arrivals: [Day],
   checks_clearance: Bool = false,
-) -> Candidate? {
+) -> Schedule? {
   planets = mission.planets_on([via])
   var inbound = departures.filter_map(day => {
     leg = try legs.connect(mission.star, mission.home, day, via, encounter)
@@ -144,7 +123,7 @@ fn best_on(
   inbound.sort_by_int(half => half.fuel)
   outbound.sort_by_int(half => half.fuel)
 
-  var best: Candidate? = none
+  var best: Schedule? = none
   for first in inbound {
     for second in outbound {
       end_fuel = first.fuel + second.fuel
@@ -156,12 +135,12 @@ fn best_on(
       }
 
       if not mission.allows(first.day, second.day) { continue }
-      candidate = Candidate {
-        dates: Dates { departure: first.day, encounter, arrival: second.day },
-        fuel: end_fuel + Flyby(via, first.velocity, second.velocity, mission.max_height).fuel,
-      }
+      fuel = end_fuel + Flyby(via, first.velocity, second.velocity, mission.max_height).fuel
 
-      if is_better(candidate, best) { best = candidate }
+      // Most pairs are dearer, and this saves making a list of their dates.
+      if best is some(leader) and fuel > leader.fuel { continue }
+      found = Schedule { dates: [first.day, encounter, second.day], fuel }
+      if found.beats(best) { best = found }
     }
   }
 
@@ -170,9 +149,9 @@ fn best_on(
 
 // Checking that a leg keeps clear of the planets takes far longer than solving it, and it nearly
 // always does. So every leg is checked only around a trip that turns out to come too close.
-fn refine_safely(mission: Mission, via: Planet, grid: Grid, dip: Candidate) -> Candidate? {
+fn refine_safely(mission: Mission, via: Planet, grid: Grid, dip: Schedule) -> Schedule? {
   found = try refine(mission, via, grid, dip.dates, checks_clearance: false)
-  if found.dates.plan(mission, via) is not none { return found }
+  if trips.plan(mission, [via], found.dates) is not none { return found }
   refine(mission, via, grid, found.dates, checks_clearance: true)
 }
 
@@ -182,12 +161,12 @@ fn refine(
   mission: Mission,
   via: Planet,
   grid: Grid,
-  start: Dates,
+  start: [Day],
   checks_clearance: Bool,
-) -> Candidate? {
-  first_leg = start.encounter - start.departure
-  second_leg = start.arrival - start.encounter
-  var best: Candidate? = none
+) -> Schedule? {
+  first_leg = start[1] - start[0]
+  second_leg = start[2] - start[1]
+  var best: Schedule? = none, center = copy start
   var steps = Grid {
     departure: widened(grid.departure, first_leg),
     encounter: widened(grid.encounter, first_leg),
@@ -195,17 +174,21 @@ fn refine(
   }
 
   loop {
-    center = best?.dates else start
-    departures = grids.days_around(center.departure, steps.departure, refining_reach)
-    arrivals = grids.days_around(center.arrival, steps.arrival, refining_reach)
-    for encounter in grids.days_around(center.encounter, steps.encounter, refining_reach) {
-      found = best_on(mission, via, departures, encounter, arrivals, checks_clearance)
-      if is_better(found, best) { best = found }
+    [departure, encounter, arrival] = center else panic("a trip with one flyby has three dates")
+    departures = grids.days_around(departure, steps.departure, refining_reach)
+    arrivals = grids.days_around(arrival, steps.arrival, refining_reach)
+    for day in grids.days_around(encounter, steps.encounter, refining_reach) {
+      found = best_on(mission, via, departures, day, arrivals, checks_clearance) else continue
+      if found.beats(best) { best = found }
     }
 
-    if (try best).dates != center { continue }
-    if steps == steps.halved() { return best }
-    steps = steps.halved()
+    leader = try best
+    if leader.dates != center {
+      center = leader.dates
+    } else {
+      if steps == steps.halved() { return best }
+      steps = steps.halved()
+    }
   }
 }
 

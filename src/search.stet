@@ -92,9 +92,13 @@ fn cheapest_along(
   }
 
   if not mission.allows_route(route) { return (none, allowance) }
-  if route is [via] { return (one_flyby.cheapest(mission, via), allowance) }
   var left = allowance
-  best = chains.cheapest(mission, route, rival_fuel, edit left) else return (none, left)
+  found = match route {
+    [via] => one_flyby.cheapest(mission, via)
+    else => chains.cheapest(mission, route, rival_fuel, edit left)
+  }
+
+  best = found else return (none, left)
   trip = trips.plan(mission, route, best.dates)
     else panic("the search only keeps dates that can be flown")
   (trip, left)

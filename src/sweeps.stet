@@ -3,22 +3,11 @@
 // goes a planet at a time, and keeps only the best ways onto each leg.
 import ./efforts { Effort }
 import ./flybys { Approach, Flyby }
-import ./grids { Rank }
 import ./legs { Leg }
 import ./missions { Mission, most_vias }
+import ./schedules { Schedule }
 import ./solar { Day, Planet }
 import ./trips
-
-// The dates are those of the departure, each flyby and the arrival.
-pub data Schedule { dates: List<Day>, fuel: Int }
-
-// Of two that cost the same, the shorter wins, and then the earlier.
-pub fn Schedule.rank(self) -> Rank { (@fuel, @dates[@dates.size - 1] - @dates[0], @dates[0]) }
-
-pub fn Schedule.beats(self, holder: Schedule?) -> Bool {
-  leader = holder else return true
-  @rank() < leader.rank()
-}
 
 pub data Sweep {
   mission: Mission,

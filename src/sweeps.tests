@@ -1,5 +1,6 @@
 import ./invented { AnyChain }
 import ./samples { Headroom }
+import ./schedules { Rank }
 
 // Plans every way of going on from `dates` with one day from each of the later choices.
 fn ranks_of_all(
