@@ -112,29 +112,16 @@ fn power_of_two_within(widest: Int) -> Int {
   step
 }
 
-// The days from `first` to `last` that are multiples of their step, and both of those too.
-fn days_between(first: Int, last: Int, step_at: fn(Int) -> Int) -> List<Day> {
-  var days = List<Day>(), day = first
-  while day < last {
-    days.push(day)
-    step = step_at(day)
-    day += step - day.floor_mod(step)
-  }
-
-  if first <= last { days.push(last) }
-  days
-}
-
 fn Grid.sample(self, sweep: Sweep, edit allowance: Effort) -> List<Schedule?>? {
   mission = sweep.mission
-  departures = days_between(mission.earliest, mission.latest, _ => @step(0, 0, 0))
+  departures = grids.round_days_between(mission.earliest, mission.latest, _ => @step(0, 0, 0))
   var samples = List<Schedule?>()
   for batch in departures.chunks(departures_at_once) {
     latest = batch[batch.size - 1]
     samples += try sweep.run_within(edit allowance, batch, (stop, start) => {
       legs_after = sweep.planets.size - stop - 2
       last = mission.last_arrival(min(latest, start - stop)) - legs_after
-      days_between(start + 1, last, day => @step(stop + 1, day - start, day - latest))
+      grids.round_days_between(start + 1, last, day => @step(stop + 1, day - start, day - latest))
     })
   }
 

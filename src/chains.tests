@@ -41,8 +41,8 @@ test "on long searches, refining a grid finds what a sweep of every day does" {
 
   found = cheapest_alone(plan, plan.routes[0]) else panic("there should be a trip")
   sweep = Sweep { mission: plan, planets: plan.planets_on(plan.routes[0]), ceiling: found.fuel }
-  departures = days_between(plan.earliest, plan.latest, _ => 1)
-  all = sweep.run(departures, (_, start) => days_between(start, last, _ => 1))
+  departures = grids.days_between(plan.earliest, plan.latest, _ => 1)
+  all = sweep.run(departures, (_, start) => grids.days_between(start, last, _ => 1))
   expect all.filter_map(trip => trip?.rank()).min() == found.rank()
 }
 

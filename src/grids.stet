@@ -17,6 +17,28 @@ pub fn deepest_dips(samples: [Schedule?], count: Size) -> List<Schedule> {
   dips
 }
 
+// The days from `first` to `last`, each a whole step after the one before. `last` is there too,
+// since the cheapest is often at a limit.
+pub fn days_between(first: Int, last: Int, step_after: fn(Int) -> Int) -> List<Day> {
+  var days = List<Day>(), day = first
+  while day < last {
+    days.push(day)
+    day += step_after(day)
+  }
+
+  if first <= last { days.push(last) }
+  days
+}
+
+// The same, but a step is cut short to land on a multiple of itself. So lists that begin on
+// different days still have the days between their ends in common.
+pub fn round_days_between(first: Int, last: Int, step_at: fn(Int) -> Int) -> List<Day> {
+  days_between(first, last, day => {
+    step = step_at(day)
+    step - day.floor_mod(step)
+  })
+}
+
 // The center, and `reach` days on each side of it.
 pub fn days_around(center: Day, step: Int, reach: Int) -> List<Day> {
   var days = List<Day>()

@@ -59,32 +59,20 @@ fn step_for(planet: Planet, leg_days: F64) -> Int {
 // Steps grow with the length of the leg, so that a generous limit on the trip's days stays cheap.
 fn widened(step: Int, leg_days: Int) -> Int { max(step, leg_days / 256) }
 
-// The days from `first` to `last`, with both of those, since the cheapest is often at a limit.
-fn days_between(first: Int, last: Int, step_after: fn(Int) -> Int) -> List<Day> {
-  var days = List<Day>(), day = first
-  while day < last {
-    days.push(day)
-    day += step_after(day)
-  }
-
-  if first <= last { days.push(last) }
-  days
-}
-
 fn Grid.encounters(self, mission: Mission) -> List<Day> {
   last = mission.last_arrival(mission.latest) - 1
-  days_between(mission.earliest + 1, last, day => widened(@encounter, day - mission.latest))
+  grids.days_between(mission.earliest + 1, last, day => widened(@encounter, day - mission.latest))
 }
 
 fn Grid.departures(self, mission: Mission, encounter: Day) -> List<Day> {
   first = max(mission.earliest, encounter + 1 - mission.max_days)
   last = min(mission.latest, encounter - 1)
-  days_between(first, last, day => widened(@departure, encounter - day))
+  grids.days_between(first, last, day => widened(@departure, encounter - day))
 }
 
 fn Grid.arrivals(self, mission: Mission, encounter: Day) -> List<Day> {
   last = mission.last_arrival(min(mission.latest, encounter - 1))
-  days_between(encounter + 1, last, day => widened(@arrival, day - encounter))
+  grids.days_between(encounter + 1, last, day => widened(@arrival, day - encounter))
 }
 
 // A leg to or from the flyby: the day and the fuel at its far end, and its velocity at the planet.

@@ -8,9 +8,9 @@ test "on long trips, refining a coarse grid finds what a grid of every day does"
   plan = mission(samples.ember(), missions.Request { ..asked, via: [via], max_days: 1200 })
 
   last = plan.latest + plan.max_days
-  departures = days_between(plan.earliest, plan.latest, _ => 1)
-  costs = days_between(plan.earliest, last, _ => 1).filter_map(encounter => {
-    arrivals = days_between(encounter, last, _ => 1)
+  departures = grids.days_between(plan.earliest, plan.latest, _ => 1)
+  costs = grids.days_between(plan.earliest, last, _ => 1).filter_map(encounter => {
+    arrivals = grids.days_between(encounter, last, _ => 1)
     best_on(plan, plan.waypoints()[0], departures, encounter, arrivals)?.fuel
   })
 
