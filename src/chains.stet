@@ -11,11 +11,18 @@ import ./solar { Day, Planet }
 import ./sweeps { Sweep }
 import ./trips
 
-const rough_density = 24
-const fine_density = 128
+// How closely a grid looks. It has at least `density` dates in a planet's year and in a typical
+// leg, except where it thins out, and `trip_density` in the longest trip that's allowed. `daily` is
+// enough for every day of a short search.
+table Look | density: Int | trip_density: Int {
+  rough    | 24           | 24
+  usual    | 128          | 24
+  close    | 128          | 128
+  daily    | 2000         | 2000
+}
 
-// Where the first departure and the last arrival are no further apart, a close look has every day.
-const every_day_span = 2000
+// A search is short if its first departure and its last arrival are no further apart.
+const short_search_days = 2000
 
 // What a whole search may spend on close looks, which is about ten seconds on four cores.
 pub const close_look_allowance: Effort = 5_000_000_000
@@ -43,11 +50,10 @@ pub fn cheapest(
   edit allowance: Effort,
 ) -> Schedule? {
   planets = mission.planets_on(route)
-  is_short = mission.last_arrival(mission.latest) - mission.earliest <= every_day_span
-  close_density = if is_short { every_day_span } else { fine_density }
-  rough = Grid(mission, planets, rough_density, rough_density)
-  usual = Grid(mission, planets, fine_density, rough_density)
-  close = Grid(mission, planets, close_density, close_density)
+  is_short = mission.last_arrival(mission.latest) - mission.earliest <= short_search_days
+  rough = Grid(mission, planets, :rough)
+  usual = Grid(mission, planets, :usual)
+  close = Grid(mission, planets, if is_short { :daily } else { :close })
 
   var search = Search { mission, planets, fuel_to_beat: rival_fuel }, unlimited = efforts.unlimited
   _ = search.try_grid(rough, edit unlimited)
@@ -76,12 +82,10 @@ fn Search.try_grid(edit self, grid: Grid, edit allowance: Effort) -> Bool {
   true
 }
 
-// A grid has at least `density` dates in a planet's year and in a typical leg, except where it
-// thins out. `steps` has the days between them at each stop.
+// `steps` has the days between dates at each stop. Two looks may come to the same grid.
 data Grid { density: Int, steps: List<Int> }
 
-// It also has at least `trip_density` dates in the longest trip that's allowed.
-fn Grid.new(mission: Mission, planets: [Planet], density: Int, trip_density: Int) -> Grid {
+fn Grid.new(mission: Mission, planets: [Planet], look: Look) -> Grid {
   steps = List.filled_by(planets.size, stop => {
     var span = planets[stop].year_in_days()
     for neighbor in [stop - 1, stop + 1] {
@@ -89,11 +93,11 @@ fn Grid.new(mission: Mission, planets: [Planet], density: Int, trip_density: Int
       span = min(span, legs.hohmann_days(mission.star, planets[stop], other))
     }
 
-    widest = min(span / F64(density), F64(mission.max_days / trip_density))
+    widest = min(span / F64(look.density), F64(mission.max_days / look.trip_density))
     power_of_two_within(widest.to_int() else panic("a trip is within the calendar"))
   })
 
-  Grid { density, steps }
+  Grid { density: look.density, steps }
 }
 
 // How much more than `fuel` a trip on the grid may cost, and still be worth refining.

@@ -37,7 +37,7 @@ test "on long searches, refining a grid finds what a sweep of every day does" {
   asked = request("Haven", "Goliath", "2406-06-01", "2407-12-31")
   plan = mission(ember(), Request { ..asked, via: ["Veil", "Haven"] })
   last = plan.latest + plan.max_days
-  expect last - plan.earliest > every_day_span
+  expect last - plan.earliest > short_search_days
 
   found = cheapest_alone(plan, plan.routes[0]) else panic("there should be a trip")
   sweep = Sweep { mission: plan, planets: plan.planets_on(plan.routes[0]), ceiling: found.fuel }
@@ -60,7 +60,7 @@ test "where the cheapest dates would pass below a safe height, others are found"
 
   careless = Sweep { mission: plan, planets: trip.planets, ceiling: found.fuel - 1 }
   var allowance = efforts.unlimited
-  swept = Grid(plan, trip.planets, fine_density, fine_density).sample(careless, edit allowance)
+  swept = Grid(plan, trip.planets, :close).sample(careless, edit allowance)
   expect swept is some(all) and all.any(cheaper => cheaper is not none)
 }
 
