@@ -55,10 +55,12 @@ pub fn cheapest(
   usual = Grid(mission, planets, :usual)
   close = Grid(mission, planets, if is_short { :daily } else { :close })
 
-  var search = Search { mission, planets, fuel_to_beat: rival_fuel }, unlimited = efforts.unlimited
-  _ = search.try_grid(rough, edit unlimited)
-  if close == usual or not search.try_grid(close, edit allowance) {
-    _ = search.try_grid(usual, edit unlimited)
+  var search = Search { mission, planets, fuel_to_beat: rival_fuel }
+  search.try_grid(rough)
+  if close != usual and close.sample_within(search.sweep(close), edit allowance) is some(samples) {
+    search.refine_dips(close, samples)
+  } else {
+    search.try_grid(usual)
   }
 
   search.best
@@ -66,20 +68,22 @@ pub fn cheapest(
 
 data Search { mission: Mission, planets: List<Planet>, fuel_to_beat: Int?, best: Schedule? = none }
 
-// Returns false if the allowance ran out first.
-fn Search.try_grid(edit self, grid: Grid, edit allowance: Effort) -> Bool {
+fn Search.try_grid(edit self, grid: Grid) { @refine_dips(grid, grid.sample(@sweep(grid))) }
+
+// A sweep that drops the grid's trips that are too dear to be worth refining.
+fn Search.sweep(self, grid: Grid) -> Sweep {
   period = max(@mission.max_days / departure_periods, 1)
   var sweep = Sweep { mission: @mission, planets: @planets, period }
   if @fuel_to_beat is some(fuel) { sweep.ceiling = fuel + grid.margin(fuel) }
+  sweep
+}
 
-  samples = grid.sample(sweep, edit allowance) else return false
+// Refines the most promising of the grid's samples, and keeps the best trip so far.
+fn Search.refine_dips(edit self, grid: Grid, samples: [Schedule?]) {
   dips = grids.deepest_dips(samples, dips_to_refine)
-  if refine_safely(sweep, grid, dips) is some(found) {
-    @fuel_to_beat = min(found.fuel, @fuel_to_beat else found.fuel)
-    if found.beats(@best) { @best = found }
-  }
-
-  true
+  found = refine_safely(@sweep(grid), grid, dips) else return
+  @fuel_to_beat = min(found.fuel, @fuel_to_beat else found.fuel)
+  if found.beats(@best) { @best = found }
 }
 
 // `steps` has the days between dates at each stop. Two looks may come to the same grid.
@@ -116,16 +120,33 @@ fn power_of_two_within(widest: Int) -> Int {
   step
 }
 
-fn Grid.sample(self, sweep: Sweep, edit allowance: Effort) -> List<Schedule?>? {
-  mission = sweep.mission
-  departures = grids.round_days_between(mission.earliest, mission.latest, _ => @step(0, 0, 0))
+fn Grid.departures(self, mission: Mission) -> List<Day> {
+  grids.round_days_between(mission.earliest, mission.latest, _ => @step(0, 0, 0))
+}
+
+// The days on which to try ending a leg that leaves `stop` on `start`, for a batch of departures.
+fn Grid.leg_ends(self, sweep: Sweep, batch: [Day], stop: Int, start: Day) -> List<Day> {
+  latest = batch[batch.size - 1]
+  legs_after = sweep.planets.size - stop - 2
+  last = sweep.mission.last_arrival(min(latest, start - stop)) - legs_after
+  grids.round_days_between(start + 1, last, day => @step(stop + 1, day - start, day - latest))
+}
+
+fn Grid.sample(self, sweep: Sweep) -> List<Schedule?> {
   var samples = List<Schedule?>()
-  for batch in departures.chunks(departures_at_once) {
-    latest = batch[batch.size - 1]
+  for batch in @departures(sweep.mission).chunks(departures_at_once) {
+    samples += sweep.run(batch, (stop, start) => @leg_ends(sweep, batch, stop, start))
+  }
+
+  samples
+}
+
+// The same, or none if the allowance runs out first.
+fn Grid.sample_within(self, sweep: Sweep, edit allowance: Effort) -> List<Schedule?>? {
+  var samples = List<Schedule?>()
+  for batch in @departures(sweep.mission).chunks(departures_at_once) {
     samples += try sweep.run_within(edit allowance, batch, (stop, start) => {
-      legs_after = sweep.planets.size - stop - 2
-      last = mission.last_arrival(min(latest, start - stop)) - legs_after
-      grids.round_days_between(start + 1, last, day => @step(stop + 1, day - start, day - latest))
+      @leg_ends(sweep, batch, stop, start)
     })
   }
 

@@ -59,9 +59,7 @@ test "where the cheapest dates would pass below a safe height, others are found"
   }
 
   careless = Sweep { mission: plan, planets: trip.planets, ceiling: found.fuel - 1 }
-  var allowance = efforts.unlimited
-  swept = Grid(plan, trip.planets, :close).sample(careless, edit allowance)
-  expect swept is some(all) and all.any(cheaper => cheaper is not none)
+  expect Grid(plan, trip.planets, :close).sample(careless).any(cheaper => cheaper is not none)
 }
 
 test "a close look that runs out of its allowance stops early, and the usual grid finds the trip" {

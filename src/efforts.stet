@@ -9,8 +9,6 @@ pub const per_glance: Effort = 1
 pub const per_flyby: Effort = 25
 pub const per_leg: Effort = 70
 
-pub const unlimited: Effort = Int.max_value()
-
 // This is enough to keep the cores busy, and little enough not to overrun an allowance by much.
 const items_at_once = 64
 
@@ -21,9 +19,6 @@ pub fn map_within<T: Owned, U: Owned>(
   edit allowance: Effort,
   work: pure fn(T, edit Effort) -> U,
 ) -> List<U>? {
-  // With no limit, the cores needn't wait for each other between batches.
-  if allowance == unlimited { return parallel.map(items, item => counted(item, work).0) }
-
   var results = List<U>()
   for batch in items.chunks(items_at_once) {
     if allowance <= 0 { return none }
@@ -34,6 +29,11 @@ pub fn map_within<T: Owned, U: Owned>(
   }
 
   results
+}
+
+// The same for work that has no allowance, so the cores needn't wait for each other in batches.
+pub fn map_freely<T: Owned, U: Owned>(items: [T], work: pure fn(T, edit Effort) -> U) -> List<U> {
+  parallel.map(items, item => counted(item, work).0)
 }
 
 fn counted<T: Owned, U: Owned>(item: T, work: pure fn(T, edit Effort) -> U) -> (U, Effort) {

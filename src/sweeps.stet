@@ -30,8 +30,18 @@ data Gathering { day: Day, partials: List<Partial> }
 // Returns the best trip for each date of the last flyby, in order. `ends(stop, day)` gives the days
 // on which to try ending a leg that leaves that stop on that day.
 pub fn Sweep.run(self, departures: [Day], ends: pure fn(Int, Day) -> List<Day>) -> List<Schedule?> {
-  var allowance = efforts.unlimited
-  @run_within(edit allowance, departures, ends) else panic("the allowance has no limit")
+  var gatherings = at_home(departures)
+  for stop in 0..@last_flyby() {
+    onward = efforts.map_freely(gatherings, (here, edit spent) => {
+      @go_on(here, stop, ends(stop, here.day), edit spent)
+    })
+
+    gatherings = gather(onward, stop + 1)
+  }
+
+  efforts.map_freely(gatherings, (here, edit spent) => {
+    @finish(here, ends(@last_flyby(), here.day), edit spent)
+  })
 }
 
 // The same, but it gives up once it has spent all of `allowance`.
@@ -41,23 +51,25 @@ pub fn Sweep.run_within(
   departures: [Day],
   ends: pure fn(Int, Day) -> List<Day>,
 ) -> List<Schedule?>? {
-  launches = try efforts.map_within(departures, edit allowance, (day, edit spent) => {
-    @launch(day, ends(0, day), edit spent)
-  })
-
-  var gatherings = gather(launches, 1)
-  last_flyby = @planets.size - 2
-  for stop in 1..last_flyby {
+  var gatherings = at_home(departures)
+  for stop in 0..@last_flyby() {
     onward = try efforts.map_within(gatherings, edit allowance, (here, edit spent) => {
-      @swing(here, stop, ends(stop, here.day), edit spent)
+      @go_on(here, stop, ends(stop, here.day), edit spent)
     })
 
     gatherings = gather(onward, stop + 1)
   }
 
   efforts.map_within(gatherings, edit allowance, (here, edit spent) => {
-    @finish(here, last_flyby, ends(last_flyby, here.day), edit spent)
+    @finish(here, ends(@last_flyby(), here.day), edit spent)
   })
+}
+
+fn Sweep.last_flyby(self) -> Int { @planets.size - 2 }
+
+// No trip has begun yet, so these have only their days.
+fn at_home(departures: [Day]) -> List<Gathering> {
+  departures.map(day => Gathering { day, partials: [] })
 }
 
 fn gather(take batches: List<List<Partial>>, stop: Int) -> List<Gathering> {
@@ -73,6 +85,11 @@ fn gather(take batches: List<List<Partial>>, stop: Int) -> List<Gathering> {
     (_, edit here) => here.partials.sort_by_int(partial => -partial.dates[0])
   )
   gatherings
+}
+
+// The ways to reach the next stop on one of the days in `ends`.
+fn Sweep.go_on(self, here: Gathering, stop: Int, ends: [Day], edit spent: Effort) -> List<Partial> {
+  if stop == 0 { @launch(here.day, ends, edit spent) } else { @swing(here, stop, ends, edit spent) }
 }
 
 fn Sweep.launch(self, day: Day, ends: [Day], edit spent: Effort) -> List<Partial> {
@@ -96,7 +113,8 @@ fn Sweep.swing(self, here: Gathering, stop: Int, ends: [Day], edit spent: Effort
   onward
 }
 
-fn Sweep.finish(self, here: Gathering, stop: Int, ends: [Day], edit spent: Effort) -> Schedule? {
+fn Sweep.finish(self, here: Gathering, ends: [Day], edit spent: Effort) -> Schedule? {
+  stop = @last_flyby()
   var best: Schedule? = none
   for end in ends {
     leg = @connect(stop, here.day, end, edit spent) else continue

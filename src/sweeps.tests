@@ -41,6 +41,17 @@ test "a sweep finds what planning every combination of its dates does" (
   expect best_rank(Sweep { ..sweep, ceiling: best.0 - 1 }, choices) is none
 }
 
+test "a sweep that's paid for finds the same trips, or gives up" (sketch: AnyChain, spread: u8) {
+  set_time_limit(120s)
+  (mission, trip) = sketch.plan() else return
+  choices: List<List<Day>> = trip.dates().map(day => [day, day + 1 + Int(spread)])
+  sweep = Sweep { mission, planets: trip.planets }
+  var ample: Effort = 1_000_000, too_little: Effort = 1
+  expect sweep.run_within(edit ample, choices[0], (stop, _) => choices[stop + 1])
+    == sweep.run(choices[0], (stop, _) => choices[stop + 1])
+  expect sweep.run_within(edit too_little, choices[0], (stop, _) => choices[stop + 1]) is none
+}
+
 test "a dearer start is kept if it leaves more days for the rest" {
   asked = samples.request("Haven", "Cinder", "2407-01-01", "2407-05-01")
   mission = samples.mission(samples.ember(), missions.Request { ..asked, max_days: each(160, 240) })
