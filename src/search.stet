@@ -22,15 +22,15 @@ pub fn cheapest(mission: Mission) -> Trip? {
   for at, route in mission.routes {
     invariant (best?.fuel(), allowance) == after_trying(terms, mission.routes[..at])
 
-    (found, left) = cheapest_along(terms, route, best?.fuel(), allowance)
+    found = cheapest_along(terms, route, best?.fuel(), edit allowance)
     best = better(best, found)
-    allowance = left
   }
 
   best
 }
 
-// All that the search along one route may know of the mission.
+// All that the search along one route may know of the mission. With the routes blanked, it can't
+// depend on which others are to be tried, and `more_routes_never_hurt` rests on that.
 fn terms_of(mission: Mission) -> Mission { Mission { ..mission, routes: [] } }
 
 // What the trip that `cheapest` finds costs.
@@ -41,14 +41,29 @@ pub spec fn fuel_found(mission: Mission) -> Int? {
 // The least that any route's trip costs, and what's left of the allowance. Each route is searched
 // with the best so far as its rival, and with what the routes before it have left.
 spec fn after_trying(terms: Mission, routes: [Route]) -> (Int?, Int) {
+  // In a spec function an Int can be of any size. These say that both results fit the Int of
+  // ordinary code, since the search along the next route is given them.
   claim if result.0 is some(fuel) { Int.min_value() <= fuel <= Int.max_value() }
   claim Int.min_value() <= result.1 <= Int.max_value()
 
   last = routes.last() else return (none, chains.close_look_allowance)
   (before, allowance) = after_trying(terms, routes[..routes.size - 1])
-  (trip, left) = cheapest_along(terms, last, before, allowance)
+  (trip, left) = outcome_along(terms, last, before, allowance)
   found = trip?.fuel()
   (if is_no_dearer(found, before) { found } else { before }, left)
+}
+
+// What `cheapest_along` finds, and leaves of the allowance. Only `after_trying` needs this, since
+// the prover can't follow a spec function into a call that edits.
+fn outcome_along(
+  terms: Mission,
+  route: [Planet],
+  rival_fuel: Int?,
+  allowance: Effort,
+) -> (Trip?, Effort) {
+  var left = allowance
+  trip = cheapest_along(terms, route, rival_fuel, edit left)
+  (trip, left)
 }
 
 // Having no trip is dearer than having any.
@@ -80,26 +95,22 @@ fn better(take holder: Trip?, take challenger: Trip?) -> Trip? {
   holder else challenger
 }
 
-// It may pass over trips that cost more than `rival_fuel`. Also returns what's left of `allowance`.
+// It may pass over trips that cost more than `rival_fuel`.
 fn cheapest_along(
   mission: Mission,
   route: [Planet],
   rival_fuel: Int?,
-  allowance: Effort,
-) -> (Trip?, Effort) {
-  claim if result.0 is some(trip) {
+  edit allowance: Effort,
+) -> Trip? {
+  claim if result is some(trip) {
     trip.keeps_to(mission) and trip.flies(mission) and trip.follows(route)
   }
 
-  if not mission.allows_route(route) { return (none, allowance) }
-  var left = allowance
-  found = match route {
+  if not mission.allows_route(route) { return none }
+  best = try match route {
     [via] => one_flyby.cheapest(mission, via)
-    else => chains.cheapest(mission, route, rival_fuel, edit left)
+    else => chains.cheapest(mission, route, rival_fuel, edit allowance)
   }
 
-  best = found else return (none, left)
-  trip = trips.plan(mission, route, best.dates)
-    else panic("the search only keeps dates that can be flown")
-  (trip, left)
+  trips.plan(mission, route, best.dates) else panic("the search only keeps dates that can be flown")
 }
