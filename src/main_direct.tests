@@ -1,6 +1,6 @@
 // What the command says of the direct flight.
 import server/scenarios
-import ./main { expect_trip, run_in_ember, run_on_day, to_cinder }
+import ./main { expect_picture, expect_trip, run_in_ember, run_on_day, to_cinder }
 
 test "a cheaper direct flight is mentioned" with scenarios {
   ran = run_on_day("Haven", "Veil", "2400-08-19")
@@ -25,6 +25,28 @@ test "a cheaper direct flight is mentioned, whichever way it goes round the star
     ),
   )
   expect run_in_ember(options).result.stdout.contains(note)
+}
+
+test "the trip is reported and drawn, though a dash against the planets is far cheaper"
+    with scenarios {
+  set_time_limit(120s)
+  ran = run_on_day("Haven", "Goliath", "2400-08-01", "--max-days 60")
+  expect_trip(ran, """
+    Haven to Goliath by way of Cinder: 60 days and 203.213 km/s of fuel
+
+      2400-08-01  Leave Haven, burning 93.298 km/s
+                  coast for 19 days
+      2400-08-20  Swing past Cinder, burning 21.162 km/s
+                  coast for 41 days
+      2400-09-30  Stop at Goliath, burning 88.753 km/s
+
+    The probe passes 100 km above Cinder, whose safe height is 100 km.
+    Gravity turns it by 0.1°, and it gains 0.09 km/s: from 111.02 km/s to 111.11 km/s, as seen from Ember.
+
+    A direct flight is cheaper by 61.275 km/s: it burns 141.938 km/s, leaving on 2400-08-01 and taking 60 days.
+    Searched departures from 2400-08-01 to 2400-08-01, and trips of up to 60 days.
+    """)
+  expect_picture(ran, "692019db82ec40b3c263074819e4b657e1f97f58cffc86232637131d8dff2d9a")
 }
 
 test "without a flyby, the direct flight is still mentioned" with scenarios {

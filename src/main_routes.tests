@@ -1,7 +1,8 @@
 // The command's --via and --flybys.
 import server/scenarios
 import ./main {
-  expect_no_trip, expect_refusal, expect_trip, run_in_ember, run_on_day, to_cinder, to_rime,
+  expect_no_trip, expect_picture, expect_refusal, expect_trip, run_in_ember, run_on_day, run_tool,
+  to_cinder, to_rime,
 }
 
 test "--via is obeyed, even where another planet is cheaper" with scenarios {
@@ -146,6 +147,44 @@ test "--flybys still reports one flyby where that is cheapest" with scenarios {
     The flyby saves 2.345 km/s: the best direct flight burns 12.146 km/s, leaving on 2407-03-07 and taking 114 days.
     Searched departures from 2407-03-05 to 2407-03-07, and trips of up to 150 days.
     """)
+}
+
+const in_pair = "pair.json --from Haven --to Veil --earliest 2400-08-19 --latest 2400-08-19"
+
+test "two planets have no route of one flyby" with scenarios {
+  ran = run_tool("{in_pair} -o trip.svg")
+  expect_no_trip(ran, """
+    There's no third planet to swing past.
+
+    A direct flight burns 4.178 km/s, leaving on 2400-08-19 and taking 133 days.
+    Searched departures from 2400-08-19 to 2400-08-19, and trips of up to 402 days.
+    """)
+}
+
+test "two planets have a route of two flybys" with scenarios {
+  set_time_limit(120s)
+  ran = run_tool("{in_pair} --flybys 2 --max-days 800 -o trip.svg")
+  expect_trip(ran, """
+    Haven to Veil by way of Veil and Haven: 528 days and 6.313 km/s of fuel
+
+      2400-08-19  Leave Haven, burning 3.793 km/s
+                  coast for 157 days
+      2401-01-23  Swing past Veil, burning 1.022 km/s
+                  coast for 303 days
+      2401-11-22  Swing past Haven, burning 0.009 km/s
+                  coast for 68 days
+      2402-01-29  Stop at Veil, burning 1.489 km/s
+
+    The probe passes 41,065 km above Veil, whose safe height is 400 km.
+    Gravity turns it by 31.8°, and it gains 1.73 km/s: from 39.30 km/s to 41.03 km/s, as seen from Ember.
+
+    The probe passes 789,625 km above Haven, whose safe height is 300 km.
+    Gravity turns it by 0.5°, and it gains 0.09 km/s: from 29.47 km/s to 29.56 km/s, as seen from Ember.
+
+    A direct flight is cheaper by 2.135 km/s: it burns 4.178 km/s, leaving on 2400-08-19 and taking 133 days.
+    Searched departures from 2400-08-19 to 2400-08-19, and trips of up to 800 days.
+    """)
+  expect_picture(ran, "d062cf602c7121d6524946761cc2fd2a7577941ecd871ab781b37e8281b7c860")
 }
 
 test "a route that makes no sense is refused, with nothing saved" with scenarios {
