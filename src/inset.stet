@@ -92,7 +92,8 @@ fn legend(width: F64, star: Star, encounter: Encounter, inks: FlybyInks) -> List
   for at, entry in entries {
     y = 18.0 + line_height * F64(at)
     shapes.push(svg.arrow(vec2(16.0, y), vec2(50.0, y), entry.ink, entry.stroke))
-    shapes.push(svg.label(vec2(60.0, y + 4.5), entry.text, :bright, size: 14.0, room: width - 76.0))
+    start = vec2(60.0, y + svg.centering_drop)
+    shapes.push(svg.label(start, entry.text, :bright, size: 14.0, room: width - 76.0))
   }
 
   shapes

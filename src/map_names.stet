@@ -16,11 +16,11 @@ data Names {
 }
 
 // The offset is from the planet's center.
-table Side | offset: Vector   | align: Align {
-  above    | vec2(0.0, -15.0) | :center
-  below    | vec2(0.0, 21.5)  | :center
-  right    | vec2(14.0, 4.5)  | :left
-  left     | vec2(-14.0, 4.5) | :right
+table Side | offset: Vector              | align: Align {
+  above    | vec2(0.0, -15.0)            | :center
+  below    | vec2(0.0, 21.5)             | :center
+  right    | vec2(14.0, centering_drop)  | :left
+  left     | vec2(-14.0, centering_drop) | :right
 }
 
 fn Names.new(window: Box, view: View, trip: Trip) -> Names {
@@ -74,7 +74,7 @@ fn Names.ride(edit self, planet: Planet) -> Side? {
 // The map's margin always has room for a name above or below.
 fn Names.stays_in_view(self, planet: Planet, side: Side) -> Bool {
   side.align == :center or extremes(planet, @trip).all(place => {
-    has_room(@window, @view.place(north_up(place)) + side.offset, 1.0.copysign(side.offset.x))
+    has_room(@window, @view.place(north_up(place)) + side.offset, side.align)
   })
 }
 
@@ -110,19 +110,18 @@ fn name_spots(window: Box, view: View) -> List<Vector> {
   var spots = List<Vector>()
   for row in -5..=5 {
     y = 16.0 * F64(row)
-    for way in [1.0, -1.0] {
-      spot = view.origin + vec2(way * (radius * radius - y * y).sqrt(), y)
-      if has_room(window, spot, way) { spots.push(spot) }
+    for align in [Align.left, Align.right] {
+      spot = view.origin + vec2(align.direction * (radius * radius - y * y).sqrt(), y)
+      if has_room(window, spot, align) { spots.push(spot) }
     }
   }
 
   spots
 }
 
-// Whether a name that runs from `spot` stays in view. `way` is 1 for the right, or -1 for the
-// left.
-fn has_room(window: Box, spot: Vector, way: F64) -> Bool {
-  window.shrunk(vec2(8.0, 17.0)).holds(spot + vec2(way * name_room, 0.0))
+// Whether a name that runs from `spot` stays in view.
+fn has_room(window: Box, spot: Vector, align: Align) -> Bool {
+  window.shrunk(vec2(8.0, 17.0)).holds(spot + vec2(align.direction * name_room, 0.0))
 }
 
 // The last resort is the free place, anywhere on the map, that's nearest to where the planet ends.
@@ -135,7 +134,7 @@ fn Names.near_resting_place(self, planet: Planet) -> Callout {
       spot = inside.corner + inside.size * vec2(F64(column), F64(row)) / 40.0
       if (spot - @view.origin).length() < small_orbit or (spot - rest).length() < 20.0 { continue }
       callout = Callout(planet, @view, spot)
-      if has_room(@window, spot, callout.way()) { callouts.push(callout) }
+      if has_room(@window, spot, callout.align) { callouts.push(callout) }
     }
   }
 
@@ -144,31 +143,24 @@ fn Names.near_resting_place(self, planet: Planet) -> Callout {
 }
 
 // A name that keeps still, at the end of a line from `foot`, on its planet's orbit, to `spot`.
-data Callout { planet: Planet, foot: Vector, spot: Vector }
+data Callout { planet: Planet, foot: Vector, spot: Vector, align: Align }
 
 fn Callout.new(planet: Planet, view: View, spot: Vector) -> Callout {
   outward = (spot - view.origin) / (spot - view.origin).length()
-  Callout { planet, foot: view.place(outward * planet.orbit_radius), spot }
+  foot = view.place(outward * planet.orbit_radius)
+  Callout { planet, foot, spot, align: if spot.x > foot.x { :left } else { :right } }
 }
 
-fn Callout.way(self) -> F64 {
-  if @spot.x > @foot.x { 1.0 } else { -1.0 }
-}
-
-fn Callout.align(self) -> Align {
-  if @way() > 0.0 { :left } else { :right }
-}
-
-fn Callout.start(self) -> Vector { @spot + vec2(4.0 * @way(), 4.5) }
+fn Callout.start(self) -> Vector { @spot + vec2(4.0 * @align.direction, centering_drop) }
 
 fn Callout.cover(self) -> Cover {
-  shape = name_box(@planet, @start(), @align())
+  shape = name_box(@planet, @start(), @align)
   Cover { start: shape, end: shape }
 }
 
 fn Callout.draw(self, ink: Ink) -> List<Html> {
   [
     svg.line([@foot, @spot], ink, :thin),
-    svg.rimmed(svg.label(@start(), @planet.name, ink, align: @align(), room: name_room)),
+    svg.rimmed(svg.label(@start(), @planet.name, ink, align: @align, room: name_room)),
   ]
 }

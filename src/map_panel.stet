@@ -9,7 +9,7 @@ import ./missions { Mission }
 import ./palette { leg_inks, planet_ink }
 import ./report
 import ./solar { Planet, Vector }
-import ./svg { Align, Box, Ink, Key, View }
+import ./svg { Align, Box, Ink, Key, View, centering_drop }
 import ./trips { Trip }
 import ./voyages { Voyage, loop_seconds }
 
@@ -162,7 +162,7 @@ fn is_numbered(trip: Trip, event: Int) -> Bool {
 }
 
 fn number(center: Vector, event: Int, ink: Ink) -> Html {
-  svg.label(center + vec2(0.0, 4.5), "{event}", ink, align: :center)
+  svg.label(center + vec2(0.0, centering_drop), "{event}", ink, align: :center)
 }
 
 // A flyby's number goes on whichever side of its ring has the most room.

@@ -23,10 +23,11 @@ pub table Ink | hex: Str {
   engine      | "#ff5d73"
 }
 
-pub table Align | anchor: Str | share_before: F64 {
-  left          | "start"     | 0.0
-  center        | "middle"    | 0.5
-  right         | "end"       | 1.0
+// `direction` is the way along x that a label runs from its anchor.
+pub table Align | anchor: Str | share_before: F64 | direction: F64 {
+  left          | "start"     | 0.0               | 1.0
+  center        | "middle"    | 0.5               | 0.0
+  right         | "end"       | 1.0               | -1.0
 }
 
 pub data Box { corner: Vector, size: Vector }
@@ -115,6 +116,9 @@ fn ample_width(c: Char) -> Int {
 }
 
 const usual_type_size = 13.0
+
+// A label is placed by its baseline. To look level with a point, it goes this far below it.
+pub const centering_drop = 4.5
 
 fn fitted_size(text: Str, size: F64, room: F64) -> F64 {
   min(size, room * 100.0 / F64(text.char_list().map(rough_width).sum()))
