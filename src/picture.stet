@@ -44,28 +44,24 @@ pub fn draw(mission: Mission, trip: Trip, flight: Direct?) -> Text {
     <rect width="{width}" height="{page.height}" fill="#080d1c"/>
     {headings}{page.parts}
     """
-  document(page, contents).xml()
+  document(page, contents)
 }
 
 // All that's below the title.
 data Page { parts: List<Html>, height: F64, scrolls: Bool = false }
 
-// A browser shrinks a picture to its window's height, unless the picture has a height of its own.
-// So one that scrolls has its full height, or less in a window that's too narrow for it.
-fn document(page: Page, contents: Html) -> Html {
-  if page.scrolls {
-    """
-      <svg xmlns="http://www.w3.org/2000/svg" viewBox="0 0 {width} {page.height}" style="height: min({page.height}px, {svg.px(100.0 * page.height / width)}vw)" preserveAspectRatio="xMidYMin" font-family="{fonts}">
-      {contents}</svg>
+// An Html template can't leave a style out, so the root element is plain text. Nothing in it is
+// escaped, and it mustn't be given any of the writer's words.
+fn document(page: Page, contents: Html) -> Text {
+  // A browser shrinks a picture to its window's height, unless the picture has a height of its own.
+  // So one that scrolls has its full height, or less in a window that's too narrow for it.
+  height = "min({page.height}px, {svg.px(100.0 * page.height / width)}vw)"
+  style = if page.scrolls { " style=\"height: {height}\"" } else { "" }
+  """
+    <svg xmlns="http://www.w3.org/2000/svg" viewBox="0 0 {width} {page.height}"{style} preserveAspectRatio="xMidYMin" font-family="{fonts}">
+    {contents.xml()}</svg>
 
-      """
-  } else {
     """
-      <svg xmlns="http://www.w3.org/2000/svg" viewBox="0 0 {width} {page.height}" preserveAspectRatio="xMidYMin" font-family="{fonts}">
-      {contents}</svg>
-
-      """
-  }
 }
 
 // The voyage is on the left, and its one flyby on the right.
