@@ -1,5 +1,5 @@
 // The whole trip, seen from above the star.
-part map_names
+part map_layout
 
 import markup
 import math { tau }
@@ -8,7 +8,7 @@ import ./calendar
 import ./missions { Mission }
 import ./palette { leg_inks, planet_ink }
 import ./report
-import ./solar { Planet, Vector }
+import ./solar { Day, Planet, Vector }
 import ./svg { Align, Box, Ink, Key, View, centering_drop }
 import ./trips { Trip }
 import ./voyages { Voyage, loop_seconds }
@@ -74,40 +74,41 @@ fn sky(window: Box, view: View, mission: Mission, trip: Trip, voyage: Voyage) ->
     points.map(p => Key { progress: p.progress, point: view.place(north_up(p.position)) })
   })
 
-  star_size = max(mission.star.radius * view.scale, 5.0)
-  var shapes: List<Html> = [
-    svg.disc(view.origin, star_size + 6.0, :star, 0.18),
-    svg.disc(view.origin, star_size, :star),
-  ]
-
   // An orbit that's far out of view would only strain the viewer.
   bystanders = mission.waypoints().filter(planet => {
     planet.orbit_radius * view.scale < window.size.length()
       and not trip.planets.any(visited => visited.name == planet.name)
   })
 
-  // The route's planets have the first choice of places for their names.
-  var names = Names(window, view, trip)
-  var taken = paths.flat_map(keys => keys.map(key => key.point)) + [view.origin]
-  names.place_riders(edit taken)
-  rings = event_rings(trip, view, edit taken)
-  still_names = names.draw_the_rest(edit taken)
+  path = paths.flat_map(keys => keys.map(key => key.point))
+  layout = Layout(window, view, trip, bystanders, path)
+
+  star_size = max(mission.star.radius * view.scale, 5.0)
+  var shapes: List<Html> = [
+    svg.disc(view.origin, star_size + 6.0, :star, 0.18),
+    svg.disc(view.origin, star_size, :star),
+  ]
   for planet in bystanders {
-    shapes.push(orbiting(planet, :muted, 2.5, view, trip, names.ride(planet)))
+    shapes.push(orbiting(planet, :muted, 2.5, view, trip, layout.riders.get(planet.name)))
   }
 
   for planet in solar.distinct_planets(trip.planets) {
-    side = names.riders.get(planet.name)
+    side = layout.riders.get(planet.name)
     shapes.push(orbiting(planet, planet_ink(trip, planet), dot_radius, view, trip, side))
   }
 
-  shapes += rings + still_names
+  shapes += event_rings(trip, view, layout)
+  for callout in layout.callouts { shapes += callout.draw(planet_ink(trip, callout.planet)) }
   shapes.push(svg.flight(paths, leg_inks, loop_seconds(trip)))
   svg.clipped(shapes, window)
 }
 
 // A screen's y points down.
 fn north_up(position: Vector) -> Vector { vec2(position.x, -position.y) }
+
+fn center_of(planet: Planet, day: Day, view: View) -> Vector {
+  view.place(north_up(planet.position_on(day)))
+}
 
 // Shows the whole path, the smaller orbits, and as much of the largest as its planet covers. All of
 // that one would leave the rest tiny.
@@ -156,6 +157,13 @@ fn orbiting(planet: Planet, ink: Ink, size: F64, view: View, trip: Trip, name_si
   svg.shifted([svg.ring(vec2(0.0, 0.0), radius, ink, :thin), lap], view.origin)
 }
 
+fn Callout.draw(self, ink: Ink) -> List<Html> {
+  [
+    svg.line([@foot, @spot], ink, :thin),
+    svg.rimmed(svg.label(@start(), @planet.name, ink, align: @align, room: name_room)),
+  ]
+}
+
 // Where there are several flybys, each goes by its number. That's also its place among the events.
 fn is_numbered(trip: Trip, event: Int) -> Bool {
   trip.flybys.size > 1 and 1 <= event <= trip.flybys.size
@@ -165,32 +173,15 @@ fn number(center: Vector, event: Int, ink: Ink) -> Html {
   svg.label(center + vec2(0.0, centering_drop), "{event}", ink, align: :center)
 }
 
-// A flyby's number goes on whichever side of its ring has the most room.
-fn event_rings(trip: Trip, view: View, edit taken: List<Vector>) -> List<Html> {
+fn event_rings(trip: Trip, view: View, layout: Layout) -> List<Html> {
   var shapes = List<Html>()
   for at, day in trip.dates() {
-    center = view.place(north_up(trip.planets[at].position_on(day)))
     ink = planet_ink(trip, trip.planets[at])
-    shapes.push(svg.ring(center, 10.0, ink, :bold))
-    if not is_numbered(trip, at) { continue }
-
-    sides = List.filled_by(12, hour => {
-      angle = F64(30 * hour).to_radians()
-      center + vec2(angle.cos(), angle.sin()) * 20.0
-    })
-
-    spot = sides.max_by(side => room_at(side, taken)) else panic("a ring has sides")
-    shapes.push(number(spot, at, ink))
-    taken.push(spot)
+    shapes.push(svg.ring(center_of(trip.planets[at], day, view), 10.0, ink, :bold))
+    if layout.numbers.get(at) is some(spot) { shapes.push(number(spot, at, ink)) }
   }
 
   shapes
-}
-
-fn room_at(spot: Vector, taken: [Vector]) -> F64 {
-  var room = F64.infinity()
-  for other in taken { room = min(room, (spot - other).length()) }
-  room
 }
 
 fn itinerary(frame: Box, mission: Mission, trip: Trip) -> Html {
