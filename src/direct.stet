@@ -1,4 +1,5 @@
-// The search for the cheapest flight with no flyby.
+// The search for the cheapest flight with no flyby. A flight is "clear" once it's known to keep
+// above the safe heights of home and the destination, and "unchecked" until then.
 import parallel
 import ./clearance
 import ./courses { Course, Record }
@@ -71,7 +72,7 @@ pub fn cheapest(mission: Mission) -> Direct? {
     beats_clear_samples(result, mission, usual_course(mission), day)
   }
 
-  usual = cheapest_on(mission, usual_course(mission), none)
+  usual = cheapest_clear_on_course(mission, usual_course(mission), none)
   best = try_other_courses(mission, usual)
   prove every day in mission.earliest..=mission.latest {
     beats_clear_samples(best, mission, usual_course(mission), day)
@@ -94,7 +95,7 @@ fn try_other_courses(mission: Mission, usual: Direct?) -> Direct? {
     others = courses.worth_trying(mission, laps, record)
     if others.is_empty() { break }
     for course in others {
-      if course.path != Path {} { best = cheapest_on(mission, course, best) }
+      if course.path != Path {} { best = cheapest_clear_on_course(mission, course, best) }
     }
   }
 
@@ -103,7 +104,7 @@ fn try_other_courses(mission: Mission, usual: Direct?) -> Direct? {
 
 // The best of `holder` and the course's flights that keep clear. It tries every day of the range,
 // so that a flyby is never praised for beating a poor direct flight.
-fn cheapest_on(mission: Mission, course: Course, holder: Direct?) -> Direct? {
+fn cheapest_clear_on_course(mission: Mission, course: Course, holder: Direct?) -> Direct? {
   claim is_no_dearer(result, holder)
   claim if result is some(flight) {
     (flight.flies(mission) and flight.keeps_clear(mission)) or identical(result, holder)
@@ -114,7 +115,7 @@ fn cheapest_on(mission: Mission, course: Course, holder: Direct?) -> Direct? {
   }
 
   var flights = parallel.filled_by(mission.latest - mission.earliest + 1, offset => {
-    cheapest_leaving_on(mission, course, mission.earliest + offset)
+    cheapest_unchecked_on_day(mission, course, mission.earliest + offset)
   })
 
   // Checking that a flight keeps clear takes far longer than solving it, and it nearly always does.
@@ -131,7 +132,7 @@ fn cheapest_on(mission: Mission, course: Course, holder: Direct?) -> Direct? {
     best = best_of(holder, flights)
     if best is some(leader) and is_better(best, holder) and not leader.keeps_clear(mission) {
       start = leader.leg.start
-      flights[start - mission.earliest] = cheapest_clear(mission, course, start, holder)
+      flights[start - mission.earliest] = cheapest_clear_on_day(mission, course, start, holder)
       continue
     }
 
@@ -163,7 +164,12 @@ fn best_of(holder: Direct?, flights: [Direct?]) -> Direct? {
 
 // The best flight that leaves on this day and keeps clear, if it beats `holder`. That needn't be at
 // the bottom of a dip in the cost, so this tries every arrival.
-fn cheapest_clear(mission: Mission, course: Course, departure: Day, holder: Direct?) -> Direct? {
+fn cheapest_clear_on_day(
+  mission: Mission,
+  course: Course,
+  departure: Day,
+  holder: Direct?,
+) -> Direct? {
   claim if result is some(flight) { flight.flies(mission) }
   claim beats_clear_samples(cheaper(holder, result), mission, course, departure)
 
@@ -182,7 +188,7 @@ fn cheapest_clear(mission: Mission, course: Course, departure: Day, holder: Dire
     if is_better(flight, holder) { rivals.push(flight) }
   }
 
-  best = best_clear_of(mission, rivals)
+  best = first_clear_by_fuel(mission, rivals)
   prove every arrival in min(first, last)..=last {
     beats_if_clear(cheaper(holder, best), mission, fly(mission, course, departure, arrival))
   }
@@ -190,8 +196,9 @@ fn cheapest_clear(mission: Mission, course: Course, departure: Day, holder: Dire
   best
 }
 
-// The flights are in order of days, which the sort keeps among those that cost the same.
-fn best_clear_of(mission: Mission, take flights: List<Direct>) -> Direct? {
+// Checks the flights from the cheapest up, until one keeps clear. They come in order of days, which
+// the sort keeps among those that cost the same.
+fn first_clear_by_fuel(mission: Mission, take flights: List<Direct>) -> Direct? {
   claim if result is some(best) {
     any flight in old flights { identical(flight, best) }
   }
@@ -249,8 +256,9 @@ fn sample_step(mission: Mission, course: Course, departure: Day) -> Int {
   max((span / 32.0).to_int() else panic("the span is within the calendar"), 1)
 }
 
-// Samples the arrival dates, and follows each dip in the cost to its bottom.
-fn cheapest_leaving_on(mission: Mission, course: Course, departure: Day) -> Direct? {
+// Samples the arrival dates, and follows each dip in the cost to its bottom. The flight that it
+// gives may not keep clear.
+fn cheapest_unchecked_on_day(mission: Mission, course: Course, departure: Day) -> Direct? {
   claim if result is some(flight) { flight.flies(mission) }
   claim beats_samples(result, mission, course, departure)
 

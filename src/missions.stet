@@ -161,7 +161,8 @@ pub fn Mission.allows(self, departure: Day, arrival: Day) -> Bool {
   @earliest <= departure <= @latest and arrival <= @last_arrival(departure)
 }
 
-pub fn Mission.allows_route(self, route: [Planet]) -> Bool {
+// Whether each planet of the route can be passed both safely and low enough.
+pub fn Mission.max_height_allows(self, route: [Planet]) -> Bool {
   route.all(via => flybys.can_pass(via, @max_height))
 }
 

@@ -106,7 +106,7 @@ fn cheapest_along(
     trip.keeps_to(mission) and trip.flies(mission) and trip.follows(route)
   }
 
-  if not mission.allows_route(route) { return none }
+  if not mission.max_height_allows(route) { return none }
   best = try match route {
     [via] => one_flyby.cheapest(mission, via)
     else => chains.cheapest(mission, route, rival_fuel, edit allowance)

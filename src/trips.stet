@@ -37,7 +37,7 @@ pub fn plan(mission: Mission, route: [Planet], dates: [Day]) -> Trip? {
   }
 
   if not mission.allows(dates[0], dates[dates.size - 1]) { return none }
-  if not mission.allows_route(route) { return none }
+  if not mission.max_height_allows(route) { return none }
   planets = mission.planets_on(route)
   var flown = List<Leg>()
   for at in 0..route.size + 1 {
