@@ -5,11 +5,18 @@ import ./legs { Fuel, Leg }
 import ./solar { Day, Mistake, Planet, Star, System }
 
 const last_calendar_day = 2_932_896  // 9999-12-31
+const days_in_calendar = 3_652_424
 
 pub const most_vias = 4
 
+// The usual limit on days, as a multiple of Hohmann's transfer from home to the destination.
+const direct_slack = 3.0
+
+// For a named route, it's at least this multiple of the transfers along it.
+const route_slack = 1.5
+
 pub type FlybyCount = Int where 1 <= it <= 3
-pub type TripDays = Int where 1 <= it <= 3_652_424  // the whole calendar
+pub type TripDays = Int where 1 <= it <= days_in_calendar
 
 // The planets that a trip swings past, in order.
 pub type Route = List<Planet>
@@ -52,6 +59,34 @@ pub fn Mission.new(system: System, request: Request) -> Mission {
       and result.stops == request.stops
   }
 
+  named = checked_planets(system, request)
+  routes: List<Route> = if named.via.is_empty() {
+    routes_between(system, named.home, named.destination, request.flybys else 1)
+  } else {
+    [named.via]
+  }
+
+  Mission {
+    star: system.star,
+    planets: system.planets,
+    home: named.home,
+    destination: named.destination,
+    routes,
+    earliest: request.earliest.day_number(),
+    latest: request.latest.day_number(),
+    max_days: request.max_days else usual_max_days(system.star, named),
+    max_height: request.max_height,
+    stops: request.stops,
+  }
+}
+
+// The planets that a request names.
+data NamedPlanets { home: Planet, via: Route, destination: Planet }
+
+fn NamedPlanets.in_order(self) -> List<Planet> { [@home] + @via + [@destination] }
+
+// Looks up the request's planets, and fails at the first mistake in any part of it.
+fn checked_planets(system: System, request: Request) -> NamedPlanets {
   home = system.planet(request.from)
   destination = system.planet(request.to)
   if home.name == destination.name {
@@ -68,37 +103,24 @@ pub fn Mission.new(system: System, request: Request) -> Mission {
     fail Mistake { message: "--via can be given at most {most_vias} times" }
   }
 
-  via = request.via.map(name => system.planet(name))
-  var ample_days = 3.0 * legs.hohmann_days(system.star, home, destination)
-  if not via.is_empty() {
-    planets = [home] + via + [destination]
-    if repeated(planets) is some(name) {
-      fail Mistake { message: "{name} comes twice running in the route that --via gives" }
-    }
-
-    ample_days = max(ample_days, 1.5 * transfer_days(system.star, planets))
+  named = NamedPlanets { home, via: request.via.map(name => system.planet(name)), destination }
+  if repeated(named.in_order()) is some(name) {
+    fail Mistake { message: "{name} comes twice running in the route that --via gives" }
   }
 
-  routes: List<Route> = if via.is_empty() {
-    routes_between(system, home, destination, request.flybys else 1)
-  } else {
-    [via]
+  named
+}
+
+// The limit on days when the writer gives none.
+fn usual_max_days(star: Star, named: NamedPlanets) -> TripDays {
+  var days = direct_slack * legs.hohmann_days(star, named.home, named.destination)
+  if not named.via.is_empty() {
+    days = max(days, route_slack * transfer_days(star, named.in_order()))
   }
 
-  Mission {
-    star: system.star,
-    planets: system.planets,
-    home,
-    destination,
-    routes,
-    earliest: request.earliest.day_number(),
-    latest: request.latest.day_number(),
-    // Each leg takes at least a day, and no trip can outlast the calendar.
-    max_days: request.max_days
-      else ample_days.ceil().to_int_clamped(max(via.size + 1, 2), 3_652_424),
-    max_height: request.max_height,
-    stops: request.stops,
-  }
+  // Each leg takes at least a day, and no trip can outlast the calendar.
+  fewest_legs = max(named.via.size, 1) + 1
+  days.ceil().to_int_clamped(fewest_legs, days_in_calendar)
 }
 
 // The missions are the same, except that this one may go on to try more routes.
