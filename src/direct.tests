@@ -1,24 +1,29 @@
 import vectors { vec2 }
 import ./invented { Invented, Percent, with_wide_berth }
 import ./newton
-import ./samples { Sketch, mission, request, sol }
+import ./samples { Sketch, request, sol }
 import ./trips
 
 // The least fuel of any flight that keeps clear, and the fewest days at that cost.
-fn best_of_all(plan: Mission) -> (Int, Int)? {
+fn best_of_all(mission: Mission) -> (Int, Int)? {
   // The smallest orbit that reaches the outer planet falls straight from there to the star.
-  quickest_lap = max(plan.home.year_in_days(), plan.destination.year_in_days()) / 8.0.sqrt()
+  quickest_lap = max(mission.home.year_in_days(), mission.destination.year_in_days()) / 8.0.sqrt()
   var costs = List<(Int, Leg)>()
-  for start in plan.earliest..=plan.latest {
-    for end in start + 1..=start + plan.max_days {
-      for laps in 0..=plan.max_days {
+  for start in mission.earliest..=mission.latest {
+    for end in start + 1..=start + mission.max_days {
+      for laps in 0..=mission.max_days {
         flights = lambert.paths_with(laps).filter_map(path => {
-          legs.connect(plan.star, plan.home, start, plan.destination, end, path)
+          legs.connect(mission.star, mission.home, start, mission.destination, end, path)
         })
 
         for leg in flights {
-          capture = if plan.stops { legs.capture_fuel(plan.destination, leg.arriving) } else { 0 }
-          costs.push((legs.launch_fuel(plan.home, leg.leaving) + capture, leg))
+          capture = if mission.stops {
+            legs.capture_fuel(mission.destination, leg.arriving)
+          } else {
+            0
+          }
+
+          costs.push((legs.launch_fuel(mission.home, leg.leaving) + capture, leg))
         }
 
         if F64(laps + 1) * quickest_lap > F64(end - start) { break }
@@ -28,18 +33,18 @@ fn best_of_all(plan: Mission) -> (Int, Int)? {
 
   costs.sort_by(((fuel, leg)) => (fuel, leg.days()))
   (least, clear) = try costs.first_where(((_, leg)) => {
-    trips.keeps_clear(plan.star, [plan.home, plan.destination], plan.home, leg)
+    trips.keeps_clear(mission.star, [mission.home, mission.destination], mission.home, leg)
   })
 
   (least, clear.days())
 }
 
-fn best_found(plan: Mission) -> (Int, Int)? {
-  cheapest(plan).map(flight => (flight.fuel, flight.leg.days()))
+fn best_found(mission: Mission) -> (Int, Int)? {
+  cheapest(mission).map(flight => (flight.fuel, flight.leg.days()))
 }
 
 test "the search finds Hohmann's transfer to Mars in 2003" {
-  flight = cheapest(mission(sol(), request("Earth", "Mars", "2003-01-01", "2003-12-31")))
+  flight = cheapest(samples.mission(sol(), request("Earth", "Mars", "2003-01-01", "2003-12-31")))
     else panic("there should be a flight")
   expect flight.fuel == 3591 + 674
   expect 250 <= flight.leg.days() <= 260
@@ -47,8 +52,8 @@ test "the search finds Hohmann's transfer to Mars in 2003" {
 
 test "no pair of dates is cheaper than the search's" (sketch: Sketch) {
   set_time_limit(120s)
-  plan = sketch.mission()
-  expect best_found(plan) == best_of_all(plan)
+  mission = sketch.mission()
+  expect best_found(mission) == best_of_all(mission)
 }
 
 test "no date is cheaper in an invented system, with the usual limit or another" (
@@ -62,27 +67,27 @@ test "no date is cheaper in an invented system, with the usual limit or another"
   expect best_found(other) == best_of_all(other)
 }
 
-fn with_wide_berths(plan: Mission, home: Percent?, destination: Percent?) -> Mission {
+fn with_wide_berths(mission: Mission, home: Percent?, destination: Percent?) -> Mission {
   Mission {
-    ..plan,
-    home: home.map(share => with_wide_berth(plan.home, share)) else plan.home,
-    destination: destination.map(share => with_wide_berth(plan.destination, share))
-      else plan.destination,
+    ..mission,
+    home: home.map(share => with_wide_berth(mission.home, share)) else mission.home,
+    destination: destination.map(share => with_wide_berth(mission.destination, share))
+      else mission.destination,
   }
 }
 
-fn check_cheapest_clear(plan: Mission) {
-  flight = cheapest(plan)
+fn check_cheapest_clear(mission: Mission) {
+  flight = cheapest(mission)
   if flight is some(found) {
-    for planet in [plan.home, plan.destination] {
+    for planet in [mission.home, mission.destination] {
       // A probe that barely pauses as it leaves a planet, or nears it, isn't making another pass.
       waver = 0.001 * planet.orbit_radius
-      expect newton.nearest_pass(plan.star, plan.home, found.leg, planet, waver)
+      expect newton.nearest_pass(mission.star, mission.home, found.leg, planet, waver)
         >= planet.radius + planet.safe_height
     }
   }
 
-  expect flight.map(found => (found.fuel, found.leg.days())) == best_of_all(plan)
+  expect flight.map(found => (found.fuel, found.leg.days())) == best_of_all(mission)
 }
 
 test "where safe heights are in the way, the flight is the cheapest that keeps clear" (
@@ -91,8 +96,8 @@ test "where safe heights are in the way, the flight is the cheapest that keeps c
   destination: Percent?,
 ) {
   set_time_limit(120s)
-  plan = Sketch { ..sketch, window: sketch.window % 5 }.mission()
-  check_cheapest_clear(with_wide_berths(plan, home, destination))
+  mission = Sketch { ..sketch, window: sketch.window % 5 }.mission()
+  check_cheapest_clear(with_wide_berths(mission, home, destination))
 }
 
 test "in an invented system too, the flight is the cheapest that keeps clear" (
@@ -153,20 +158,21 @@ test "no flight that Newton's law allows is cheaper than the search's" (
   }
 
   // Either burn may be rounded the other way.
-  plan = Mission { ..usual, destination: goal, max_days: days + each(0, days / 5) }
-  expect cheapest(plan) is some(flight) and flight.fuel <= fuel + 2
+  mission = Mission { ..usual, destination: goal, max_days: days + each(0, days / 5) }
+  expect cheapest(mission) is some(flight) and flight.fuel <= fuel + 2
 }
 
 test "no flight arrives after the calendar ends" {
-  expect cheapest(mission(sol(), request("Earth", "Mars", "9999-12-31", "9999-12-31"))) is none
-  flight = cheapest(mission(sol(), request("Earth", "Mars", "9999-12-30", "9999-12-31")))
+  expect cheapest(samples.mission(sol(), request("Earth", "Mars", "9999-12-31", "9999-12-31")))
+    is none
+  flight = cheapest(samples.mission(sol(), request("Earth", "Mars", "9999-12-30", "9999-12-31")))
   expect flight?.leg.days() == 1
 }
 
 test "rounding doesn't hide the bottom of a shallow dip" {
-  plan =
+  mission =
     Sketch { home: 2, destination: 3, start: 6, window: 2, max_days: 898, stops: true }.mission()
-  expect cheapest(plan)?.fuel == 7753
+  expect cheapest(mission)?.fuel == 7753
 }
 
 test "of two dips that are days apart, the deeper is found" {
@@ -176,8 +182,8 @@ test "of two dips that are days apart, the deeper is found" {
 
 test "no date is cheaper where there's time for dozens of laps" (sketch: Sketch) {
   set_time_limit(120s)
-  plan = Mission { ..Sketch { ..sketch, window: 0 }.mission(), max_days: 3 * sketch.max_days }
-  expect best_found(plan) == best_of_all(plan)
+  mission = Mission { ..Sketch { ..sketch, window: 0 }.mission(), max_days: 3 * sketch.max_days }
+  expect best_found(mission) == best_of_all(mission)
 }
 
 // Two planets around a star that fills half of the inner one's orbit.
@@ -193,12 +199,12 @@ fn around_giant(scale: F64, max_days: Int) -> Mission {
     panic("{e.message}")
   }
 
-  Mission { ..mission(system, request("A", "B", "2400-01-01", "2400-01-01")), max_days }
+  Mission { ..samples.mission(system, request("A", "B", "2400-01-01", "2400-01-01")), max_days }
 }
 
 test "a quick flight is found when the star blocks all the slower ones" {
   // In the larger system, a flight of one day would outrun light.
-  plan = each(around_giant(1.0, 8000), around_giant(9.0, 200_000))
-  expect best_found(plan) is not none
-  expect best_found(plan) == best_of_all(plan)
+  mission = each(around_giant(1.0, 8000), around_giant(9.0, 200_000))
+  expect best_found(mission) is not none
+  expect best_found(mission) == best_of_all(mission)
 }

@@ -1,11 +1,14 @@
-import ./samples { ember, mission, request }
+import ./samples { ember, request }
 
 fn to_goliath(system: System, flybys: FlybyCount?) -> Mission {
-  mission(system, Request { ..request("Haven", "Goliath", "2400-01-01", "2400-01-01"), flybys })
+  samples.mission(system, Request {
+    ..request("Haven", "Goliath", "2400-01-01", "2400-01-01"),
+    flybys,
+  })
 }
 
-fn names(plan: Mission) -> List<Text> {
-  plan.routes.map(route => route.map(via => via.name).join(" "))
+fn names(mission: Mission) -> List<Text> {
+  mission.routes.map(route => route.map(via => via.name).join(" "))
 }
 
 test "--flybys tries every route that has no planet twice running" {

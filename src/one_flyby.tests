@@ -1,18 +1,19 @@
-import ./samples { mission, request }
+import ./samples { request }
 import ./search
 
 test "on long trips, refining a coarse grid finds what a grid of every day does" {
   set_time_limit(120s)
   (from, via, to) = each(("Haven", "Goliath", "Rime"), ("Goliath", "Veil", "Cinder"))
   asked = request(from, to, "2403-02-01", "2403-03-15")
-  plan = mission(samples.ember(), missions.Request { ..asked, via: [via], max_days: 1200 })
+  mission =
+    samples.mission(samples.ember(), missions.Request { ..asked, via: [via], max_days: 1200 })
 
-  last = plan.latest + plan.max_days
-  departures = grids.days_between(plan.earliest, plan.latest, _ => 1)
-  costs = grids.days_between(plan.earliest, last, _ => 1).filter_map(encounter => {
+  last = mission.latest + mission.max_days
+  departures = grids.days_between(mission.earliest, mission.latest, _ => 1)
+  costs = grids.days_between(mission.earliest, last, _ => 1).filter_map(encounter => {
     arrivals = grids.days_between(encounter, last, _ => 1)
-    best_on(plan, plan.waypoints()[0], departures, encounter, arrivals)?.fuel
+    best_on(mission, mission.waypoints()[0], departures, encounter, arrivals)?.fuel
   })
 
-  expect search.cheapest(plan)?.fuel() == costs.min()
+  expect search.cheapest(mission)?.fuel() == costs.min()
 }

@@ -69,8 +69,6 @@ test "odd systems are drawn too" {
   expect not drawing.contains("NaN") and not drawing.contains("Infinity")
 }
 
-const probe_panels: List<Text> = ["The voyage", "Speed", "The flyby", "The same flyby"]
-
 test "the graph keeps time with the map, and the inset with the close-ups" (sketch: AnyChain) {
   set_time_limit(120s)
   (mission, trip) = sketch.plan() else return

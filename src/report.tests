@@ -1,13 +1,13 @@
 import random
 import ./invented { AnyChain }
-import ./samples { date, mission, request, sol }
+import ./samples { date, request, sol }
 
 fn day(text: Str) -> Day { date(text).day_number() }
 
 test "the note on the direct flight says which is cheaper, down to 1 m/s" {
-  plan = mission(sol(), request("Earth", "Saturn", "1977-09-05", "1977-09-05"))
+  mission = samples.mission(sol(), request("Earth", "Saturn", "1977-09-05", "1977-09-05"))
   dates = ["1977-09-05", "1979-03-05", "1980-11-12"].map(text => day(text))
-  trip = trips.plan(plan, [samples.sol_planet("Jupiter")], dates) else panic("Voyager 1 flew it")
+  trip = trips.plan(mission, [samples.sol_planet("Jupiter")], dates) else panic("Voyager 1 flew it")
   (difference, opening) = each(
     (-1, "A direct flight is cheaper by 0.001 km/s: it burns "),
     (0, "The flyby saves 0.000 km/s: "),
@@ -18,12 +18,12 @@ test "the note on the direct flight says which is cheaper, down to 1 m/s" {
 }
 
 test "a system with two planets has no flyby" {
-  plan = Mission {
-    ..mission(sol(), request("Earth", "Mars", "2000-01-01", "2000-01-02")),
+  mission = Mission {
+    ..samples.mission(sol(), request("Earth", "Mars", "2000-01-01", "2000-01-02")),
     routes: [],
   }
 
-  expect lines(plan, none, none) == [
+  expect lines(mission, none, none) == [
     "There's no third planet to swing past.",
     "",
     "No direct flight was found.",
@@ -33,8 +33,8 @@ test "a system with two planets has no flyby" {
 
 test "a route between just two planets doesn't need a third" {
   asked = request("Earth", "Mars", "2000-01-01", "2000-01-02")
-  plan = mission(sol(), missions.Request { ..asked, via: ["Mars", "Earth"] })
-  expect lines(plan, none, none)[0] == "No trip with a flyby was found."
+  mission = samples.mission(sol(), missions.Request { ..asked, via: ["Mars", "Earth"] })
+  expect lines(mission, none, none)[0] == "No trip with a flyby was found."
 }
 
 // The number that follows `opening`, in units of its last digit.
@@ -44,8 +44,8 @@ fn figure(line: Str, opening: Str) -> Int {
 }
 
 test "as they're printed, the days and the burns add up, and the pass is safe" (sketch: AnyChain) {
-  (plan, trip) = sketch.plan() else return
-  printed = lines(plan, trip, none)
+  (mission, trip) = sketch.plan() else return
+  printed = lines(mission, trip, none)
   total = printed[0]
   itinerary = List.filled_by(trip.planets.size, at => copy printed[2 + 2 * at])
   days = itinerary.map(line => day(line.trim().cut(' ').0))
@@ -71,13 +71,13 @@ test "as they're printed, the days and the burns add up, and the pass is safe" (
 }
 
 test "several flybys are listed in the title, and share the credit" {
-  (plan, trip) = samples.voyage([
+  (mission, trip) = samples.voyage([
     ("Haven", "2407-03-25"),
     ("Veil", "2407-06-24"),
     ("Haven", "2408-04-03"),
     ("Goliath", "2409-10-19"),
   ])
-  expect title(plan, trip) == "Haven to Goliath by way of Veil and Haven"
+  expect title(mission, trip) == "Haven to Goliath by way of Veil and Haven"
   expect direct_note(trip, Direct { leg: trip.legs[0], fuel: 5717 })
     .starts_with("The flybys save 0.752 km/s: ")
 }
@@ -121,6 +121,6 @@ test "just the planets that a route can't swing past get a line, before the last
       "{planet.name} can't be swung past: its safe height, {height} km, is above --max-height."
     })
 
-  printed = lines(mission(system, asked), none, none)
+  printed = lines(samples.mission(system, asked), none, none)
   expect printed[3..printed.size - 1] == expected
 }

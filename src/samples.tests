@@ -99,10 +99,10 @@ pub fn voyage(stops: [(Str, Str)]) -> (Mission, Trip) {
   (from, departure) = stops[0]
   dates = stops.map(stop => date(stop.1).day_number())
   asked = request(from, stops[stops.size - 1].0, departure, departure)
-  plan = mission(ember(), Request { ..asked, max_days: dates[dates.size - 1] - dates[0] })
+  setting = mission(ember(), Request { ..asked, max_days: dates[dates.size - 1] - dates[0] })
   route = stops[1..stops.size - 1].map(stop => ember().planet(stop.0)) catch e {
     panic("{e.message}")
   }
 
-  (plan, trips.plan(plan, route, dates) else panic("these dates can't be flown"))
+  (setting, trips.plan(setting, route, dates) else panic("these dates can't be flown"))
 }

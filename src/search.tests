@@ -1,15 +1,15 @@
 import ./newton
-import ./samples { Headroom, Sketch, date, mission, request, sol }
+import ./samples { Headroom, Sketch, date, request, sol }
 import ./solar { Day }
 
 // Plans every trip that the mission allows.
-fn least_fuel_of_all(plan: Mission) -> Int? {
+fn least_fuel_of_all(mission: Mission) -> Int? {
   var costs = List<Int>()
-  for via in plan.waypoints() {
-    for departure in plan.earliest..=plan.latest {
-      for arrival in departure + 2..=departure + plan.max_days {
+  for via in mission.waypoints() {
+    for departure in mission.earliest..=mission.latest {
+      for arrival in departure + 2..=departure + mission.max_days {
         for encounter in departure + 1..arrival {
-          trip = trips.plan(plan, [via], [departure, encounter, arrival]) else continue
+          trip = trips.plan(mission, [via], [departure, encounter, arrival]) else continue
           costs.push(trip.fuel())
         }
       }
@@ -21,8 +21,12 @@ fn least_fuel_of_all(plan: Mission) -> Int? {
 
 test "the search finds Voyager's window of 1977, by way of Jupiter" {
   asked = request("Earth", "Saturn", "1977-01-01", "1977-12-31")
-  trip = cheapest(mission(sol(), missions.Request { ..asked, max_days: 1460, stops: false }))
-    else panic("there should be a trip")
+  trip = cheapest(samples.mission(sol(), missions.Request {
+    ..asked,
+    max_days: 1460,
+    stops: false,
+  })) else panic("there should be a trip")
+
   expect trip.planets[1].name == "Jupiter"
   expect date("1977-08-15").day_number() <= trip.departure() <= date("1977-09-20").day_number()
   expect trip.flybys[0].fuel < 50
@@ -30,9 +34,9 @@ test "the search finds Voyager's window of 1977, by way of Jupiter" {
 }
 
 test "on short trips, where the grid has every day, no dates are cheaper" (sketch: Sketch) {
-  plan =
+  mission =
     Sketch { ..sketch, window: sketch.window % 4, max_days: 1 + sketch.max_days % 40 }.mission()
-  expect cheapest(plan)?.fuel() == least_fuel_of_all(plan)
+  expect cheapest(mission)?.fuel() == least_fuel_of_all(mission)
 }
 
 // The limit may be below the safe heights of the other planets.
@@ -41,12 +45,12 @@ test "on short trips under a limit on height, no dates or planet are cheaper" (
   headroom: Headroom,
 ) {
   set_time_limit(120s)
-  var plan =
+  var mission =
     Sketch { ..sketch, window: sketch.window % 4, max_days: 1 + sketch.max_days % 40 }.mission()
-  km = headroom.above(plan.routes[0])
-  plan.max_height = km
-  trip = cheapest(plan)
-  expect trip?.fuel() == least_fuel_of_all(plan)
+  km = headroom.above(mission.routes[0])
+  mission.max_height = km
+  trip = cheapest(mission)
+  expect trip?.fuel() == least_fuel_of_all(mission)
   if trip is some(found) {
     expect found.planets[1].safe_height <= found.flybys[0].height <= F64(km)
   }
@@ -62,7 +66,13 @@ test "a route has no trip if the limit on height is below one of its safe height
 
   // The destination's own safe height is far above the limit.
   asked = request("Haven", "Goliath", "2407-03-25", "2407-03-25")
-  trip = cheapest(mission(system, missions.Request { ..asked, via, max_days: 60, max_height: km }))
+  trip = cheapest(samples.mission(system, missions.Request {
+    ..asked,
+    via,
+    max_days: 60,
+    max_height: km,
+  }))
+
   expect (trip is not none) == has_trip
   if trip is some(found) {
     expect found.encounters().all(pass => pass.via.safe_height <= pass.flyby.height <= F64(km))
@@ -71,35 +81,38 @@ test "a route has no trip if the limit on height is below one of its safe height
 
 test "a trip keeps to the dates and the safe height, and its days add up" (sketch: Sketch) {
   set_time_limit(120s)
-  plan = sketch.mission()
-  trip = cheapest(plan) else {
-    expect least_fuel_of_all(plan) is none
+  mission = sketch.mission()
+  trip = cheapest(mission) else {
+    expect least_fuel_of_all(mission) is none
     return
   }
 
-  expect plan.earliest <= trip.departure() <= plan.latest
-  expect trip.legs[0].days() + trip.legs[1].days() == trip.days() <= plan.max_days
+  expect mission.earliest <= trip.departure() <= mission.latest
+  expect trip.legs[0].days() + trip.legs[1].days() == trip.days() <= mission.max_days
   expect trip.flybys[0].height >= trip.planets[1].safe_height
 }
 
 test "the probe doesn't pass below the safe height before or after the flyby" {
   system = solar.parse(samples.ember_json.replace("200000", "20000000"))
   asked = request("Rime", "Veil", "2410-02-03", "2410-02-03")
-  plan = mission(system, missions.Request { ..asked, via: ["Goliath"] })
-  trip = cheapest(plan) else panic("there should be a trip")
-  (from, leg) = each((plan.home, trip.legs[0]), (trip.planets[1], trip.legs[1]))
-  expect newton.nearest_pass(plan.star, from, leg, trip.planets[1]) > 20_000_000.0
+  mission = samples.mission(system, missions.Request { ..asked, via: ["Goliath"] })
+  trip = cheapest(mission) else panic("there should be a trip")
+  (from, leg) = each((mission.home, trip.legs[0]), (trip.planets[1], trip.legs[1]))
+  expect newton.nearest_pass(mission.star, from, leg, trip.planets[1]) > 20_000_000.0
 }
 
 test "no trip arrives after the calendar ends" {
-  expect cheapest(mission(sol(), request("Earth", "Mars", "9999-12-30", "9999-12-31"))) is none
-  expect cheapest(mission(sol(), request("Earth", "Mars", "9999-12-29", "9999-12-31")))?.days() == 2
+  expect cheapest(samples.mission(sol(), request("Earth", "Mars", "9999-12-30", "9999-12-31")))
+    is none
+  expect cheapest(samples.mission(sol(), request("Earth", "Mars", "9999-12-29", "9999-12-31")))
+      ?.days()
+    == 2
 }
 
 test "there's no trip if every arc that's quick enough would go through the star" {
-  plan =
+  mission =
     Sketch { home: 3, destination: 0, start: 0, window: 0, max_days: 10, stops: false }.mission()
-  expect cheapest(plan) is none and least_fuel_of_all(plan) is none
+  expect cheapest(mission) is none and least_fuel_of_all(mission) is none
 }
 
 test "allowing more flybys never gives a dearer trip, or none where there was one" (
@@ -119,20 +132,22 @@ test "allowing more flybys never gives a dearer trip, or none where there was on
 test "finding a route gives the cheapest trip that naming each one does" {
   set_time_limit(120s)
   asked = request("Haven", "Cinder", "2408-08-06", "2408-08-06")
-  plan = mission(samples.ember(), missions.Request { ..asked, flybys: 2, max_days: 280 })
-  named = plan.routes.filter_map(route => cheapest(Mission { ..plan, routes: [route] })?.fuel())
-  trip = cheapest(plan) else panic("there should be a trip")
+  mission = samples.mission(samples.ember(), missions.Request { ..asked, flybys: 2, max_days: 280 })
+  named =
+    mission.routes.filter_map(route => cheapest(Mission { ..mission, routes: [route] })?.fuel())
+  trip = cheapest(mission) else panic("there should be a trip")
   expect trip.fuel() == named.min() and trip.flybys.size == 2
 }
 
 // Trips from Haven to Goliath by their fuel, which take `days` and leave on each of many dates.
 fn trips_by_fuel(via: [Str], days: Int) -> Map<Int, Trip> {
   asked = request("Haven", "Goliath", "2400-01-01", "2404-12-31")
-  plan = mission(samples.ember(), missions.Request { ..asked, via: via.map(name => copy name) })
+  mission =
+    samples.mission(samples.ember(), missions.Request { ..asked, via: via.map(name => copy name) })
   var found = Map<Int, Trip>()
-  for departure in plan.earliest..=plan.latest {
+  for departure in mission.earliest..=mission.latest {
     dates = List.filled_by(via.size + 1, at => Day(departure + 150 * at)) + [Day(departure + days)]
-    trip = trips.plan(plan, plan.routes[0], dates) else continue
+    trip = trips.plan(mission, mission.routes[0], dates) else continue
     found[trip.fuel()] = trip
   }
 
