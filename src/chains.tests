@@ -1,6 +1,7 @@
+import ./any_missions { EmberMission, Headroom }
 import ./missions { Request }
-import ./samples { Headroom, Sketch, ember, request }
 import ./newton
+import ./samples { ember, request }
 
 fn cheapest_alone(mission: Mission, route: [Planet]) -> Schedule? {
   var allowance = close_look_allowance
@@ -8,13 +9,12 @@ fn cheapest_alone(mission: Mission, route: [Planet]) -> Schedule? {
 }
 
 test "on short trips, no dates for two flybys are cheaper" (
-  sketch: Sketch,
+  sketch: EmberMission,
   choice: u8,
   headroom: Headroom?,
 ) {
   set_time_limit(120s)
-  var mission =
-    Sketch { ..sketch, window: sketch.window % 3, max_days: 1 + sketch.max_days % 9 }.mission()
+  var mission = sketch.shortened(most_window: 2, most_days: 9).mission()
   route = [mission.waypoints()[Int(choice) % 3], mission.home]
   mission.max_height = headroom?.above(route)
   var ranks = List<schedules.Rank>()

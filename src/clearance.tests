@@ -1,6 +1,7 @@
 import math { pi }
 import random
-import ./invented { AnyTrip, Percent }
+import ./any_missions { Percent }
+import ./any_trips { OneFlybyTrip }
 import ./missions { Mission }
 import ./newton
 import ./samples
@@ -12,7 +13,7 @@ fn is_clear_of(mission: Mission, trip: Trip, planet: Planet, radius: F64) -> Boo
   is_clear(mission.star, trip.planets[1], trip.legs[1], sized)
 }
 
-test "a leg is clear of a planet that's smaller than its nearest pass" (sketch: AnyTrip) {
+test "a leg is clear of a planet that's smaller than its nearest pass" (sketch: OneFlybyTrip) {
   set_time_limit(120s)
   (mission, trip) = sketch.plan() else return
   (planet, far_end) =
@@ -39,7 +40,7 @@ fn obstacle(star: Star, leg: Leg, spot: solar.Vector, seconds: F64) -> Planet {
   }
 }
 
-test "a small planet that's right in the way is noticed" (sketch: AnyTrip, share: Percent) {
+test "a small planet that's right in the way is noticed" (sketch: OneFlybyTrip, share: Percent) {
   set_time_limit(120s)
   (mission, trip) = sketch.plan() else return
   leg = trip.legs[1]

@@ -1,10 +1,9 @@
-import ./invented { AnyFlyby }
+import ./any_trips { AnyFlyby, OneFlybyInEmber }
 import ./picture
-import ./samples { TripSketch }
 import ./viewer { gap, rounding }
 
 test "the drawn pass is closest at the reported height, and never below the safe one" (
-  sketch: TripSketch,
+  sketch: OneFlybyInEmber,
 ) {
   (_, trip) = sketch.plan() else return
   encounter = trip.encounters()[0]
@@ -15,7 +14,7 @@ test "the drawn pass is closest at the reported height, and never below the safe
   expect 3.0 * closest < distances[0] < 5.0 * closest
 }
 
-test "the drawn pass comes in and goes out as the flyby does" (sketch: TripSketch) {
+test "the drawn pass comes in and goes out as the flyby does" (sketch: OneFlybyInEmber) {
   (_, trip) = sketch.plan() else return
   encounter = trip.encounters()[0]
   coast = hyperbola(encounter)
@@ -109,7 +108,7 @@ test "each close-up gives the speeds that are seen from there" (
   expect frame.says("The moving planet drags it along.") == (viewpoint == :star and after >= before)
 }
 
-test "a safe pass isn't written in red" (sketch: TripSketch) {
+test "a safe pass isn't written in red" (sketch: OneFlybyInEmber) {
   set_time_limit(120s)
   (mission, trip) = sketch.plan() else return
   frame = viewer.panel(picture.draw(mission, trip, none), Viewpoint.planet.title).still()

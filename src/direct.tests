@@ -1,7 +1,7 @@
 import vectors { vec2 }
-import ./invented { Invented, Percent, with_wide_berth }
+import ./any_missions { EmberMission, InventedMission, Percent, with_wide_berth }
 import ./newton
-import ./samples { Sketch, request, sol }
+import ./samples { request, sol }
 import ./trips
 
 // The least fuel of any flight that keeps clear, and the fewest days at that cost.
@@ -50,14 +50,14 @@ test "the search finds Hohmann's transfer to Mars in 2003" {
   expect 250 <= flight.leg.days() <= 260
 }
 
-test "no pair of dates is cheaper than the search's" (sketch: Sketch) {
+test "no pair of dates is cheaper than the search's" (sketch: EmberMission) {
   set_time_limit(120s)
   mission = sketch.mission()
   expect best_found(mission) == best_of_all(mission)
 }
 
 test "no date is cheaper in an invented system, with the usual limit or another" (
-  sketch: Invented,
+  sketch: InventedMission,
   limit: Percent,
 ) {
   set_time_limit(120s)
@@ -91,17 +91,17 @@ fn check_cheapest_clear(mission: Mission) {
 }
 
 test "where safe heights are in the way, the flight is the cheapest that keeps clear" (
-  sketch: Sketch,
+  sketch: EmberMission,
   home: Percent?,
   destination: Percent?,
 ) {
   set_time_limit(120s)
-  mission = Sketch { ..sketch, window: sketch.window % 5 }.mission()
+  mission = EmberMission { ..sketch, window: sketch.window % 5 }.mission()
   check_cheapest_clear(with_wide_berths(mission, home, destination))
 }
 
 test "in an invented system too, the flight is the cheapest that keeps clear" (
-  sketch: Invented,
+  sketch: InventedMission,
   home: Percent?,
   destination: Percent?,
 ) {
@@ -115,7 +115,7 @@ data Coast { speed: Percent, heading: Int where -180 <= it <= 180, tenths: Int w
 
 // The goal is put wherever the probe ends up, so this flight owes nothing to the program's solver.
 test "no flight that Newton's law allows is cheaper than the search's" (
-  sketch: Invented,
+  sketch: InventedMission,
   coast: Coast,
 ) {
   set_time_limit(120s)
@@ -170,19 +170,30 @@ test "no flight arrives after the calendar ends" {
 }
 
 test "rounding doesn't hide the bottom of a shallow dip" {
-  mission =
-    Sketch { home: 2, destination: 3, start: 6, window: 2, max_days: 898, stops: true }.mission()
+  mission = EmberMission {
+    home: 2,
+    destination: 3,
+    start: 6,
+    window: 2,
+    max_days: 898,
+    stops: true,
+  }.mission()
+
   expect cheapest(mission)?.fuel == 7753
 }
 
 test "of two dips that are days apart, the deeper is found" {
-  sketch = Sketch { home: 2, destination: 0, start: 5, window: 0, max_days: 1, stops: false }
+  sketch = EmberMission { home: 2, destination: 0, start: 5, window: 0, max_days: 1, stops: false }
   expect best_found(Mission { ..sketch.mission(), max_days: 1176 }) == (5660, 1109)
 }
 
-test "no date is cheaper where there's time for dozens of laps" (sketch: Sketch) {
+test "no date is cheaper where there's time for dozens of laps" (sketch: EmberMission) {
   set_time_limit(120s)
-  mission = Mission { ..Sketch { ..sketch, window: 0 }.mission(), max_days: 3 * sketch.max_days }
+  mission = Mission {
+    ..EmberMission { ..sketch, window: 0 }.mission(),
+    max_days: 3 * sketch.max_days,
+  }
+
   expect best_found(mission) == best_of_all(mission)
 }
 

@@ -1,5 +1,6 @@
+import ./any_missions { Headroom }
 import ./newton
-import ./samples { Headroom, sol_planet }
+import ./samples { sol_planet }
 
 fn heading(speed: F64, degrees: F64) -> Vector {
   vec2(degrees.to_radians().cos(), degrees.to_radians().sin()) * speed

@@ -1,4 +1,4 @@
-import ./invented { AnyFlyby }
+import ./any_trips { AnyFlyby }
 import ./picture
 import ./solar { Vector }
 import ./viewer { Frame, gap, rounding }

@@ -1,4 +1,5 @@
-import ./invented { AnyChain, Huddle }
+import ./any_missions { EmberMission }
+import ./any_trips { AnyTrip, Detour, HuddledTrip, OneFlybyInEmber }
 import ./newton
 import ./picture
 import ./samples
@@ -28,7 +29,7 @@ fn place(frame: Frame, trip: Trip, position: Vector) -> Vector {
 }
 
 test "the probe meets each planet on the report's day, inside that planet's ring" (
-  sketch: AnyChain,
+  sketch: AnyTrip,
 ) {
   set_time_limit(120s)
   (mission, trip) = sketch.plan() else return
@@ -42,7 +43,7 @@ test "the probe meets each planet on the report's day, inside that planet's ring
 }
 
 test "on any day, the planets are on their orbits and the probe is where Newton's law puts it" (
-  sketch: AnyChain,
+  sketch: AnyTrip,
   share: u8,
 ) {
   set_time_limit(120s)
@@ -69,7 +70,7 @@ test "on any day, the planets are on their orbits and the probe is where Newton'
 }
 
 test "the map lists every event with its date and burn, and numbers the flybys if there are several" (
-  sketch: AnyChain,
+  sketch: AnyTrip,
 ) {
   set_time_limit(120s)
   (mission, trip) = sketch.plan() else return
@@ -84,7 +85,7 @@ test "the map lists every event with its date and burn, and numbers the flybys i
   }
 }
 
-test "the probe and every planet on the route stay in view" (sketch: AnyChain, share: u8) {
+test "the probe and every planet on the route stay in view" (sketch: AnyTrip, share: u8) {
   set_time_limit(120s)
   (mission, trip) = sketch.plan() else return
   map = map_of(mission, trip)
@@ -108,7 +109,7 @@ test "Rime stays in view as it rounds the top of the map" {
   }
 }
 
-test "orbits stop short of the heading and the list of events" (sketch: AnyChain) {
+test "orbits stop short of the heading and the list of events" (sketch: AnyTrip) {
   set_time_limit(120s)
   (mission, trip) = sketch.plan() else return
   frame = map_of(mission, trip).still()
@@ -139,7 +140,7 @@ fn check_names(mission: Mission, trip: Trip, share: u8) {
 }
 
 test "every planet on the route is named in view, beside it or by a line to its orbit" (
-  sketch: AnyChain,
+  sketch: AnyTrip,
   share: u8,
 ) {
   set_time_limit(120s)
@@ -148,7 +149,7 @@ test "every planet on the route is named in view, beside it or by a line to its 
 }
 
 test "a name keeps off the list of events when the star is low on the map" {
-  sketch = samples.Sketch {
+  sketch = EmberMission {
     home: 0,
     destination: 0,
     start: 22329,
@@ -157,9 +158,9 @@ test "a name keeps off the list of events when the star is low on the map" {
     stops: false,
   }
 
-  start = samples.TripSketch { sketch, via: 2, first: 30, second: 233 }
-  chain = AnyChain { start: :in_ember(start), detours: [invented.Detour { choice: 0, length: 4 }] }
-  (mission, trip) = chain.plan() else panic("these dates can be flown")
+  start = OneFlybyInEmber { sketch, via: 2, first: 30, second: 233 }
+  drawn = AnyTrip { start: :in_ember(start), detours: [Detour { choice: 0, length: 4 }] }
+  (mission, trip) = drawn.plan() else panic("these dates can be flown")
   check_names(mission, trip, 0)
 }
 
@@ -201,16 +202,16 @@ test "Goliath doesn't come to rest under Cinder's name" {
 }
 
 test "at the start and the end, no name covers another, or a planet on the route" (
-  sketch: AnyChain,
+  sketch: AnyTrip,
 ) {
   set_time_limit(120s)
   (mission, trip) = sketch.plan() else return
   check_names_apart(mission, trip)
 }
 
-test "names keep apart, and in view, when eight planets line up" (huddle: Huddle, share: u8) {
+test "names keep apart, and in view, when eight planets line up" (sketch: HuddledTrip, share: u8) {
   set_time_limit(120s)
-  (mission, trip) = huddle.plan() else return
+  (mission, trip) = sketch.plan() else return
   check_names_apart(mission, trip)
   check_names(mission, trip, share)
 }
@@ -230,7 +231,7 @@ test "a star in any corner has room for the names of the longest route" {
 }
 
 test "beside the heading is the date that the probe has reached, at least to the month" (
-  sketch: AnyChain,
+  sketch: AnyTrip,
   share: u8,
 ) {
   set_time_limit(120s)

@@ -1,5 +1,6 @@
-import ./invented { AnyChain, AnyFlyby }
-import ./samples { Sketch, TripSketch }
+import ./any_missions { EmberMission }
+import ./any_trips { AnyFlyby, AnyTrip, OneFlybyInEmber }
+import ./samples
 import ./search
 import ./solar
 import ./viewer { gap, rounding }
@@ -11,7 +12,7 @@ fn lists(drawing: Str, name: Str) -> List<List<Text>> {
   parts[1..].map(part => part.split(';').map(item => "{item}"))
 }
 
-test "every animation is valid, and every number is finite" (sketch: AnyChain) {
+test "every animation is valid, and every number is finite" (sketch: AnyTrip) {
   set_time_limit(120s)
   (mission, trip) = sketch.plan() else return
   drawing = draw(mission, trip, none)
@@ -27,7 +28,7 @@ test "every animation is valid, and every number is finite" (sketch: AnyChain) {
   }
 }
 
-test "the picture gives the report's dates, fuel, height and speeds" (sketch: TripSketch) {
+test "the picture gives the report's dates, fuel, height and speeds" (sketch: OneFlybyInEmber) {
   (mission, trip) = sketch.plan() else return
   drawing = draw(mission, trip, none)
   expect drawing.contains(report.totals(trip))
@@ -43,8 +44,8 @@ test "the picture gives the report's dates, fuel, height and speeds" (sketch: Tr
 }
 
 test "a name can't inject markup" {
-  sketch = Sketch { home: 2, destination: 4, start: 0, window: 0, max_days: 1, stops: true }
-  var (mission, trip) = TripSketch { sketch, via: 2, first: 500, second: 900 }.plan()
+  sketch = EmberMission { home: 2, destination: 4, start: 0, window: 0, max_days: 1, stops: true }
+  var (mission, trip) = OneFlybyInEmber { sketch, via: 2, first: 500, second: 900 }.plan()
     else panic("these dates can be flown")
   mission.home.name = "<script>&"
   drawing = draw(mission, trip, none)
@@ -69,7 +70,7 @@ test "odd systems are drawn too" {
   expect not drawing.contains("NaN") and not drawing.contains("Infinity")
 }
 
-test "the graph keeps time with the map, and the inset with the close-ups" (sketch: AnyChain) {
+test "the graph keeps time with the map, and the inset with the close-ups" (sketch: AnyTrip) {
   set_time_limit(120s)
   (mission, trip) = sketch.plan() else return
   drawing = draw(mission, trip, none)
@@ -137,7 +138,7 @@ test "a viewer that doesn't animate shows the end, with no path or arrow cut off
   }
 }
 
-test "each of several flybys is headed by its number, planet and date" (sketch: AnyChain) {
+test "each of several flybys is headed by its number, planet and date" (sketch: AnyTrip) {
   set_time_limit(120s)
   (mission, trip) = sketch.plan() else return
   count = trip.flybys.size

@@ -1,5 +1,5 @@
 import random
-import ./invented { AnyChain }
+import ./any_trips { AnyTrip }
 import ./samples { date, request, sol }
 
 fn day(text: Str) -> Day { date(text).day_number() }
@@ -43,7 +43,7 @@ fn figure(line: Str, opening: Str) -> Int {
   rest.cut(' ').0.replace(",", "").replace(".", "").to_int() else panic("{rest} isn't a number")
 }
 
-test "as they're printed, the days and the burns add up, and the pass is safe" (sketch: AnyChain) {
+test "as they're printed, the days and the burns add up, and the pass is safe" (sketch: AnyTrip) {
   (mission, trip) = sketch.plan() else return
   printed = lines(mission, trip, none)
   total = printed[0]

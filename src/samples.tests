@@ -1,9 +1,9 @@
-// Solar systems and missions that the tests share.
+// Fixed systems, missions and trips that the tests share. Generated ones are in any_missions.tests
+// and any_trips.tests.
 import time
-import ./flybys { MaxHeight }
 import ./missions { Mission, Request }
 import ./trips { Trip }
-import ./solar { Day, Planet, System }
+import ./solar { Planet, System }
 
 pub const ember_json: [u8] = embed "../examples/ember.json"
 
@@ -43,55 +43,6 @@ pub fn request(from: Str, to: Str, earliest: Str, latest: Str) -> Request {
 
 pub fn mission(system: System, asked: Request) -> Mission {
   Mission(system, asked) catch e { panic("{e.message}") }
-}
-
-// A generated limit on the height of flybys, which is often low enough to matter.
-pub data Headroom { doublings: Int where 0 <= it <= 20 }
-
-// With no doublings, it's the lowest that lets a probe pass all of the planets.
-pub fn Headroom.above(self, planets: [Planet]) -> MaxHeight {
-  highest = planets.max_by(planet => planet.safe_height) else panic("a route has a planet")
-  km = highest.safe_height.ceil().to_int() else panic("a safe height is finite")
-  km + (1 << @doublings) - 1
-}
-
-type Few = Int where 0 <= it <= 4
-
-// A generated mission in Ember's system.
-pub data Sketch {
-  home: Few,
-  destination: Few,
-  start: u16,
-  window: Int where 0 <= it <= 25,
-  max_days: Int where 1 <= it <= 900,
-  stops: Bool,
-}
-
-pub fn Sketch.mission(self, flybys: missions.FlybyCount? = none) -> Mission {
-  system = ember()
-  other = if @destination == @home { (@home + 1) % 5 } else { @destination }
-  first = date("2400-01-01").day_number() + Int(@start)
-  mission(system, Request {
-    from: system.planets[@home].name,
-    to: system.planets[other].name,
-    earliest: time.Date.from_day_number(first),
-    latest: time.Date.from_day_number(first + @window),
-    flybys,
-    max_days: @max_days,
-    stops: @stops,
-  })
-}
-
-type LegDays = Int where 1 <= it <= 5000
-
-// A generated trip. Its dates aren't searched for, so most are far stranger than a cheap one.
-pub data TripSketch { sketch: Sketch, via: Int where 0 <= it <= 2, first: LegDays, second: LegDays }
-
-pub fn TripSketch.plan(self) -> (Mission, Trip)? {
-  asked = Mission { ..@sketch.mission(), max_days: @first + @second }
-  departure = asked.earliest
-  dates: List<Day> = [departure, departure + @first, departure + @first + @second]
-  (asked, try trips.plan(asked, [asked.waypoints()[@via]], dates))
 }
 
 // The trip in Ember's system that's at each of these planets on its date.

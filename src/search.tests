@@ -1,5 +1,6 @@
+import ./any_missions { EmberMission, Headroom }
 import ./newton
-import ./samples { Headroom, Sketch, date, request, sol }
+import ./samples { date, request, sol }
 import ./solar { Day }
 
 // Plans every trip that the mission allows.
@@ -33,20 +34,18 @@ test "the search finds Voyager's window of 1977, by way of Jupiter" {
   expect 7.0 < trip.encounters()[0].speed_after() - trip.encounters()[0].speed_before() < 13.0
 }
 
-test "on short trips, where the grid has every day, no dates are cheaper" (sketch: Sketch) {
-  mission =
-    Sketch { ..sketch, window: sketch.window % 4, max_days: 1 + sketch.max_days % 40 }.mission()
+test "on short trips, where the grid has every day, no dates are cheaper" (sketch: EmberMission) {
+  mission = sketch.shortened(most_window: 3, most_days: 40).mission()
   expect cheapest(mission)?.fuel() == least_fuel_of_all(mission)
 }
 
 // The limit may be below the safe heights of the other planets.
 test "on short trips under a limit on height, no dates or planet are cheaper" (
-  sketch: Sketch,
+  sketch: EmberMission,
   headroom: Headroom,
 ) {
   set_time_limit(120s)
-  var mission =
-    Sketch { ..sketch, window: sketch.window % 4, max_days: 1 + sketch.max_days % 40 }.mission()
+  var mission = sketch.shortened(most_window: 3, most_days: 40).mission()
   km = headroom.above(mission.routes[0])
   mission.max_height = km
   trip = cheapest(mission)
@@ -79,7 +78,7 @@ test "a route has no trip if the limit on height is below one of its safe height
   }
 }
 
-test "a trip keeps to the dates and the safe height, and its days add up" (sketch: Sketch) {
+test "a trip keeps to the dates and the safe height, and its days add up" (sketch: EmberMission) {
   set_time_limit(120s)
   mission = sketch.mission()
   trip = cheapest(mission) else {
@@ -110,17 +109,24 @@ test "no trip arrives after the calendar ends" {
 }
 
 test "there's no trip if every arc that's quick enough would go through the star" {
-  mission =
-    Sketch { home: 3, destination: 0, start: 0, window: 0, max_days: 10, stops: false }.mission()
+  mission = EmberMission {
+    home: 3,
+    destination: 0,
+    start: 0,
+    window: 0,
+    max_days: 10,
+    stops: false,
+  }.mission()
+
   expect cheapest(mission) is none and least_fuel_of_all(mission) is none
 }
 
 test "allowing more flybys never gives a dearer trip, or none where there was one" (
-  sketch: Sketch,
+  sketch: EmberMission,
   headroom: Headroom?,
 ) {
   set_time_limit(120s)
-  small = Sketch { ..sketch, window: sketch.window % 3, max_days: 1 + sketch.max_days % 12 }
+  small = sketch.shortened(most_window: 2, most_days: 12)
   max_height = headroom?.above(small.mission().routes[0])
   costs = [1, 2, 3].map(most => {
     cheapest(Mission { ..small.mission(flybys: most), max_height })?.fuel() else Int.max_value()

@@ -1,4 +1,5 @@
-import ./invented { AnyChain, AnyTrip, Invented }
+import ./any_missions { InventedMission }
+import ./any_trips { AnyTrip, OneFlybyTrip }
 import ./missions { Mission }
 import ./newton
 import ./picture
@@ -17,7 +18,7 @@ fn place(frame: Frame, trip: Trip, day: Day, speed: F64) -> Vector {
 }
 
 test "the graph credits gravity with the report's gain, and the engine with no more than it burns" (
-  sketch: AnyChain,
+  sketch: AnyTrip,
 ) {
   set_time_limit(120s)
   (mission, trip) = sketch.plan() else return
@@ -46,7 +47,7 @@ test "the graph credits gravity with the report's gain, and the engine with no m
 }
 
 test "each line across the graph is at the speed on its label, and faster is higher" (
-  sketch: AnyChain,
+  sketch: AnyTrip,
 ) {
   set_time_limit(120s)
   (mission, trip) = sketch.plan() else return
@@ -60,7 +61,7 @@ test "each line across the graph is at the speed on its label, and faster is hig
   }
 }
 
-test "on any day, the curve has the speed that Newton's law gives" (sketch: AnyChain, share: u8) {
+test "on any day, the curve has the speed that Newton's law gives" (sketch: AnyTrip, share: u8) {
   set_time_limit(120s)
   (mission, trip) = sketch.plan() else return
   frame = viewer.panel(picture.draw(mission, trip, none), "Speed").still()
@@ -80,15 +81,15 @@ fn check_within_scale(mission: Mission, trip: Trip) {
   }
 }
 
-test "no speed is above the graph's top line" (sketch: AnyChain) {
+test "no speed is above the graph's top line" (sketch: AnyTrip) {
   set_time_limit(120s)
   (mission, trip) = sketch.plan() else return
   check_within_scale(mission, trip)
 }
 
 test "the scale has room for a gain that the engine takes back" {
-  system = Invented { layout: :one_orbit, seed: 0, stops: false }
-  (mission, trip) = AnyTrip.elsewhere(system, 133, 128).plan() else panic("it can be flown")
+  system = InventedMission { orbits: :one_orbit, seed: 0, stops: false }
+  (mission, trip) = OneFlybyTrip.elsewhere(system, 133, 128).plan() else panic("it can be flown")
   expect Voyage(mission, trip).legs[1]
     .all(point => point.speed < trip.encounters()[0].speed_after() - 3.0)
   check_within_scale(mission, trip)

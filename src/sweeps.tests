@@ -1,5 +1,6 @@
-import ./invented { AnyChain }
-import ./samples { Headroom }
+import ./any_missions { Headroom }
+import ./any_trips { AnyTrip }
+import ./samples
 import ./schedules { Rank }
 
 // Plans every way of going on from `dates` with one day from each of the later choices.
@@ -23,7 +24,7 @@ fn best_rank(sweep: Sweep, choices: [List<Day>]) -> Rank? {
 
 // The limit on days rules out the latest arrivals for the earliest departures.
 test "a sweep finds what planning every combination of its dates does" (
-  sketch: AnyChain,
+  sketch: AnyTrip,
   spread: u8,
   headroom: Headroom?,
 ) {
@@ -41,7 +42,7 @@ test "a sweep finds what planning every combination of its dates does" (
   expect best_rank(Sweep { ..sweep, ceiling: best.0 - 1 }, choices) is none
 }
 
-test "a sweep that's paid for finds the same trips, or gives up" (sketch: AnyChain, spread: u8) {
+test "a sweep that's paid for finds the same trips, or gives up" (sketch: AnyTrip, spread: u8) {
   set_time_limit(120s)
   (mission, trip) = sketch.plan() else return
   choices: List<List<Day>> = trip.dates().map(day => [day, day + 1 + Int(spread)])

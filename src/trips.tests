@@ -1,4 +1,5 @@
-import ./invented { AnyChain, Percent, with_wide_berth }
+import ./any_missions { Percent, with_wide_berth }
+import ./any_trips { AnyTrip }
 import ./newton
 
 fn check_leg(star: Star, from: Planet, leg: Leg, to: Planet) {
@@ -10,7 +11,7 @@ fn check_leg(star: Star, from: Planet, leg: Leg, to: Planet) {
 }
 
 test "by Newton's law, a trip meets each planet on its day and stays out of the star" (
-  sketch: AnyChain,
+  sketch: AnyTrip,
 ) {
   set_time_limit(120s)
   (mission, trip) = sketch.plan() else return
@@ -19,7 +20,7 @@ test "by Newton's law, a trip meets each planet on its day and stays out of the 
 }
 
 test "by Newton's law, no leg passes below the safe height of a planet that the trip visits" (
-  sketch: AnyChain,
+  sketch: AnyTrip,
   share: Percent,
 ) {
   set_time_limit(120s)

@@ -1,12 +1,11 @@
-import ./invented { AnyChain, Detours }
-import ./samples { TripSketch }
+import ./any_trips { AnyTrip, Detours, OneFlybyInEmber }
 
 fn is_at(point: Point, planet: Planet, day: Int) -> Bool {
   (point.position - planet.position_on(day)).length() < 1e-5 * planet.orbit_radius
 }
 
-test "the drawn path meets each planet on its day" (sketch: TripSketch, detours: Detours) {
-  (mission, trip) = AnyChain { start: :in_ember(sketch), detours }.plan() else return
+test "the drawn path meets each planet on its day" (sketch: OneFlybyInEmber, detours: Detours) {
+  (mission, trip) = AnyTrip { start: :in_ember(sketch), detours }.plan() else return
   voyage = Voyage(mission, trip)
   expect voyage.legs.size == trip.legs.size and voyage.legs[0][0].progress == 0.0
   for at, leg in trip.legs {
