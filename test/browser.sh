@@ -3,7 +3,7 @@
 set -eu
 
 command -v chromium > /dev/null || { echo "Chromium isn't installed" > "$SKIP_FILE"; exit 0; }
-cp "$(dirname "$0")/../examples/ember.json" .
+. "$(dirname "$0")/setup.sh"
 
 # expect_in_window FILE WIDTH,HEIGHT CONDITION, where that's JavaScript. `first` is the picture's
 # place in the window as it opens, and `last` its place after scrolling as far as it goes.

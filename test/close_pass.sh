@@ -2,11 +2,7 @@
 # Runs the built program, $PROGRAM, with --max-height on ten years of departures.
 set -eu
 
-cp "$(dirname "$0")/../examples/ember.json" .
-
-expect_text() {
-  grep -qF -- "$2" "$1" || { echo "expected '$2' in $1, but got: $(head -c 2000 "$1")"; exit 1; }
-}
+. "$(dirname "$0")/setup.sh"
 
 # The README's close pass, and the lowest that the long route allows.
 "$PROGRAM" ember.json --from Haven --to Rime --earliest 2400-01-01 --latest 2409-12-31 \

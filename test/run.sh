@@ -1,12 +1,8 @@
 #!/bin/sh
-# Runs the built program, $PROGRAM, at real sizes. It starts in an empty folder.
+# Runs the built program, $PROGRAM, at real sizes.
 set -eu
 
-cp "$(dirname "$0")/../examples/ember.json" .
-
-expect_text() {
-  grep -qF -- "$2" "$1" || { echo "expected '$2' in $1, but got: $(head -c 2000 "$1")"; exit 1; }
-}
+. "$(dirname "$0")/setup.sh"
 
 # The README's example: ten years of departures, by way of any planet.
 "$PROGRAM" ember.json --from Haven --to Rime --earliest 2400-01-01 --latest 2409-12-31 \
