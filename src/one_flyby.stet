@@ -3,9 +3,9 @@
 import parallel
 import ./flybys { Flyby }
 import ./grids
-import ./legs
+import ./legs { Fuel }
 import ./missions { Mission }
-import ./schedules { Schedule }
+import ./schedules { Rank, Schedule }
 import ./solar { Day, Planet, Vector }
 import ./trips
 
@@ -76,9 +76,9 @@ fn Grid.arrivals(self, mission: Mission, encounter: Day) -> List<Day> {
 }
 
 // A leg to or from the flyby: the day and the fuel at its far end, and its velocity at the planet.
-data Half { day: Day, fuel: Int, velocity: Vector, speed: F64 }
+data Half { day: Day, fuel: Fuel, velocity: Vector, speed: F64 }
 
-fn Half.new(day: Day, fuel: Int, velocity: Vector) -> Half {
+fn Half.new(day: Day, fuel: Fuel, velocity: Vector) -> Half {
   Half { day, fuel, velocity, speed: velocity.length() }
 }
 
@@ -111,28 +111,27 @@ fn best_on(
   inbound.sort_by_int(half => half.fuel)
   outbound.sort_by_int(half => half.fuel)
 
-  var best: Schedule? = none
+  // The lead changes often, and a rank is far cheaper to make than a schedule.
+  var best: Rank? = none
   for first in inbound {
     for second in outbound {
       end_fuel = first.fuel + second.fuel
-      if best is some(leader) {
-        if end_fuel > leader.fuel { break }
+      if best is some((least, _, _)) {
+        if end_fuel > least { break }
 
         // No flyby can change the speed that the planet sees, so that much is sure to be charged.
-        if (second.speed - first.speed).abs() * 1000.0 > F64(leader.fuel - end_fuel) { continue }
+        if (second.speed - first.speed).abs() * 1000.0 > F64(least - end_fuel) { continue }
       }
 
       if not mission.allows(first.day, second.day) { continue }
-      fuel = end_fuel + Flyby(via, first.velocity, second.velocity, mission.max_height).fuel
-
-      // Most pairs are dearer, and this saves making a list of their dates.
-      if best is some(leader) and fuel > leader.fuel { continue }
-      found = Schedule { dates: [first.day, encounter, second.day], fuel }
-      if found.beats(best) { best = found }
+      flyby = Flyby(via, first.velocity, second.velocity, mission.max_height)
+      rank = schedules.rank_of(end_fuel + flyby.fuel, first.day, second.day)
+      best = min(rank, best else rank)
     }
   }
 
-  best
+  (fuel, days, departure) = try best
+  Schedule { dates: [departure, encounter, departure + days], fuel }
 }
 
 // Checking that a leg keeps clear of the planets takes far longer than solving it, and it nearly

@@ -8,7 +8,11 @@ pub data Schedule { dates: List<Day>, fuel: Int }
 pub type Rank = (Int, Int, Int)
 
 // Of two that cost the same, the shorter wins, and then the earlier.
-pub fn Schedule.rank(self) -> Rank { (@fuel, @dates[@dates.size - 1] - @dates[0], @dates[0]) }
+pub fn rank_of(fuel: Int, departure: Day, arrival: Day) -> Rank {
+  (fuel, arrival - departure, departure)
+}
+
+pub fn Schedule.rank(self) -> Rank { rank_of(@fuel, @dates[0], @dates[@dates.size - 1]) }
 
 pub fn Schedule.beats(self, holder: Schedule?) -> Bool {
   leader = holder else return true
